@@ -1,0 +1,117 @@
+// When a goose raises its head, and for how long. Time is counted in ticks, so that the rules are
+// about whole numbers and can be proved.
+
+pub const ticks_per_second = 60
+
+// The ground around a goose is divided into this many sides, like the slices of a pie.
+pub const side_count = 8
+
+// The neck rises or falls by one notch at each tick.
+pub const full_lift = 10
+
+pub const worst_fright = 100
+
+// A fright takes this long to wear off.
+const fright_ticks = 30 * ticks_per_second
+
+const glance_ticks = 30
+const ticks_per_open_side = 36
+const ticks_per_fear = 2
+
+// How many of a goose's sides have a neighbor on them.
+pub type Cover = Int where 0 <= it <= side_count
+
+pub type Lift = Int where 0 <= it <= full_lift
+pub type Fear = Int where 0 <= it <= worst_fright
+type FrightAge = Int where 0 <= it <= fright_ticks
+
+pub data Fright { strength: Fear = 0, age: FrightAge = fright_ticks }
+
+// What's left of the fright by now.
+pub fn Fright.fear(self) -> Fear { @strength * (fright_ticks - @age) / fright_ticks }
+
+// A goose knows nothing of the flock as a whole. It has only its neighbors and its last fright.
+pub fn watch_ticks(cover: Cover, fright: Fright) -> Size {
+  // No goose skips its watch, and none decides on one so long that it would go hungry.
+  claim ticks_per_second / 2 <= result <= 9 * ticks_per_second
+
+  glance_ticks + (side_count - cover) * ticks_per_open_side + fright.fear() * ticks_per_fear
+}
+
+pub proof fn the_edge_watches_longer(edge: Cover, middle: Cover, fright: Fright) {
+  claim if edge < middle { watch_ticks(edge, fright) > watch_ticks(middle, fright) }
+}
+
+pub proof fn a_worse_or_fresher_fright_never_shortens_a_watch(
+  cover: Cover,
+  bad: Fright,
+  mild: Fright,
+) {
+  claim if bad.strength >= mild.strength and bad.age <= mild.age {
+    watch_ticks(cover, bad) >= watch_ticks(cover, mild)
+  }
+}
+
+pub proof fn a_fright_counts_until_it_wears_off(cover: Cover, fright: Fright) {
+  spec calm = watch_ticks(cover, Fright {})
+  claim if fright.strength > 0 and fright.age == 0 { watch_ticks(cover, fright) > calm }
+  claim if fright.age >= 30 * ticks_per_second { watch_ticks(cover, fright) == calm }
+}
+
+// A goose watches until `watch_left` runs out, and then grazes until `graze_left` does. `lift` is
+// both what the picture shows and what decides whether the goose can bite.
+pub type Head {
+  pub readonly lift: Lift = 0,
+  pub readonly watch_left: Size = 0,
+  pub readonly graze_left: Size,
+  pub readonly last_fright: Fright = Fright {},
+}
+
+pub fn Head.new(graze_ticks: Size) -> Head { Head { graze_left: graze_ticks } }
+
+// A head counts as up from the moment that it's about to rise until it's all the way down again.
+pub fn Head.is_up(self) -> Bool { @lift > 0 or @watch_left > 0 }
+
+// Lets one tick pass. If a watch begins, `graze_ticks` is how long the goose will graze after it.
+pub fn Head.tick(edit self, cover: Cover, graze_ticks: Size) {
+  spec was = old self
+  spec is_due = was.watch_left == 0 and was.graze_left == 0
+  claim @watch_left
+    == if is_due { watch_ticks(cover, @last_fright) } else { max(was.watch_left - 1, 0) }
+  claim if was.watch_left > 0 { @lift > 0 } else { @lift == max(was.lift - 1, 0) }
+  claim if was.watch_left == 0 and not is_due { @graze_left == was.graze_left - 1 }
+  claim @last_fright.strength == was.last_fright.strength
+  claim @last_fright.age == min(was.last_fright.age + 1, fright_ticks)
+
+  @last_fright.age = min(@last_fright.age + 1, fright_ticks)
+  if @watch_left > 0 {
+    @watch_left -= 1
+    @lift = min(@lift + 1, full_lift)
+    return
+  }
+
+  @lift = max(@lift - 1, 0)
+  if @graze_left > 0 {
+    @graze_left -= 1
+  } else {
+    @look_up(cover)
+    @graze_left = graze_ticks
+  }
+}
+
+// Begins a new watch at once.
+pub fn Head.look_up(edit self, cover: Cover) {
+  claim identical(self, Head { ..old self, watch_left: watch_ticks(cover, old @last_fright) })
+
+  @watch_left = watch_ticks(cover, @last_fright)
+}
+
+pub fn Head.startle(edit self, cover: Cover, strength: Fear) {
+  claim @is_up() and @watch_left == watch_ticks(cover, @last_fright)
+
+  // A small scare never calms a goose that's still shaken by a large one.
+  claim @last_fright.fear() == max(strength, old @last_fright.fear())
+
+  @last_fright = Fright { strength: max(strength, @last_fright.fear()), age: 0 }
+  @look_up(cover)
+}
