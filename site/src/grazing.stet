@@ -1,0 +1,83 @@
+// The grass, and what a bite takes from it. Other modules can only change a Sward or feed a Grazer
+// through these methods, so the rules here hold whatever they do.
+import ./vigilance { Head }
+
+// Grass is counted in whole units. The first `roots` of a patch are underground.
+pub const roots = 200
+pub const tallest_leaf = 1000
+
+// Regrowth is tender up to this height, and gets tougher from there on.
+pub const tender_leaf = 300
+pub const best_bite = 60
+const toughest_bite = 32
+
+pub type Grass = Int where roots <= it <= roots + tallest_leaf
+pub type Leaf = Int where 0 <= it <= tallest_leaf
+
+// Stubble is too short to fill the bill, and old stems are slow to tear.
+pub fn bite_size(leaf: Leaf) -> Size {
+  claim result <= leaf and result <= best_bite
+  claim if leaf >= 5 { result > 0 }
+
+  if leaf <= tender_leaf { return leaf * best_bite / tender_leaf }
+  best_bite - (leaf - tender_leaf) * (best_bite - toughest_bite) / (tallest_leaf - tender_leaf)
+}
+
+pub proof fn tender_regrowth_feeds_better_than_tall_grass(tender: Leaf, tall: Leaf) {
+  claim if 250 <= tender <= 400 and tall >= 600 { bite_size(tender) > bite_size(tall) }
+}
+
+// `grown` is all the grass that there has ever been, and each unit of it is still standing or was
+// grazed.
+pub type Sward { pub readonly patches: List<Grass>, grown: Int, pub readonly grazed: Int = 0 }
+  claim @patches.sum() + @grazed == @grown
+
+// The patches begin as bare roots.
+pub fn Sward.new(patch_count: u16) -> Sward {
+  Sward { patches: List.filled(patch_count, roots), grown: Int(patch_count) * roots }
+}
+
+pub fn Sward.leaf(self, patch: Size) -> Leaf { @patches[patch] - roots }
+
+pub fn Sward.grow(edit self, patch: Size, amount: Size) {
+  claim @leaf(patch) == min(old @leaf(patch) + amount, tallest_leaf)
+  claim differ_only_at(patch, self, old self) and @grazed == old @grazed
+
+  growth = min(amount, tallest_leaf - @leaf(patch))
+  @patches[patch] += growth
+  @grown += growth
+}
+
+// The part of a goose that eats. Only a bite can add to `eaten`.
+pub type Grazer { pub head: Head, pub readonly eaten: Int = 0 }
+
+pub fn Grazer.new(head: Head) -> Grazer { Grazer { head } }
+
+pub fn Grazer.bite(edit self, edit sward: Sward, patch: Size) {
+  require patch < sward.patches.size
+  spec gain = if old @head.is_up() { 0 } else { bite_size(old sward.leaf(patch)) }
+  claim @eaten == old @eaten + gain
+
+  // A goose never eats with its neck raised at all, and can't lower it just to take a bite.
+  claim if @head.lift > 0 or @head.watch_left > 0 {
+    @eaten == old @eaten and identical(sward, old sward)
+  }
+
+  claim identical(@head, old @head)
+
+  // The patch loses exactly what the goose gains, and keeps its roots.
+  claim sward.patches[patch] == old sward.patches[patch] - gain
+  claim sward.patches[patch] >= roots
+  claim differ_only_at(patch, sward, old sward) and sward.grazed == old sward.grazed + gain
+
+  if @head.is_up() { return }
+  mouthful = bite_size(sward.leaf(patch))
+  sward.patches[patch] -= mouthful
+  sward.grazed += mouthful
+  @eaten += mouthful
+}
+
+spec fn differ_only_at(patch: Size, a: Sward, b: Sward) -> Bool {
+  a.patches.size == b.patches.size
+    and every other in 0..a.patches.size { other == patch or a.patches[other] == b.patches[other] }
+}

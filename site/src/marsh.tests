@@ -1,0 +1,18 @@
+test "a patch's center is in that patch" (patch: Patch) {
+  expect patch_at(center_of(patch)) == patch
+}
+
+test "a new marsh is mostly grass, and has no lawn" {
+  marsh = Marsh.new()
+  expect marsh.grassy.size > patch_count * 3 / 4
+  expect not marsh.grassy.any(patch => marsh.is_lawn(patch))
+}
+
+test "grass grows on the land, and not in a pool" {
+  var marsh = Marsh.new()
+  (land, pool) = (vec2(60, 40), vec2(66, 61))
+  before = marsh.leaf_at(land)
+  for tick in 0..10 * ticks_per_second { marsh.grow(tick) }
+  expect marsh.leaf_at(land) == before + 10
+  expect marsh.leaf_at(pool) == 0
+}
