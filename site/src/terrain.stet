@@ -30,7 +30,8 @@ fn creek(at: Vec2, mouth: F32, lean: F32, length: F32) -> F32 {
 }
 
 fn pool(at: Vec2, center: Vec2, radius: F32) -> F32 {
-  ((at - center) * vec2(0.7, 1)).length() - radius
+  warp = vec2(sin(at.y * 0.9) * 1.1, sin(at.x * 0.6) * 0.8)
+  ((at + warp - center) * vec2(0.7, 1)).length() - radius
 }
 
 pub fn is_grassy(at: Vec2) -> Bool { dryness(at) > mud_width }

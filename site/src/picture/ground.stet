@@ -1,0 +1,54 @@
+// Everything that lies flat: turf, mud, water and the sea wall.
+import graphics { Texture }
+import shading { Rgb, Vec2, abs, noise, rgb, sin, smoothstep, vec2 }
+import ../terrain
+import ./chart
+import ./light { Light }
+import ./view { View, coverage, horizon_y }
+
+pub fn color_at(place: Vec2, grass: Texture, view: View, light: Light) -> Rgb {
+  at = view.ground_at(place)
+  dryness = terrain.dryness(at)
+  turf = with_sea_wall(turf_color(at, chart.roughness(grass, at), light), at)
+  land = mud_color(dryness).mix(turf, coverage(terrain.mud_width - dryness, view.pixel * 2))
+  tide = sin(light.time * 0.11) * 0.22
+  wetness = coverage(dryness - tide, view.pixel * 1.5)
+  color = (land * light.falling_on(at)).mix(water_color(at, tide - dryness, light), wetness)
+  light.through_air(color, at)
+}
+
+// A lawn has a nap, like velvet, which shines where the wind brushes it.
+fn turf_color(at: Vec2, roughness: F32, light: Light) -> Rgb {
+  nap = noise(at * vec2(0.25, 0.4)) * 0.45 + noise(at * vec2(5, 4)) * 0.2 + light.gust(at) * 0.35
+  lawn = rgb(0.045, 0.2, 0.04).mix(rgb(0.15, 0.36, 0.055), nap)
+  thatch = rgb(0.15, 0.125, 0.04).mix(rgb(0.27, 0.2, 0.065), nap)
+  lawn.mix(thatch, roughness)
+}
+
+// Mud gleams where the tide has just left it, and is dark under the lip of the bank.
+fn mud_color(dryness: F32) -> Rgb {
+  rgb(0.3, 0.27, 0.24).mix(rgb(0.075, 0.055, 0.04), smoothstep(-0.1, terrain.mud_width, dryness))
+}
+
+fn water_color(at: Vec2, depth: F32, light: Light) -> Rgb {
+  ripples = noise(vec2(at.x * 0.35 - light.time * 0.3, at.y * 2.6))
+    * noise(vec2(at.x * 0.8 + light.time * 0.4, at.y * 3.4 + 9))
+  steepness = smoothstep(horizon_y - 8, 14, at.y) * 0.6 + 0.2 - ripples * 0.4
+  mirrored = light.haze.mix(light.zenith, steepness) * rgb(0.72, 0.82, 0.84)
+  mirrored + light.haze * (smoothstep(0.22, 0, depth) * 0.22)
+}
+
+// The wall is a grassy bank. Its far side is in shade, and a worn path runs along its top.
+fn with_sea_wall(marsh: Rgb, at: Vec2) -> Rgb {
+  grit = noise(at * vec2(3, 4))
+  bank = rgb(0.05, 0.07, 0.025)
+    .mix(rgb(0.13, 0.16, 0.045), smoothstep(6, 1, abs(at.y - terrain.footpath_y)))
+  path = rgb(0.36, 0.29, 0.19) * (0.85 + grit * 0.3)
+  marsh
+    .mix(bank, smoothstep(-0.8, 0.8, at.y - terrain.depth))
+    .mix(path, smoothstep(1.3, 1, distance_to_footpath(at) + grit * 0.3))
+}
+
+pub fn distance_to_footpath(at: Vec2) -> F32 {
+  abs(at.y - terrain.footpath_y + sin(at.x * 0.13) * 0.4)
+}
