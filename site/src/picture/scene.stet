@@ -7,6 +7,7 @@ import ./chart
 import ./ground
 import ./light { Light }
 import ./sky
+import ./tufts
 import ./view { View, horizon_y }
 
 pub fn draw(canvas: HTMLCanvasElement, world: World, view: View) {
@@ -23,5 +24,7 @@ pub fn draw(canvas: HTMLCanvasElement, world: World, view: View) {
         ground.color_at(place, grass, view, light)
       }
     })
+
+    tufts.draw(edit pass, grass, view, light)
   })
 }
