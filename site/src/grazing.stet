@@ -6,10 +6,12 @@ import ./vigilance { Head }
 pub const roots = 200
 pub const tallest_leaf = 1000
 
-// Regrowth is tender up to this height, and gets tougher from there on.
-pub const tender_leaf = 300
-pub const best_bite = 60
-const toughest_bite = 32
+// Grass is tender between these two heights, and gets tougher from there on.
+const stubble_leaf = 160
+const tender_leaf = 450
+
+pub const best_bite = 32
+const toughest_bite = 16
 
 pub type Grass = Int where roots <= it <= roots + tallest_leaf
 pub type Leaf = Int where 0 <= it <= tallest_leaf
@@ -19,12 +21,13 @@ pub fn bite_size(leaf: Leaf) -> Size {
   claim result <= leaf and result <= best_bite
   claim if leaf >= 5 { result > 0 }
 
-  if leaf <= tender_leaf { return leaf * best_bite / tender_leaf }
+  if leaf < stubble_leaf { return leaf * best_bite / stubble_leaf }
+  if leaf <= tender_leaf { return best_bite }
   best_bite - (leaf - tender_leaf) * (best_bite - toughest_bite) / (tallest_leaf - tender_leaf)
 }
 
 pub proof fn tender_regrowth_feeds_better_than_tall_grass(tender: Leaf, tall: Leaf) {
-  claim if 250 <= tender <= 400 and tall >= 600 { bite_size(tender) > bite_size(tall) }
+  claim if 160 <= tender <= 450 and tall >= 500 { bite_size(tender) > bite_size(tall) }
 }
 
 // `grown` is all the grass that there has ever been, and each unit of it is still standing or was

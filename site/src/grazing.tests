@@ -1,9 +1,10 @@
 test bite_size {
   0    => 0
   100  => 20
-  300  => 60
-  650  => 46
-  1000 => 32
+  160  => 32
+  450  => 32
+  725  => 24
+  1000 => 16
 }
 
 test "a goose that bites one patch for ever leaves its roots, and it grows back" {
@@ -28,5 +29,5 @@ test "a startled goose gets nothing until its head is all the way down" {
   expect goose.eaten == 0
 
   goose.bite(edit sward, 0)
-  expect goose.eaten == 60
+  expect goose.eaten == 32
 }

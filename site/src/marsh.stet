@@ -7,7 +7,7 @@ import ./vigilance { ticks_per_second }
 pub const patch_count = width * depth
 
 // Grass that's no taller than this counts as lawn.
-pub const lawn_leaf = 450
+pub const lawn_leaf = 550
 
 pub type Patch = Int where 0 <= it < patch_count
 
@@ -29,7 +29,7 @@ pub fn Marsh.new() -> Marsh {
     grassy.push(patch)
     sward.grow(
       patch,
-      (620 + smoothstep(0.15, 0.7, noise(at * 0.055)) * 350).to_int_clamped(0, 1000),
+      (690 + smoothstep(0.15, 0.7, noise(at * 0.055)) * 260).to_int_clamped(0, 1000),
     )
   }
 
@@ -38,17 +38,19 @@ pub fn Marsh.new() -> Marsh {
 
 pub fn Marsh.leaf_at(self, at: Vec2) -> Leaf { @sward.leaf(patch_at(at)) }
 
-// How good a bite is to be had here, from 0.0 to 1.0.
+// How good the grazing looks here, from 0.0 to 1.0. Grass that's nearly down to stubble may still
+// give one full bite, but it isn't worth walking to.
 pub fn Marsh.food_at(self, at: Vec2) -> F32 {
-  F32(grazing.bite_size(@leaf_at(at))) / grazing.best_bite
+  leaf = @leaf_at(at)
+  F32(grazing.bite_size(leaf)) / grazing.best_bite * smoothstep(100, 340, F32(leaf))
 }
 
 pub fn Marsh.is_lawn(self, patch: Patch) -> Bool { @sward.leaf(patch) <= lawn_leaf }
 
 // Cropped grass sprouts quickly, but in winter it's slow to go rank, so a lawn outlasts a visit.
 table growth_per_second(leaf: Leaf) -> Size {
-  0..=249   => 6
-  250..=339 => 3
+  0..=319   => 4
+  320..=399 => 2
   else      => 1
 }
 

@@ -36,6 +36,11 @@ fn pool(at: Vec2, center: Vec2, radius: F32) -> F32 {
 
 pub fn is_grassy(at: Vec2) -> Bool { dryness(at) > mud_width }
 
+// The direction that leads away from the nearest water.
+pub fn uphill(at: Vec2) -> Vec2 {
+  (vec2(dryness(at + vec2(0.5, 0)), dryness(at + vec2(0, 0.5))) - dryness(at)).normalize_or_zero()
+}
+
 // The nearest place that's at least `margin` inside the marsh.
 pub fn keep_inside(at: Vec2, margin: F32) -> Vec2 {
   vec2(clamp(at.x, margin, width - margin), clamp(at.y, margin, depth - margin))

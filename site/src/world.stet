@@ -1,14 +1,34 @@
 // Everything that lives and changes. It knows nothing of the page or the GPU.
+import random { Rng }
+import shading { vec2 }
+import ./flock { Flock }
+import ./goose { Goose }
 import ./marsh { Marsh }
-import ./vigilance { ticks_per_second }
+import ./neighbors { Sighting }
+import ./vigilance { tick_seconds }
 
-pub type World { pub readonly marsh: Marsh, tick: Size = 0 }
+pub type World {
+  pub readonly marsh: Marsh,
+  pub readonly flocks: List<Flock>,
+  rng: Rng,
+  tick: Size = 0,
+}
 
-pub fn World.new() -> World { World { marsh: Marsh.new() } }
+pub fn World.new(seed: Int) -> World {
+  var rng = random.new(seed)
+  flocks = [Flock.new(110, vec2(52, 42), edit rng), Flock.new(60, vec2(94, 56), edit rng)]
+  World { marsh: Marsh.new(), flocks, rng }
+}
 
-pub fn World.seconds(self) -> F32 { F32(@tick) / ticks_per_second }
+pub fn World.seconds(self) -> F32 { F32(@tick) * tick_seconds }
+
+pub fn World.geese(self) -> List<Goose> { @flocks.flat_map(flock => flock.geese) }
 
 pub fn World.step(edit self) {
   @tick += 1
   @marsh.grow(@tick)
+
+  // Every goose sees the others as they were before any of them moved.
+  sightings = @geese().map(goose => Sighting { at: goose.at })
+  for edit flock in @flocks { flock.step(edit @marsh, sightings, edit @rng) }
 }

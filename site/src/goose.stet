@@ -1,0 +1,123 @@
+// One goose on the ground: how it watches, eats and walks.
+import math { tau }
+import random { Rng }
+import shading { Vec2, direction, sign }
+import ./grazing { Grazer }
+import ./marsh { Marsh, patch_at }
+import ./neighbors { Neighbors, Sighting }
+import ./terrain
+import ./vigilance { Head, tick_seconds, ticks_per_second }
+
+const ticks_per_look = 6
+pub const ticks_per_bite = 20
+const ticks_per_choice = 40
+
+// A goose with no more cover than this is at the edge of its flock.
+const edge_cover = 6
+
+// How far a goose can stretch for a bite.
+const reach = 1.3
+
+// Speeds are in paces a second.
+const grazing_speed = 0.5
+const pushing_speed = 2.6
+
+// `clock` counts ticks from a start of its own, so that the geese don't all act together.
+// `patience` runs down while the goose is at the edge, and then it pushes inward for `push_left`.
+// `facing` is 1.0 for right and -1.0 for left, and `stride` is how far the goose has walked.
+pub data Goose {
+  grazer: Grazer,
+  at: Vec2,
+  clock: Size,
+  patience: Int,
+  facing: F32,
+  velocity: Vec2 = Vec2.zero(),
+  toward_food: Vec2 = Vec2.zero(),
+  neighbors: Neighbors = Neighbors {},
+  push_left: Size = 0,
+  stride: F32 = 0,
+}
+
+// Where a goose's flock is, how far it ought to spread, and how it's moving as a whole.
+pub data Company { center: Vec2, radius: F32, drift: Vec2 }
+
+pub fn Goose.new(at: Vec2, edit rng: Rng) -> Goose {
+  Goose {
+    grazer: Grazer.new(Head.new(rng.below(4 * ticks_per_second))),
+    at,
+    clock: rng.below(1000),
+    patience: new_patience(edit rng),
+    facing: if rng.chance(0.5) { 1 } else { -1 },
+  }
+}
+
+fn new_patience(edit rng: Rng) -> Int { rng.between(4 * ticks_per_second, 20 * ticks_per_second) }
+
+pub fn Goose.is_watching(self) -> Bool { @grazer.head.is_up() }
+pub fn Goose.is_at_edge(self) -> Bool { @neighbors.cover <= edge_cover }
+
+// A goose can only push between its watches.
+pub fn Goose.is_pushing(self) -> Bool { @push_left > 0 and not @is_watching() }
+
+pub fn Goose.keep_watch(edit self, sightings: [Sighting], edit rng: Rng) {
+  @clock += 1
+  if @clock % ticks_per_look == 0 { @neighbors = Neighbors.around(@at, sightings) }
+  @grazer.head.tick(@neighbors.cover, rng.between(2 * ticks_per_second, 6 * ticks_per_second))
+}
+
+pub fn Goose.graze(edit self, edit marsh: Marsh, company: Company, edit rng: Rng) {
+  if @clock % ticks_per_choice == 0 { @toward_food = @way_to_food(marsh, 2, edit rng) / 2 }
+  @mind_the_edge(company, edit rng)
+  @walk(@wanted_velocity(company))
+  if @clock % ticks_per_bite == 0 and not @is_pushing() {
+    mouthful = @at + @way_to_food(marsh, F32(rng.float()).sqrt() * reach, edit rng)
+    @grazer.bite(edit marsh.sward, patch_at(mouthful))
+  }
+}
+
+// The way to the best of a few mouthfuls that are `distance` away.
+fn Goose.way_to_food(self, marsh: Marsh, distance: F32, edit rng: Rng) -> Vec2 {
+  first = F32(rng.float())
+  ways = List.filled_by(4, k => direction((first + F32(k) / 4) * tau) * distance)
+  ways.max_by(way => marsh.food_at(@at + way)) else Vec2.zero()
+}
+
+fn Goose.mind_the_edge(edit self, company: Company, edit rng: Rng) {
+  if @is_pushing() {
+    is_inside = not @is_at_edge() and (@at - company.center).length() < company.radius * 0.55
+    @push_left = if is_inside { 0 } else { @push_left - 1 }
+  } else if @is_at_edge() {
+    @patience -= 1
+  }
+
+  if @patience <= 0 {
+    (@patience, @push_left) = (new_patience(edit rng), 5 * ticks_per_second)
+  }
+}
+
+fn Goose.wanted_velocity(self, company: Company) -> Vec2 {
+  to_center = company.center - @at
+  inward = to_center.normalize_or_zero()
+  if @is_pushing() { return inward * pushing_speed + @neighbors.crowding * 1.5 }
+  if not terrain.is_grassy(@at) {
+    return terrain.uphill(@at) * 1.2 + inward * 1.4 + @neighbors.crowding * 5
+  }
+
+  if @is_watching() { return @neighbors.crowding * 2 }
+
+  straying = min(max(to_center.length() - company.radius * 0.85, 0) * 0.15, 2)
+  @toward_food * grazing_speed + company.drift + inward * straying + @neighbors.crowding * 3
+}
+
+fn Goose.walk(edit self, wanted: Vec2) {
+  back_inside = (terrain.keep_inside(@at, 3) - @at) * 2
+  @velocity = @velocity.mix(wanted + back_inside, 0.09)
+  @move()
+}
+
+// Moves by one tick's worth of its velocity. It takes more than a nudge to turn a goose around.
+pub fn Goose.move(edit self) {
+  @at += @velocity * tick_seconds
+  @stride += @velocity.length() * tick_seconds
+  if @velocity.x.abs() > 0.45 { @facing = sign(@velocity.x) }
+}

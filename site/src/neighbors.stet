@@ -1,0 +1,34 @@
+// What one goose makes of the others around it.
+import math { tau }
+import shading { Vec2 }
+import ./vigilance { Cover, side_count }
+
+// A neighbor covers a side if it's this near.
+const cover_range = 5.6
+
+pub const elbow_room = 2.7
+
+// All that one goose can tell about another.
+pub data Sighting { at: Vec2 }
+
+// `crowding` points away from the neighbors that are too close.
+pub data Neighbors { cover: Cover = 0, crowding: Vec2 = Vec2.zero() }
+
+// The sightings may include the goose itself.
+pub fn Neighbors.around(at: Vec2, sightings: [Sighting]) -> Neighbors {
+  var is_covered = [false; side_count], crowding = Vec2.zero()
+  for other in sightings {
+    offset = other.at - at
+    if not (0 < offset.length_squared() < cover_range * cover_range) { continue }
+    distance = offset.length()
+    is_covered[side_of(offset)] = true
+    crowding -= offset / distance * max(1 - distance / elbow_room, 0)
+  }
+
+  Neighbors { cover: is_covered.count(side => side), crowding }
+}
+
+fn side_of(offset: Vec2) -> Int {
+  turns = offset.y.atan2(offset.x) / tau
+  (turns * side_count).round().to_int_clamped(-side_count, side_count).floor_mod(side_count)
+}
