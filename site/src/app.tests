@@ -2,6 +2,9 @@
 import shading { Vec2 }
 import test_tabs { BrowserTab, TestColor, css, open_blank_tab, open_tab, wait }
 
+import ./goose { Goose }
+import ./marsh
+
 with test_tabs
 
 fn open_marsh() -> BrowserTab {
@@ -12,6 +15,14 @@ fn open_marsh() -> BrowserTab {
   tab.visit("/")
   wait(400ms)
   tab
+}
+
+// Drawing in software is slow, so this only draws the last frame.
+fn let_pass(tab: BrowserTab, time: Duration) {
+  tab.set_gpu_drawing(false)
+  wait(time - 200ms)
+  tab.set_gpu_drawing(true)
+  wait(200ms)
 }
 
 // Where a place on the ground is in a window of 960 by 600. It's worked out by hand, so that a
@@ -27,6 +38,22 @@ fn color_of(tab: BrowserTab, at: Vec2, altitude: F32 = 0) -> TestColor {
 
 fn is_blue(color: TestColor) -> Bool { color.b > color.r + 15 and color.b > 100 }
 fn is_tawny(color: TestColor) -> Bool { color.r >= color.g and color.g > color.b + 15 }
+
+fn is_green(color: TestColor) -> Bool { color.g > color.r + 15 and color.g > color.b + 25 }
+fn is_black(color: TestColor) -> Bool { max(color.r, color.g) < 75 }
+fn is_white(color: TestColor) -> Bool { min(color.r, color.b) > 170 }
+
+// The page's world, this many seconds after `open_marsh`. It says where to look for things.
+fn twin_world(seconds: Int) -> World {
+  var world = World.new(1)
+  for _ in 0..12 + seconds * 60 { world.step() }
+  world
+}
+
+// The color at a point of a goose's figure, measured forward and up from its feet.
+fn color_on(tab: BrowserTab, goose: Goose, forward: F32, up: F32) -> TestColor {
+  color_of(tab, goose.at + vec2(forward * goose.facing, 0), altitude: up)
+}
 
 test "the first screen has sky, sea, a pool and rough grass" {
   set_time_limit(3m)
@@ -46,6 +73,40 @@ fn grain_at(tab: BrowserTab, at: Vec2) -> Int {
 test "rough grass is drawn as separate blades" {
   set_time_limit(3m)
   expect grain_at(open_marsh(), vec2(30, 76)) > 5
+}
+
+test "geese are drawn where they stand, and only those that are watching have their necks up" {
+  set_time_limit(3m)
+  tab = open_marsh()
+  let_pass(tab, 3s)
+  geese = twin_world(3).geese()
+  watching = geese.filter(goose => goose.grazer.head.lift == 10)
+  grazing = geese.filter(goose => not goose.is_watching())
+
+  // In a flock, a few birds are partly hidden by others.
+  expect geese.count(goose => is_white(color_on(tab, goose, -0.1, 0.52))) > geese.size * 3 / 4
+  expect watching.count(goose => is_black(color_on(tab, goose, 0.53, 1.3))) > watching.size * 3 / 4
+  expect grazing.count(goose => is_black(color_on(tab, goose, 0.53, 1.3))) < grazing.size / 4
+}
+
+// A place that's mown all around, and has no goose near it.
+fn empty_lawn(world: World) -> Vec2 {
+  geese = world.geese()
+  corners = [vec2(-2, -2), vec2(2, -2), vec2(0, 0), vec2(-2, 2), vec2(2, 2)]
+  world.marsh.grassy.map(marsh.center_of)
+      .filter(at => corners.all(corner => world.marsh.leaf_at(at + corner) is 30..=400))
+      .first_where(at => geese.all(goose => (goose.at - at).length() > 4))
+    else panic("no lawn")
+}
+
+test "a smooth green lawn appears where a flock has been" {
+  set_time_limit(3m)
+  tab = open_marsh()
+  lawn = empty_lawn(twin_world(80))
+  expect not is_green(color_of(tab, lawn))
+
+  let_pass(tab, 80s)
+  expect is_green(color_of(tab, lawn)) and grain_at(tab, lawn) < 4
 }
 
 test "a browser with no GPU is told so" {

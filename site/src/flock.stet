@@ -26,7 +26,7 @@ pub fn Flock.new(count: Size, center: Vec2, edit rng: Rng) -> Flock {
 // Where a goose stands, from the middle of a flock that has just settled.
 fn place_in_flock(index: Size) -> Vec2 { direction(F32(index) * golden_angle) * radius_of(index) }
 
-fn radius_of(count: Size) -> F32 { sqrt(F32(count) + 0.5) * 1.32 }
+fn radius_of(count: Size) -> F32 { sqrt(F32(count) + 0.5) * 1.5 }
 
 pub fn Flock.radius(self) -> F32 { radius_of(@geese.size) }
 

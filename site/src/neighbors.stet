@@ -4,9 +4,9 @@ import shading { Vec2 }
 import ./vigilance { Cover, side_count }
 
 // A neighbor covers a side if it's this near.
-const cover_range = 5.6
+const cover_range = 6.2
 
-pub const elbow_room = 2.7
+pub const elbow_room = 3.1
 
 // All that one goose can tell about another.
 pub data Sighting { at: Vec2 }

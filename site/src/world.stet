@@ -16,7 +16,7 @@ pub type World {
 
 pub fn World.new(seed: Int) -> World {
   var rng = random.new(seed)
-  flocks = [Flock.new(110, vec2(52, 42), edit rng), Flock.new(60, vec2(94, 56), edit rng)]
+  flocks = [Flock.new(90, vec2(52, 42), edit rng), Flock.new(50, vec2(94, 56), edit rng)]
   World { marsh: Marsh.new(), flocks, rng }
 }
 

@@ -56,7 +56,7 @@ test "most geese at the edge get a turn in the middle" {
 test "a flock mows a lawn where it stands, and leaves the far corner rough" {
   set_time_limit(2m)
   var world = World.new(1)
-  run_for(edit world, 30)
+  run_for(edit world, 40)
 
   // Geese leave the toughest tufts for last, so a young lawn isn't all short.
   expect percent_lawn_around(world, vec2(52, 42)) > 75

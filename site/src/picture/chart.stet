@@ -18,8 +18,12 @@ pub fn render(edit frame: Frame, marsh: Marsh) -> Texture {
   })
 }
 
-// This is 0.0 on a lawn and 1.0 in rank grass. The noise hides the patches' square corners.
-pub fn roughness(chart: Texture, at: Vec2) -> F32 {
+// Each of these runs from 0.0 to 1.0. As grass grows from stubble, it's first lush and then rough.
+pub data Turf { lushness: F32, roughness: F32 }
+
+// The noise hides the patches' square corners.
+pub fn turf_at(chart: Texture, at: Vec2) -> Turf {
   ragged = at + vec2(noise(at * 1.3), noise(at * 1.3 + 40)) - 0.5
-  smoothstep(150, 800, chart.sample(ragged / vec2(width, depth)).r)
+  leaf = chart.sample(ragged / vec2(width, depth)).r
+  Turf { lushness: smoothstep(40, 380, leaf), roughness: smoothstep(380, 900, leaf) }
 }

@@ -2,14 +2,14 @@
 import graphics { Texture }
 import shading { Rgb, Vec2, abs, noise, rgb, sin, smoothstep, vec2 }
 import ../terrain
-import ./chart
+import ./chart { Turf }
 import ./light { Light }
 import ./view { View, coverage, horizon_y }
 
 pub fn color_at(place: Vec2, grass: Texture, view: View, light: Light) -> Rgb {
   at = view.ground_at(place)
   dryness = terrain.dryness(at)
-  turf = with_sea_wall(turf_color(at, chart.roughness(grass, at), light), at)
+  turf = with_sea_wall(turf_color(at, chart.turf_at(grass, at), light), at)
   land = mud_color(dryness).mix(turf, coverage(terrain.mud_width - dryness, view.pixel * 2))
   tide = sin(light.time * 0.11) * 0.22
   wetness = coverage(dryness - tide, view.pixel * 1.5)
@@ -18,11 +18,16 @@ pub fn color_at(place: Vec2, grass: Texture, view: View, light: Light) -> Rgb {
 }
 
 // A lawn has a nap, like velvet, which shines where the wind brushes it.
-fn turf_color(at: Vec2, roughness: F32, light: Light) -> Rgb {
+fn turf_color(at: Vec2, turf: Turf, light: Light) -> Rgb {
   nap = noise(at * vec2(0.25, 0.4)) * 0.45 + noise(at * vec2(5, 4)) * 0.2 + light.gust(at) * 0.35
-  lawn = rgb(0.045, 0.2, 0.04).mix(rgb(0.15, 0.36, 0.055), nap)
+  lawn = lawn_color(turf) * rgb(0.5, 0.62, 0.9).mix(rgb(1.8, 1.45, 1.2), nap)
   thatch = rgb(0.15, 0.125, 0.04).mix(rgb(0.27, 0.2, 0.065), nap)
-  lawn.mix(thatch, roughness)
+  lawn.mix(thatch, turf.roughness)
+}
+
+// Stubble is pale, and deepens as it grows back.
+pub fn lawn_color(turf: Turf) -> Rgb {
+  rgb(0.19, 0.3, 0.06).mix(rgb(0.05, 0.19, 0.05), turf.lushness)
 }
 
 // Mud gleams where the tide has just left it, and is dark under the lip of the bank.

@@ -1,9 +1,11 @@
 // Draws the world from far to near.
 import browser
-import graphics { Frame }
+import gpu
+import graphics { Frame, RenderPass }
 import shading { black }
 import ../world { World }
 import ./chart
+import ./goose_figure { GooseFigure }
 import ./ground
 import ./light { Light }
 import ./sky
@@ -26,5 +28,22 @@ pub fn draw(canvas: HTMLCanvasElement, world: World, view: View) {
     })
 
     tufts.draw(edit pass, grass, view, light)
+    draw_geese(edit pass, world, view, light)
   })
+}
+
+fn draw_geese(edit pass: RenderPass, world: World, view: View, light: Light) {
+  geese = gpu.Buffer.of(world.geese().map(GooseFigure.of).sorted_by(goose => goose.at.y))
+  pass.draw_quads(
+    geese,
+    :alpha,
+    goose => goose.shadow_quad(view),
+    (pixel, goose) => goose.shadow_at(pixel.uv),
+  )
+  pass.draw_quads(
+    geese,
+    :premultiplied,
+    goose => goose.quad(view),
+    (pixel, goose) => goose.color_at(pixel.position_2d(), view, light),
+  )
 }

@@ -50,7 +50,8 @@ fn corner_of(
 
   luck = random(tuft * 4 + 3)
   on_wall = smoothstep(-1, 2, at.y - terrain.depth) * smoothstep(7, 4, at.y - terrain.footpath_y)
-  roughness = mix(chart.roughness(grass, at), 0.5, on_wall)
+  turf = chart.turf_at(grass, at)
+  roughness = mix(turf.roughness, 0.58, on_wall)
 
   // Rank grass gathers into tussocks, and runs to seed there and along the water.
   tussock = smoothstep(0.45, 0.85, noise(at * 0.42) + smoothstep(3, 1, dryness) * 0.2)
@@ -60,10 +61,9 @@ fn corner_of(
 
   offset = vec2((F32(corner % 2) * 2 - 1) * half_width, F32(corner / 2))
   place = view.project(at) + vec2(offset.x + lean * offset.y, -height * offset.y)
-  lit = light.falling_on(at)
-  foot =
-    rgb(0.07, 0.24, 0.04).mix(rgb(0.12, 0.1, 0.03), roughness) * (1 - tussock * roughness * 0.4)
-  tip = tip_color(at, roughness) * (0.8 + luck * 0.3 * roughness + gust * 0.3)
+  (green, lit) = (ground.lawn_color(turf), light.falling_on(at))
+  foot = green.mix(rgb(0.12, 0.1, 0.03), roughness) * (1 - tussock * roughness * 0.4)
+  tip = tip_color(at, green, roughness) * (0.8 + luck * 0.3 * roughness + gust * 0.3)
   (
     view.camera.project(place),
     Corner {
@@ -75,12 +75,12 @@ fn corner_of(
   )
 }
 
-fn tip_color(at: Vec2, roughness: F32) -> Rgb {
+fn tip_color(at: Vec2, green: Rgb, roughness: F32) -> Rgb {
   straw =
     rgb(0.68, 0.5, 0.2).mix(rgb(0.5, 0.24, 0.08), smoothstep(0.4, 0.85, noise(at * 0.11 + 20)))
-  rgb(0.17, 0.42, 0.06)
-    .mix(rgb(0.33, 0.42, 0.08), smoothstep(0.1, 0.55, roughness))
-    .mix(straw, smoothstep(0.5, 0.95, roughness))
+  (green * 1.6)
+    .mix(rgb(0.3, 0.37, 0.09), smoothstep(0.1, 0.55, roughness))
+    .mix(straw, smoothstep(0.45, 1, roughness))
 }
 
 // The blades fan out from the foot and taper, and the tallest end in plumes of seed.

@@ -1,0 +1,88 @@
+// A barnacle goose, seen from the side. In a figure, x runs toward the bill and y up from the feet.
+import shading { Quad, Rgb, Rgba, Vec2, abs, black, direction, fract, rgb, sin, smoothstep, vec2 }
+import ../goose { Goose }
+import ./light { Light }
+import ./pose { Pose }
+import ./shapes { Paint, ellipse, limb }
+import ./view { View }
+
+const soot = rgb(0.008, 0.009, 0.014)
+const cream = rgb(0.95, 0.9, 0.78)
+const snow = rgb(0.85, 0.86, 0.86)
+const slate = rgb(0.2, 0.24, 0.31)
+
+pub data GooseFigure { at: Vec2, facing: F32, pose: Pose, step: F32 }
+
+pub fn GooseFigure.of(goose: Goose) -> GooseFigure {
+  GooseFigure {
+    at: goose.at,
+    facing: goose.facing,
+    pose: Pose.of(goose),
+    step: sin(goose.stride * 7),
+  }
+}
+
+pub fn GooseFigure.quad(self, view: View) -> Quad {
+  Quad.square(view.project(@at, altitude: 1), 1.85)
+}
+
+pub fn GooseFigure.color_at(self, place: Vec2, view: View, light: Light) -> Rgba {
+  at = (place - view.project(@at)) * vec2(@facing, -1)
+  var paint = Paint { size: view.pixel }
+  @paint_legs(edit paint, at)
+  @paint_body(edit paint, at)
+  @paint_neck_and_head(edit paint, at)
+  paint.lit_by(light.falling_on(@at))
+}
+
+fn GooseFigure.paint_legs(self, edit paint: Paint, at: Vec2) {
+  for leg in 0..2 {
+    foot = vec2(@step * (F32(leg) - 0.5) * 0.44, 0.03)
+    shin = limb(at, vec2(foot.x * 0.3, 0.45), foot, 0.04, 0.03)
+    paint.add(min(shin, limb(at, foot, foot + vec2(0.16, 0), 0.03, 0.025)), soot)
+  }
+}
+
+fn GooseFigure.paint_body(self, edit paint: Paint, place: Vec2) {
+  at = (place - vec2(0, 0.72)).rotate(direction(@step * 0.03 - @pose.pitch))
+  rump = limb(at, vec2(-0.3, 0), vec2(-0.85, 0.1), 0.31, 0.08)
+  trunk = min(ellipse(at, Vec2.zero(), vec2(0.7, 0.37)), rump)
+  breast = max(trunk, 0.36 - at.x - at.y * 0.15)
+  tail = limb(at, vec2(-0.8, 0.11), vec2(-1.08, 0.15), 0.09, 0.025)
+  folded_wing = limb(at, vec2(0.08, 0.15), vec2(-0.86, 0.24), 0.25, 0.035)
+  paint.add(tail, soot)
+  paint.add(trunk, snow * (0.62 + smoothstep(-0.4, -0.1, at.y) * 0.38))
+  paint.add(breast - 0.01, soot)
+  paint.add(folded_wing, plumage(at, paint.size))
+}
+
+// Each row of feathers darkens toward a pale tip. From afar the rows would shimmer, so they blur.
+fn plumage(at: Vec2, pixel: F32) -> Rgb {
+  row = fract((-at.x + (at.y - 0.2).powi(2) * 2) * 5.5)
+  slate
+    .mix(soot, smoothstep(0.35, 0.7, row))
+    .mix(snow, smoothstep(0.14, 0.02, abs(row - 0.85)))
+    .mix(slate, smoothstep(0.02, 0.12, pixel))
+    .mix(soot, smoothstep(-0.55, -0.75, at.x))
+}
+
+fn GooseFigure.paint_neck_and_head(self, edit paint: Paint, at: Vec2) {
+  shoulder = vec2(0.48, 0.76 + @pose.pitch * 0.5)
+  neck =
+    min(limb(at, shoulder, @pose.nape, 0.22, 0.125), limb(at, @pose.nape, @pose.head, 0.125, 0.12))
+  face = (at - @pose.head).rotate(direction(-@pose.bill_angle))
+  skull = ellipse(face, vec2(0.03, 0), vec2(0.24, 0.18))
+  bill = limb(face, vec2(0.22, -0.02), vec2(0.39, -0.04), 0.07, 0.025)
+  eye_stripe = limb(face, vec2(0.1, 0.03), vec2(0.25, 0), 0.03, 0.014)
+  paint.add(min(neck, min(skull, bill)), soot)
+  paint.add(ellipse(face, vec2(0.08, -0.025), vec2(0.175, 0.145)), cream)
+  paint.add(eye_stripe, soot, opacity: smoothstep(0.1, 0.03, paint.size))
+}
+
+pub fn GooseFigure.shadow_quad(self, view: View) -> Quad {
+  Quad.rectangle(view.project(@at), vec2(2.5, 0.8), 0)
+}
+
+pub fn GooseFigure.shadow_at(self, uv: Vec2) -> Rgba {
+  black.with_alpha(smoothstep(0.5, 0.15, (uv - 0.5).length()) * 0.5)
+}
