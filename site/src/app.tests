@@ -1,9 +1,10 @@
 // These tests open the page on a GPU, and look at what it draws.
-import shading { Vec2 }
+import shading { Vec2, vec2 }
 import test_tabs { BrowserTab, TestColor, css, open_blank_tab, open_tab, wait }
 
 import ./goose { Goose }
 import ./marsh
+import ./world { World }
 
 with test_tabs
 
@@ -46,7 +47,7 @@ fn is_white(color: TestColor) -> Bool { min(color.r, color.b) > 170 }
 // The page's world, this many seconds after `open_marsh`. It says where to look for things.
 fn twin_world(seconds: Int) -> World {
   var world = World.new(1)
-  for _ in 0..12 + seconds * 60 { world.step() }
+  for _ in 0..24 + seconds * 60 { world.step() }
   world
 }
 
@@ -107,6 +108,46 @@ test "a smooth green lawn appears where a flock has been" {
 
   let_pass(tab, 80s)
   expect is_green(color_of(tab, lawn)) and grain_at(tab, lawn) < 4
+}
+
+fn point_to(tab: BrowserTab, at: Vec2) {
+  (x, y) = on_screen(at)
+  tab.point_at(css("#marsh"), x, y)
+}
+
+fn draw_route(tab: BrowserTab, places: [Vec2]) {
+  point_to(tab, places[0])
+  tab.pointer_down()
+  for at in places { point_to(tab, at) }
+  tab.pointer_up()
+}
+
+fn shows_walker(tab: BrowserTab, at: Vec2) -> Bool {
+  coat = color_of(tab, at, altitude: 2)
+  coat.r > 2 * coat.g and coat.r > 120
+}
+
+test "the walker goes where the viewer taps, and steps aside for an arrow key" {
+  set_time_limit(3m)
+  tab = open_marsh()
+  expect shows_walker(tab, vec2(42, 85)) and not shows_walker(tab, vec2(25, 75))
+
+  draw_route(tab, [vec2(25, 75)])
+  let_pass(tab, 5s)
+  expect shows_walker(tab, vec2(25, 75))
+
+  tab.press("left")
+  let_pass(tab, 1s)
+  expect shows_walker(tab, vec2(21, 75))
+}
+
+test "a route that's dragged out is dotted on the marsh, and the walker comes back along it" {
+  set_time_limit(3m)
+  tab = open_marsh()
+  draw_route(tab, [vec2(41, 75), vec2(31, 75), vec2(21, 75)])
+  let_pass(tab, 9s)
+  expect is_white(color_of(tab, vec2(31, 75))) and is_white(color_of(tab, vec2(21, 75)))
+  expect shows_walker(tab, vec2(36, 75))
 }
 
 test "a browser with no GPU is told so" {

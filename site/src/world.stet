@@ -6,10 +6,12 @@ import ./goose { Goose }
 import ./marsh { Marsh }
 import ./neighbors { Sighting }
 import ./vigilance { tick_seconds }
+import ./walker { Walker }
 
 pub type World {
   pub readonly marsh: Marsh,
   pub readonly flocks: List<Flock>,
+  pub walker: Walker = Walker.new(),
   rng: Rng,
   tick: Size = 0,
 }
@@ -27,6 +29,7 @@ pub fn World.geese(self) -> List<Goose> { @flocks.flat_map(flock => flock.geese)
 pub fn World.step(edit self) {
   @tick += 1
   @marsh.grow(@tick)
+  @walker.step()
 
   // Every goose sees the others as they were before any of them moved.
   sightings = @geese().map(goose => Sighting { at: goose.at })

@@ -25,5 +25,5 @@ pub data Turf { lushness: F32, roughness: F32 }
 pub fn turf_at(chart: Texture, at: Vec2) -> Turf {
   ragged = at + vec2(noise(at * 1.3), noise(at * 1.3 + 40)) - 0.5
   leaf = chart.sample(ragged / vec2(width, depth)).r
-  Turf { lushness: smoothstep(40, 380, leaf), roughness: smoothstep(380, 900, leaf) }
+  Turf { lushness: smoothstep(40, 380, leaf), roughness: smoothstep(350, 800, leaf) }
 }

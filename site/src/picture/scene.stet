@@ -11,6 +11,7 @@ import ./light { Light }
 import ./sky
 import ./tufts
 import ./view { View, horizon_y }
+import ./walker_figure
 
 pub fn draw(canvas: HTMLCanvasElement, world: World, view: View) {
   var frame = Frame.new(canvas)
@@ -28,6 +29,8 @@ pub fn draw(canvas: HTMLCanvasElement, world: World, view: View) {
     })
 
     tufts.draw(edit pass, grass, view, light)
+    walker_figure.draw_route(edit pass, world.walker, view)
+    walker_figure.draw(edit pass, world.walker, view, light)
     draw_geese(edit pass, world, view, light)
   })
 }

@@ -1,0 +1,92 @@
+// Runs the world: it steps it 60 times a second, draws each frame, and passes on the viewer's
+// input.
+import browser
+import gpu
+import graphics
+import shading { Vec2, mix, vec2 }
+import ./picture/scene
+import ./picture/view { View }
+import ./vigilance { ticks_per_second }
+import ./world { World }
+
+// Nothing in the world lives on the GPU, so losing the GPU doesn't lose the winter.
+var world = World.new(1)
+var screen: HTMLCanvasElement? = none
+pub var has_gpu: Bool? = none
+
+// A narrow window follows the walker, except while a route is being drawn on it.
+var focus_x: F32 = 50
+var is_pressed = false
+
+pub fn show_on(canvas: HTMLCanvasElement) { @screen = canvas }
+
+// A browser may take its GPU away, as after a long sleep, and then have none for a while.
+task find_gpu {
+  loop {
+    @has_gpu = await gpu.start()
+    if @has_gpu == true {
+      await gpu.lost()
+      @has_gpu = none
+    }
+
+    await sleep(2s)
+  }
+}
+
+task animate {
+  run while @has_gpu == true and @screen is some(canvas)
+
+  var last_frame = await Window.next_frame(), ticks_due = 0.25
+  loop {
+    now = await Window.next_frame()
+
+    // A hidden tab gets no frames, so the gap is limited.
+    seconds = min(now - last_frame, 250.0) / 1000.0
+    last_frame = now
+    ticks_due += seconds * ticks_per_second
+    while ticks_due >= 1 {
+      @world.step()
+      ticks_due -= 1
+    }
+
+    if not @is_pressed { @focus_x = mix(@focus_x, @world.walker.at.x, F32(seconds)) }
+    draw(canvas)
+  }
+}
+
+fn draw(canvas: HTMLCanvasElement) {
+  graphics.resize_to_display(canvas)
+  scene.draw(canvas, @world, View.of_marsh(vec2(F32(canvas.width), F32(canvas.height)), @focus_x))
+}
+
+// ## Input
+
+fn ground_under(event: PointerEvent) -> Vec2 {
+  pixels = vec2(F32(event.width), F32(event.height)).max(vec2(1, 1))
+  view = View.of_marsh(pixels, @focus_x)
+  view.ground_at(view.camera.top_left + vec2(F32(event.x), F32(event.y)) * view.pixel)
+}
+
+pub fn press(event: PointerEvent) {
+  @is_pressed = true
+  @world.walker.begin_route(ground_under(event))
+}
+
+pub fn drag(event: PointerEvent) { @world.walker.extend_route(ground_under(event)) }
+
+pub fn release() {
+  @is_pressed = false
+  @world.walker.end_route()
+}
+
+table way_for(key: Str) -> Vec2? {
+  "ArrowLeft"  => vec2(-1, 0)
+  "ArrowRight" => vec2(1, 0)
+  "ArrowUp"    => vec2(0, -1)
+  "ArrowDown"  => vec2(0, 1)
+  else         => none
+}
+
+pub fn press_key(key: Str) {
+  if way_for(key) is some(way) { @world.walker.go_to(@world.walker.at + way * 4) }
+}

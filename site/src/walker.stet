@@ -1,0 +1,71 @@
+// The viewer, who strolls to and fro along a route. A route of one place is somewhere to stand.
+import shading { Vec2, clamp, sign, vec2 }
+import ./terrain { footpath_y }
+import ./vigilance { tick_seconds }
+
+const strolling_speed = 5
+const wading_speed = 2.5
+const route_spacing = 2.5
+
+// The walker is heading for `route[next]`. `stride` is how far they've walked, in paces.
+pub type Walker {
+  pub readonly at: Vec2,
+  pub readonly route: List<Vec2>,
+  pub readonly facing: F32 = 1,
+  pub readonly stride: F32 = 0,
+  pub readonly is_walking: Bool = false,
+  next: Size = 0,
+  is_returning: Bool = false,
+  is_route_open: Bool = false,
+}
+  claim @next < @route.size
+
+// Until they're told otherwise, the walker keeps to the sea wall.
+pub fn Walker.new() -> Walker {
+  Walker { at: vec2(40, footpath_y), route: [vec2(105, footpath_y), vec2(15, footpath_y)] }
+}
+
+fn within_bounds(at: Vec2) -> Vec2 {
+  vec2(clamp(at.x, 1, terrain.width - 1), clamp(at.y, 4, footpath_y))
+}
+
+pub fn Walker.begin_route(edit self, at: Vec2) {
+  (@next, @route) = (0, [within_bounds(at)])
+  (@is_returning, @is_route_open) = (false, true)
+}
+
+// Does nothing unless a route has been begun, and hasn't been ended.
+pub fn Walker.extend_route(edit self, at: Vec2) {
+  place = within_bounds(at)
+  if @is_route_open and (place - @route[@route.size - 1]).length() >= route_spacing {
+    @route.push(place)
+  }
+}
+
+pub fn Walker.end_route(edit self) { @is_route_open = false }
+
+pub fn Walker.go_to(edit self, at: Vec2) {
+  @begin_route(at)
+  @end_route()
+}
+
+pub fn Walker.is_wading(self) -> Bool { terrain.dryness(@at) < 0 }
+
+pub fn Walker.step(edit self) {
+  way = @route[@next] - @at
+  speed: F32 = if @is_wading() { wading_speed } else { strolling_speed }
+  distance = min(way.length(), speed * tick_seconds)
+  @at += way.normalize_or_zero() * distance
+  @stride += distance
+  @is_walking = distance > 0.0001
+  if way.x.abs() > 0.5 { @facing = sign(way.x) }
+  if distance == way.length() { @aim_for_next_place() }
+}
+
+// At the end of a route that's still being drawn, the walker waits for more.
+fn Walker.aim_for_next_place(edit self) {
+  is_at_end = @next == @route.size - 1
+  if is_at_end and not @is_route_open { @is_returning = true }
+  if @next == 0 { @is_returning = false }
+  if @is_returning { @next -= 1 } else if not is_at_end { @next += 1 }
+}

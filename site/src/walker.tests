@@ -1,0 +1,37 @@
+fn walk_for(edit walker: Walker, seconds: Int) {
+  for _ in 0..seconds * 60 { walker.step() }
+}
+
+fn is_near(walker: Walker, x: F32, y: F32) -> Bool { (walker.at - vec2(x, y)).length() < 0.5 }
+
+test "the walker goes to a place, and stands there" {
+  var walker = Walker.new()
+  walker.go_to(vec2(40, 65))
+  walker.extend_route(vec2(90, 65))
+  walk_for(edit walker, 2)
+  expect is_near(walker, 40, 75) and walker.is_walking
+
+  walk_for(edit walker, 10)
+  expect is_near(walker, 40, 65) and not walker.is_walking
+}
+
+test "the walker waits at the end of a route until it's finished, and then paces it" {
+  var walker = Walker.new()
+  walker.begin_route(vec2(40, 75))
+  walker.extend_route(vec2(60, 75))
+  walk_for(edit walker, 9)
+  expect is_near(walker, 60, 75)
+
+  walker.end_route()
+  walk_for(edit walker, 4)
+  expect is_near(walker, 40, 75)
+  walk_for(edit walker, 4)
+  expect is_near(walker, 60, 75)
+}
+
+test "a walker who is sent into the sky stops at the shore" {
+  var walker = Walker.new()
+  walker.go_to(vec2(-500, -60))
+  walk_for(edit walker, 30)
+  expect is_near(walker, 1, 4)
+}
