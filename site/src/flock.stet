@@ -7,6 +7,7 @@ import ./marsh { Marsh }
 import ./neighbors { Sighting }
 import ./terrain
 import ./vigilance { ticks_per_second }
+import ./walker { Walker }
 
 // Turning by this much each time spreads points evenly over a disc.
 const golden_angle = 2.39996
@@ -36,12 +37,18 @@ pub fn Flock.center(self) -> Vec2 {
   sum / F32(@geese.size)
 }
 
-pub fn Flock.step(edit self, edit marsh: Marsh, sightings: [Sighting], edit rng: Rng) {
+pub fn Flock.step(
+  edit self,
+  edit marsh: Marsh,
+  sightings: [Sighting],
+  walker: Walker,
+  edit rng: Rng,
+) {
   @ticks += 1
   if @ticks % ticks_per_second == 0 { @steer(marsh) }
   company = Company { center: @center(), radius: @radius(), drift: @heading * @pace }
   for edit goose in @geese {
-    goose.keep_watch(sightings, edit rng)
+    goose.keep_watch(sightings, walker, edit rng)
     goose.graze(edit marsh, company, edit rng)
   }
 }

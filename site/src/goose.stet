@@ -1,14 +1,15 @@
 // One goose on the ground: how it watches, eats and walks.
 import math { tau }
 import random { Rng }
-import shading { Vec2, direction, sign }
+import shading { Vec2, direction, sign, smoothstep }
+import ./alarm { ticks_per_look }
 import ./grazing { Grazer }
 import ./marsh { Marsh, patch_at }
 import ./neighbors { Neighbors, Sighting }
 import ./terrain
 import ./vigilance { Head, tick_seconds, ticks_per_second }
+import ./walker { Walker }
 
-const ticks_per_look = 6
 pub const ticks_per_bite = 20
 const ticks_per_choice = 40
 
@@ -20,6 +21,7 @@ const reach = 1.3
 
 // Speeds are in paces a second.
 const grazing_speed = 0.5
+const retreating_speed = 2
 const pushing_speed = 2.6
 
 // `clock` counts ticks from a start of its own, so that the geese don't all act together.
@@ -33,6 +35,7 @@ pub data Goose {
   facing: F32,
   velocity: Vec2 = Vec2.zero(),
   toward_food: Vec2 = Vec2.zero(),
+  retreat: Vec2 = Vec2.zero(),
   neighbors: Neighbors = Neighbors {},
   push_left: Size = 0,
   stride: F32 = 0,
@@ -59,16 +62,35 @@ pub fn Goose.is_at_edge(self) -> Bool { @neighbors.cover <= edge_cover }
 // A goose can only push between its watches.
 pub fn Goose.is_pushing(self) -> Bool { @push_left > 0 and not @is_watching() }
 
-pub fn Goose.keep_watch(edit self, sightings: [Sighting], edit rng: Rng) {
+pub fn Goose.keep_watch(edit self, sightings: [Sighting], walker: Walker, edit rng: Rng) {
   @clock += 1
-  if @clock % ticks_per_look == 0 { @neighbors = Neighbors.around(@at, sightings) }
+  if @clock % ticks_per_look == 0 { @look_around(sightings, walker) }
   @grazer.head.tick(@neighbors.cover, rng.between(2 * ticks_per_second, 6 * ticks_per_second))
+}
+
+fn Goose.look_around(edit self, sightings: [Sighting], walker: Walker) {
+  @neighbors = Neighbors.around(@at, sightings)
+  distance = @distance_to(walker)
+  strength = max(@neighbors.call, alarm.from_walker(distance, @is_watching()))
+  if alarm.is_startling(strength, @grazer.head.last_fright) {
+    @grazer.head.startle(@neighbors.cover, strength)
+  }
+
+  @retreat = (@at - walker.at).normalize_or_zero() * smoothstep(22, 10, distance) * retreating_speed
+}
+
+pub fn Goose.distance_to(self, walker: Walker) -> F32 {
+  alarm.seeming_distance((walker.at - @at).length(), walker.is_walking)
+}
+
+pub fn Goose.sighting(self) -> Sighting {
+  Sighting { at: @at, call: alarm.call_after(@grazer.head.last_fright) }
 }
 
 pub fn Goose.graze(edit self, edit marsh: Marsh, company: Company, edit rng: Rng) {
   if @clock % ticks_per_choice == 0 { @toward_food = @way_to_food(marsh, 2, edit rng) / 2 }
   @mind_the_edge(company, edit rng)
-  @walk(@wanted_velocity(company))
+  @walk(@wanted_velocity(company) + @retreat)
   if @clock % ticks_per_bite == 0 and not @is_pushing() {
     mouthful = @at + @way_to_food(marsh, F32(rng.float()).sqrt() * reach, edit rng)
     @grazer.bite(edit marsh.sward, patch_at(mouthful))

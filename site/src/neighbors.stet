@@ -1,31 +1,33 @@
 // What one goose makes of the others around it.
 import math { tau }
 import shading { Vec2 }
-import ./vigilance { Cover, side_count }
+import ./vigilance { Cover, Fear, side_count }
 
 // A neighbor covers a side if it's this near.
 const cover_range = 6.2
 
+const calling_range = 4.6
 pub const elbow_room = 3.1
 
 // All that one goose can tell about another.
-pub data Sighting { at: Vec2 }
+pub data Sighting { at: Vec2, call: Fear = 0 }
 
-// `crowding` points away from the neighbors that are too close.
-pub data Neighbors { cover: Cover = 0, crowding: Vec2 = Vec2.zero() }
+// `crowding` points away from the neighbors that are too close, and `call` is their loudest alarm.
+pub data Neighbors { cover: Cover = 0, crowding: Vec2 = Vec2.zero(), call: Fear = 0 }
 
 // The sightings may include the goose itself.
 pub fn Neighbors.around(at: Vec2, sightings: [Sighting]) -> Neighbors {
-  var is_covered = [false; side_count], crowding = Vec2.zero()
+  var is_covered = [false; side_count], crowding = Vec2.zero(), call: Fear = 0
   for other in sightings {
     offset = other.at - at
     if not (0 < offset.length_squared() < cover_range * cover_range) { continue }
     distance = offset.length()
     is_covered[side_of(offset)] = true
     crowding -= offset / distance * max(1 - distance / elbow_room, 0)
+    if distance < calling_range { call = max(call, other.call) }
   }
 
-  Neighbors { cover: is_covered.count(side => side), crowding }
+  Neighbors { cover: is_covered.count(side => side), crowding, call }
 }
 
 fn side_of(offset: Vec2) -> Int {

@@ -4,7 +4,6 @@ import shading { vec2 }
 import ./flock { Flock }
 import ./goose { Goose }
 import ./marsh { Marsh }
-import ./neighbors { Sighting }
 import ./vigilance { tick_seconds }
 import ./walker { Walker }
 
@@ -32,6 +31,6 @@ pub fn World.step(edit self) {
   @walker.step()
 
   // Every goose sees the others as they were before any of them moved.
-  sightings = @geese().map(goose => Sighting { at: goose.at })
-  for edit flock in @flocks { flock.step(edit @marsh, sightings, edit @rng) }
+  sightings = @flocks.flat_map(flock => flock.geese.map(goose => goose.sighting()))
+  for edit flock in @flocks { flock.step(edit @marsh, sightings, @walker, edit @rng) }
 }

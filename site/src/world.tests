@@ -1,6 +1,13 @@
 import shading { Vec2 }
 import ./vigilance { ticks_per_second }
 
+// The walker goes off to stand in a corner.
+fn quiet_world(seed: Int) -> World {
+  var world = World.new(seed)
+  world.walker.go_to(vec2(1, 85))
+  world
+}
+
 fn run_for(edit world: World, seconds: Int) {
   for _ in 0..seconds * ticks_per_second { world.step() }
 }
@@ -31,7 +38,7 @@ fn edge_and_middle(edit world: World, seconds: Int) -> (Tally, Tally) {
 
 test "geese at the edge watch more and eat less than those in the middle" {
   set_time_limit(2m)
-  var world = World.new(each(1, 2))
+  var world = quiet_world(each(1, 2))
   (edge, middle) = edge_and_middle(edit world, 30)
   expect edge.watched / edge.ticks > 1.5 * middle.watched / middle.ticks
   expect edge.eaten / edge.ticks < 0.85 * middle.eaten / middle.ticks
@@ -39,7 +46,7 @@ test "geese at the edge watch more and eat less than those in the middle" {
 
 test "most geese at the edge get a turn in the middle" {
   set_time_limit(2m)
-  var world = World.new(1)
+  var world = quiet_world(1)
   run_for(edit world, 1)
   var waiting = world.geese().map(goose => goose.neighbors.cover <= 5)
   at_first = waiting.count(is_waiting => is_waiting)
@@ -55,10 +62,40 @@ test "most geese at the edge get a turn in the middle" {
 
 test "a flock mows a lawn where it stands, and leaves the far corner rough" {
   set_time_limit(2m)
-  var world = World.new(1)
+  var world = quiet_world(1)
   run_for(edit world, 40)
 
   // Geese leave the toughest tufts for last, so a young lawn isn't all short.
   expect percent_lawn_around(world, vec2(52, 42)) > 75
   expect percent_lawn_around(world, vec2(10, 74)) == 0
+}
+
+test "heads rise in a wave, from the walker's side of a flock to the far side" {
+  var world = World.new(1)
+  world.walker.go_to(vec2(52, 74))
+  var startled_at = List.filled(90, 0)
+  for tick in 1..8 * ticks_per_second {
+    world.step()
+    for index, goose in world.flocks[0].geese {
+      if startled_at[index] == 0 and goose.grazer.head.last_fright.strength > 0 {
+        expect goose.is_watching()
+        startled_at[index] = tick
+      }
+    }
+  }
+
+  in_order = List
+    .filled_by(90, k => (-world.flocks[0].geese[k].at.y, startled_at[k]))
+    .sorted_by(pair => pair.0)
+    .map(pair => pair.1)
+  expect in_order.all(tick => tick > 0)
+  (near, middle, far) =
+    (in_order[..30].sum() / 30, in_order[30..60].sum() / 30, in_order[60..].sum() / 30)
+  expect near + 15 < middle and middle + 15 < far
+}
+
+test "a walker who keeps their distance frightens nobody" {
+  var world = quiet_world(1)
+  run_for(edit world, 15)
+  expect world.geese().all(goose => goose.grazer.head.last_fright.strength == 0)
 }

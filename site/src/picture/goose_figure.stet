@@ -11,7 +11,10 @@ const cream = rgb(0.95, 0.9, 0.78)
 const snow = rgb(0.85, 0.86, 0.86)
 const slate = rgb(0.2, 0.24, 0.31)
 
-pub data GooseFigure { at: Vec2, facing: F32, pose: Pose, step: F32 }
+const ripple_ticks = 45
+
+// `ripple` runs from 0.0 to 1.0 just after a fright.
+pub data GooseFigure { at: Vec2, facing: F32, pose: Pose, step: F32, ripple: F32 }
 
 pub fn GooseFigure.of(goose: Goose) -> GooseFigure {
   GooseFigure {
@@ -19,6 +22,7 @@ pub fn GooseFigure.of(goose: Goose) -> GooseFigure {
     facing: goose.facing,
     pose: Pose.of(goose),
     step: sin(goose.stride * 7),
+    ripple: min(F32(goose.grazer.head.last_fright.age) / ripple_ticks, 1),
   }
 }
 
@@ -80,9 +84,13 @@ fn GooseFigure.paint_neck_and_head(self, edit paint: Paint, at: Vec2) {
 }
 
 pub fn GooseFigure.shadow_quad(self, view: View) -> Quad {
-  Quad.rectangle(view.project(@at), vec2(2.5, 0.8), 0)
+  Quad.rectangle(view.project(@at), vec2(5.6, 2.8), 0)
 }
 
+// A ring of light spreads out from the shadow of a goose that has just raised the alarm.
 pub fn GooseFigure.shadow_at(self, uv: Vec2) -> Rgba {
-  black.with_alpha(smoothstep(0.5, 0.15, (uv - 0.5).length()) * 0.5)
+  at = uv * 2 - 1
+  shadow = smoothstep(0.45, 0.12, (at * vec2(1, 1.5)).length()) * 0.5
+  ring = smoothstep(0.14, 0, abs(at.length() - 0.15 - @ripple * 0.7)) * (1 - @ripple)
+  black.with_alpha(shadow) + rgb(0.6, 0.55, 0.3).with_alpha(0.3) * ring
 }

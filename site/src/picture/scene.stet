@@ -39,7 +39,7 @@ fn draw_geese(edit pass: RenderPass, world: World, view: View, light: Light) {
   geese = gpu.Buffer.of(world.geese().map(GooseFigure.of).sorted_by(goose => goose.at.y))
   pass.draw_quads(
     geese,
-    :alpha,
+    :premultiplied,
     goose => goose.shadow_quad(view),
     (pixel, goose) => goose.shadow_at(pixel.uv),
   )
