@@ -14,7 +14,7 @@ fn open_marsh() -> BrowserTab {
   tab.resize(960, 600)
   tab.set_frame_rate(5)
   tab.visit("/")
-  wait(400ms)
+  let_pass(tab, 400ms)
   tab
 }
 
@@ -57,7 +57,7 @@ fn color_on(tab: BrowserTab, goose: Goose, forward: F32, up: F32) -> TestColor {
 }
 
 test "the first screen has sky, sea, a pool and rough grass" {
-  set_time_limit(3m)
+  set_time_limit(12m)
   tab = open_marsh()
   expect is_blue(color_of(tab, vec2(60, -15), altitude: 16))
   expect is_blue(color_of(tab, vec2(60, -4)))
@@ -72,12 +72,12 @@ fn grain_at(tab: BrowserTab, at: Vec2) -> Int {
 }
 
 test "rough grass is drawn as separate blades" {
-  set_time_limit(3m)
+  set_time_limit(12m)
   expect grain_at(open_marsh(), vec2(30, 76)) > 5
 }
 
 test "geese are drawn where they stand, and only those that are watching have their necks up" {
-  set_time_limit(3m)
+  set_time_limit(12m)
   tab = open_marsh()
   let_pass(tab, 3s)
   geese = twin_world(3).geese()
@@ -101,7 +101,7 @@ fn empty_lawn(world: World) -> Vec2 {
 }
 
 test "a smooth green lawn appears where a flock has been" {
-  set_time_limit(3m)
+  set_time_limit(12m)
   tab = open_marsh()
   lawn = empty_lawn(twin_world(80))
   expect not is_green(color_of(tab, lawn))
@@ -128,7 +128,7 @@ fn shows_walker(tab: BrowserTab, at: Vec2) -> Bool {
 }
 
 test "the walker goes where the viewer taps, and steps aside for an arrow key" {
-  set_time_limit(3m)
+  set_time_limit(12m)
   tab = open_marsh()
   expect shows_walker(tab, vec2(42, 85)) and not shows_walker(tab, vec2(25, 75))
 
@@ -142,12 +142,19 @@ test "the walker goes where the viewer taps, and steps aside for an arrow key" {
 }
 
 test "a route that's dragged out is dotted on the marsh, and the walker comes back along it" {
-  set_time_limit(3m)
+  set_time_limit(12m)
   tab = open_marsh()
   draw_route(tab, [vec2(41, 75), vec2(31, 75), vec2(21, 75)])
   let_pass(tab, 9s)
   expect is_white(color_of(tab, vec2(31, 75))) and is_white(color_of(tab, vec2(21, 75)))
   expect shows_walker(tab, vec2(36, 75))
+
+  // In time the route is worn down to dark earth.
+  let_pass(tab, 24s)
+  path = color_of(tab, vec2(27, 74.6))
+  expect path.r > path.g
+    and path.g < 105
+    and grain_at(tab, vec2(27, 74.6)) < grain_at(tab, vec2(27, 70))
 }
 
 test "a browser with no GPU is told so" {

@@ -1,11 +1,11 @@
 // A flock, which grazes its way across the marsh toward the best grass.
-import math { tau }
 import random { Rng }
 import shading { Vec2, direction, smoothstep, sqrt, vec2 }
 import ./goose { Company, Goose }
+import ./habits { Habits }
 import ./marsh { Marsh }
 import ./neighbors { Sighting }
-import ./terrain
+import ./sites
 import ./vigilance { ticks_per_second }
 import ./walker { Walker }
 
@@ -40,12 +40,13 @@ pub fn Flock.center(self) -> Vec2 {
 pub fn Flock.step(
   edit self,
   edit marsh: Marsh,
+  habits: Habits,
   sightings: [Sighting],
   walker: Walker,
   edit rng: Rng,
 ) {
   @ticks += 1
-  if @ticks % ticks_per_second == 0 { @steer(marsh) }
+  if @ticks % ticks_per_second == 0 { @steer(marsh, habits) }
   company = Company { center: @center(), radius: @radius(), drift: @heading * @pace }
   for edit goose in @geese {
     goose.keep_watch(sightings, walker, edit rng)
@@ -54,24 +55,12 @@ pub fn Flock.step(
 }
 
 // A flock lingers in long grass, and hurries on from grass that it has cropped.
-fn Flock.steer(edit self, marsh: Marsh) {
-  @heading = (@heading + @toward_better_grass(marsh)).normalize_or_zero()
+fn Flock.steer(edit self, marsh: Marsh, habits: Habits) {
+  pull = sites.toward_better(@center(), @radius(), marsh, habits)
+  @heading = (@heading + pull * 6).normalize_or_zero()
   @pace = 0.1 + smoothstep(520, 220, @leaf_underfoot(marsh)) * 1.5
 }
 
 fn Flock.leaf_underfoot(self, marsh: Marsh) -> F32 {
   F32(@geese.sum(goose => marsh.leaf_at(goose.at))) / F32(@geese.size)
-}
-
-// Tastes the grass all around the flock's rim.
-fn Flock.toward_better_grass(self, marsh: Marsh) -> Vec2 {
-  (center, radius) = (@center(), @radius())
-  var pull = Vec2.zero()
-  for k in 0..48 {
-    way = direction(F32(k) / 48 * tau)
-    at = center + way * radius
-    if terrain.keep_inside(at, 3) == at { pull += way * marsh.food_at(at) }
-  }
-
-  pull * 0.12
 }

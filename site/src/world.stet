@@ -3,6 +3,7 @@ import random { Rng }
 import shading { vec2 }
 import ./flock { Flock }
 import ./goose { Goose }
+import ./habits { Habits }
 import ./marsh { Marsh }
 import ./vigilance { tick_seconds }
 import ./walker { Walker }
@@ -11,6 +12,7 @@ pub type World {
   pub readonly marsh: Marsh,
   pub readonly flocks: List<Flock>,
   pub walker: Walker = Walker.new(),
+  pub readonly habits: Habits = Habits.new(),
   rng: Rng,
   tick: Size = 0,
 }
@@ -29,8 +31,11 @@ pub fn World.step(edit self) {
   @tick += 1
   @marsh.grow(@tick)
   @walker.step()
+  @habits.step(@walker, @tick)
 
   // Every goose sees the others as they were before any of them moved.
   sightings = @flocks.flat_map(flock => flock.geese.map(goose => goose.sighting()))
-  for edit flock in @flocks { flock.step(edit @marsh, sightings, @walker, edit @rng) }
+  for edit flock in @flocks {
+    flock.step(edit @marsh, @habits, sightings, @walker, edit @rng)
+  }
 }

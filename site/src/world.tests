@@ -50,14 +50,14 @@ test "most geese at the edge get a turn in the middle" {
   run_for(edit world, 1)
   var waiting = world.geese().map(goose => goose.neighbors.cover <= 5)
   at_first = waiting.count(is_waiting => is_waiting)
-  for _ in 0..30 {
+  for _ in 0..50 {
     run_for(edit world, 1)
     for index, goose in world.geese() {
       if goose.neighbors.cover == 8 { waiting[index] = false }
     }
   }
 
-  expect waiting.count(is_waiting => is_waiting) < at_first / 5
+  expect waiting.count(is_waiting => is_waiting) < at_first / 10
 }
 
 test "a flock mows a lawn where it stands, and leaves the far corner rough" {

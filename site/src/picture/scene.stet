@@ -16,7 +16,7 @@ import ./walker_figure
 pub fn draw(canvas: HTMLCanvasElement, world: World, view: View) {
   var frame = Frame.new(canvas)
   light = Light.new(world.seconds())
-  grass = chart.render(edit frame, world.marsh)
+  grass = chart.render(edit frame, world.marsh, world.habits)
   frame.render_to_screen(black, (edit pass) => {
     pass.camera = view.camera
     pass.fill(pixel => {

@@ -1,0 +1,38 @@
+// What the walker's comings and goings leave behind: a trodden line, and the geese's mistrust.
+import shading { Vec2, smoothstep }
+import ./marsh { center_of, patch_at, patch_count }
+import ./terrain
+import ./vigilance { ticks_per_second }
+import ./walker { Walker }
+
+const unease_range = 17
+
+// Each list has a number from 0.0 to 1.0 for every patch.
+pub type Habits { pub readonly unease: List<F32>, pub readonly wear: List<F32> }
+
+pub fn Habits.new() -> Habits {
+  Habits { unease: List.filled(patch_count, F32(0)), wear: List.filled(patch_count, F32(0)) }
+}
+
+pub fn Habits.unease_at(self, at: Vec2) -> F32 { @unease[patch_at(at)] }
+
+// One stroll is soon forgiven. It takes a habit to keep the geese away.
+pub fn Habits.step(edit self, walker: Walker, tick: Size) {
+  if walker.is_walking { deepen(edit @wear, walker.at, 2.4, 0.018) }
+  if tick % (ticks_per_second / 2) == 0 {
+    deepen(edit @unease, walker.at, unease_range, 0.035)
+    for edit unease in @unease { unease *= 0.9975 }
+  }
+}
+
+// Moves the marks around a place toward 1.0, by `share` of the way at most.
+fn deepen(edit marks: List<F32>, around: Vec2, radius: F32, share: F32) {
+  (first, last) = (patch_at(around - radius), patch_at(around + radius))
+  for row in first / terrain.width..=last / terrain.width {
+    for column in first % terrain.width..=last % terrain.width {
+      patch = row * terrain.width + column
+      nearness = smoothstep(radius, radius * 0.3, (center_of(patch) - around).length())
+      marks[patch] += (1 - marks[patch]) * nearness * share
+    }
+  }
+}

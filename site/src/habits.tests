@@ -1,0 +1,25 @@
+import shading { vec2 }
+
+fn pass(edit habits: Habits, edit walker: Walker, seconds: Int) {
+  for tick in 0..seconds * ticks_per_second {
+    walker.step()
+    habits.step(walker, tick)
+  }
+}
+
+test "unease builds up along a route with each stroll, and fades once it's given up" {
+  var habits = Habits.new(), walker = Walker.new()
+  walker.begin_route(vec2(40, 20))
+  walker.extend_route(vec2(40, 80))
+  walker.end_route()
+  pass(edit habits, edit walker, 12)
+  expect 0.1 < habits.unease_at(vec2(45, 50)) < 0.35
+
+  pass(edit habits, edit walker, 100)
+  expect habits.unease_at(vec2(45, 50)) > 0.7 and habits.unease_at(vec2(60, 50)) == 0
+  expect habits.wear[patch_at(vec2(40, 50))] > 0.9 and habits.wear[patch_at(vec2(45, 50))] == 0
+
+  walker.go_to(vec2(1, 85))
+  pass(edit habits, edit walker, 300)
+  expect habits.unease_at(vec2(45, 50)) < 0.25
+}
