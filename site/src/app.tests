@@ -93,9 +93,12 @@ test "geese are drawn where they stand, and only those that are watching have th
 // A place that's mown all around, and has no goose near it.
 fn empty_lawn(world: World) -> Vec2 {
   geese = world.geese()
-  corners = [vec2(-2, -2), vec2(2, -2), vec2(0, 0), vec2(-2, 2), vec2(2, 2)]
+  around = [
+    vec2(-2, -2), vec2(2, -2), vec2(0, 0), vec2(1, 0), vec2(2, 0), vec2(0, 2), vec2(1, 1),
+    vec2(-2, 2), vec2(2, 2),
+  ]
   world.marsh.grassy.map(marsh.center_of)
-      .filter(at => corners.all(corner => world.marsh.leaf_at(at + corner) is 30..=400))
+      .filter(at => around.all(step => world.marsh.leaf_at(at + step) is 30..=400))
       .first_where(at => geese.all(goose => (goose.at - at).length() > 4))
     else panic("no lawn")
 }
@@ -155,6 +158,19 @@ test "a route that's dragged out is dotted on the marsh, and the walker comes ba
   expect path.r > path.g
     and path.g < 105
     and grain_at(tab, vec2(27, 74.6)) < grain_at(tab, vec2(27, 70))
+}
+
+test "a flock that's put to flight is drawn in the air" {
+  set_time_limit(12m)
+  tab = open_marsh()
+  draw_route(tab, [vec2(52, 42)])
+  let_pass(tab, 9s)
+
+  var world = twin_world(0)
+  world.walker.go_to(vec2(52, 42))
+  for _ in 0..9 * 60 { world.step() }
+  fliers = world.geese().filter(goose => goose.altitude > 4)[..20]
+  expect fliers.count(goose => is_black(color_on(tab, goose, 0.6, goose.altitude + 0.76))) >= 15
 }
 
 test "a browser with no GPU is told so" {

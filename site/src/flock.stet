@@ -1,66 +1,136 @@
-// A flock, which grazes its way across the marsh toward the best grass.
+// A flock, which grazes its way across the marsh, and flies when it's frightened or can do better.
 import random { Rng }
-import shading { Vec2, direction, smoothstep, sqrt, vec2 }
+import shading { Vec2, smoothstep, sqrt, vec2 }
+import ./alarm
+import ./flight { Flight }
 import ./goose { Company, Goose }
 import ./habits { Habits }
 import ./marsh { Marsh }
 import ./neighbors { Sighting }
-import ./sites
+import ./sites { Site, point_in_disc }
 import ./vigilance { ticks_per_second }
 import ./walker { Walker }
 
-// Turning by this much each time spreads points evenly over a disc.
-const golden_angle = 2.39996
+// A flock stays this long before it thinks of moving, and then only for a site that's this much
+// better.
+const shortest_stay = 28 * ticks_per_second
+const worth_a_flight = 0.2
 
-// `heading` and `pace` say how the whole flock is walking.
+pub type Activity = grazing | flying(Flight)
+
+// `heading` and `pace` say how the whole flock is walking, and `ticks` how long it has been at its
+// activity. `flushes` counts the times that the walker has put it to flight.
 pub type Flock {
   pub readonly geese: List<Goose>,
+  pub readonly activity: Activity = :grazing,
+  pub readonly flushes: Int = 0,
   heading: Vec2 = vec2(1, 0),
   pace: F32 = 0,
+  flights: Size = 0,
   ticks: Size = 0,
 }
 
-pub fn Flock.new(count: Size, center: Vec2, edit rng: Rng) -> Flock {
-  Flock { geese: List.filled_by(count, k => Goose.new(center + place_in_flock(k), edit rng)) }
+// What a flock can see and remember. `rival` is where the other flock is, or is going.
+pub data Surroundings {
+  walker: read Walker,
+  habits: read Habits,
+  sightings: [Sighting],
+  rival: Vec2,
 }
 
-// Where a goose stands, from the middle of a flock that has just settled.
-fn place_in_flock(index: Size) -> Vec2 { direction(F32(index) * golden_angle) * radius_of(index) }
+pub fn Flock.new(count: Size, center: Vec2, edit rng: Rng) -> Flock {
+  Flock {
+    geese: List.filled_by(count, k => Goose.new(center + place_in_flock(k, count), edit rng)),
+  }
+}
 
-fn radius_of(count: Size) -> F32 { sqrt(F32(count) + 0.5) * 1.5 }
+fn radius_of(count: Size) -> F32 { sqrt(F32(count)) * 1.5 }
 
-pub fn Flock.radius(self) -> F32 { radius_of(@geese.size) }
+fn place_in_flock(index: Size, count: Size) -> Vec2 {
+  point_in_disc(index, count) * radius_of(count)
+}
 
-pub fn Flock.center(self) -> Vec2 {
+pub fn Flock.site(self) -> Site {
   var sum = Vec2.zero()
   for goose in @geese { sum += goose.at }
-  sum / F32(@geese.size)
+  Site { center: sum / F32(@geese.size), radius: radius_of(@geese.size) }
 }
 
-pub fn Flock.step(
-  edit self,
-  edit marsh: Marsh,
-  habits: Habits,
-  sightings: [Sighting],
-  walker: Walker,
-  edit rng: Rng,
-) {
+pub fn Flock.destination(self) -> Vec2 {
+  if @activity is :flying(flight) { flight.goal } else { @site().center }
+}
+
+pub fn Flock.step(edit self, edit marsh: Marsh, around: Surroundings, edit rng: Rng) {
   @ticks += 1
-  if @ticks % ticks_per_second == 0 { @steer(marsh, habits) }
-  company = Company { center: @center(), radius: @radius(), drift: @heading * @pace }
-  for edit goose in @geese {
-    goose.keep_watch(sightings, walker, edit rng)
-    goose.graze(edit marsh, company, edit rng)
+  for edit goose in @geese { goose.keep_watch(around.sightings, around.walker, edit rng) }
+  match @activity {
+    :grazing => {
+      @graze(edit marsh, around.habits, edit rng)
+      @think_of_leaving(marsh, around)
+    }
+    :flying(flight) => @fly(flight)
   }
+}
+
+fn Flock.begin(edit self, activity: Activity) { (@activity, @ticks) = (activity, 0) }
+
+// ## On the ground
+
+fn Flock.graze(edit self, edit marsh: Marsh, habits: Habits, edit rng: Rng) {
+  if @ticks % ticks_per_second == 1 { @steer(marsh, habits) }
+  site = @site()
+  company = Company { center: site.center, radius: site.radius, drift: @heading * @pace }
+  for edit goose in @geese { goose.graze(edit marsh, company, edit rng) }
 }
 
 // A flock lingers in long grass, and hurries on from grass that it has cropped.
 fn Flock.steer(edit self, marsh: Marsh, habits: Habits) {
-  pull = sites.toward_better(@center(), @radius(), marsh, habits)
-  @heading = (@heading + pull * 6).normalize_or_zero()
-  @pace = 0.1 + smoothstep(520, 220, @leaf_underfoot(marsh)) * 1.5
+  leaf_underfoot = F32(@geese.sum(goose => marsh.leaf_at(goose.at))) / F32(@geese.size)
+  @heading = (@heading + @site().toward_better(marsh, habits) * 4).normalize_or_zero()
+  @pace = 0.2 + smoothstep(560, 260, leaf_underfoot) * 1.7
 }
 
-fn Flock.leaf_underfoot(self, marsh: Marsh) -> F32 {
-  F32(@geese.sum(goose => marsh.leaf_at(goose.at))) / F32(@geese.size)
+fn Flock.think_of_leaving(edit self, marsh: Marsh, around: Surroundings) {
+  is_flushed = @geese.count(goose => goose.distance_to(around.walker) < alarm.flight_distance) >= 3
+  is_restless = @ticks >= shortest_stay and @ticks % (2 * ticks_per_second) == 0
+  if not (is_flushed or is_restless) { return }
+
+  here = @site()
+  there =
+    sites.best(here.radius, [around.walker.at, around.rival, here.center], marsh, around.habits)
+  if is_flushed {
+    @flushes += 1
+    for edit goose in @geese { goose.take_fright() }
+    @take_off(around.walker.at, here.center - around.walker.at, there.center)
+  } else if there.appeal(marsh, around.habits)
+      > here.appeal(marsh, around.habits) + worth_a_flight {
+    @take_off(there.center, there.center - here.center, there.center)
+  }
+}
+
+// ## In the air
+
+// The birds peel off one after another, beginning with those that are nearest to `first`.
+fn Flock.take_off(edit self, first: Vec2, heading: Vec2, goal: Vec2) {
+  site = @site()
+  nearest = (first - site.center).length() - site.radius
+  for edit goose in @geese {
+    goose.footing = :leaving((((goose.at - first).length() - nearest) * 1.6).to_int_clamped(0, 50))
+  }
+
+  @flights += 1
+  @begin(:flying(Flight.new(site.center, heading, goal)))
+}
+
+fn Flock.fly(edit self, take flight: Flight) {
+  flight.step()
+  count = @geese.size
+  for index, edit goose in @geese {
+    // The places change hands on each flight, so the same birds don't always land at the edge.
+    place = (index + @flights * 31) % count
+    goose.fly_to(flight.station(place, place_in_flock(place, count)))
+  }
+
+  @activity = :flying(flight)
+  if @geese.all(goose => goose.footing == :standing) { @begin(:grazing) }
 }

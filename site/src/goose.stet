@@ -1,16 +1,17 @@
-// One goose on the ground: how it watches, eats and walks.
+// One goose: how it watches, eats, walks and flies.
 import math { tau }
 import random { Rng }
 import shading { Vec2, direction, sign, smoothstep }
 import ./alarm { ticks_per_look }
+import ./flight { Station }
 import ./grazing { Grazer }
 import ./marsh { Marsh, patch_at }
 import ./neighbors { Neighbors, Sighting }
 import ./terrain
-import ./vigilance { Head, tick_seconds, ticks_per_second }
+import ./vigilance { Head, tick_seconds, ticks_per_second, worst_fright }
 import ./walker { Walker }
 
-pub const ticks_per_bite = 20
+pub const ticks_per_bite = 13
 const ticks_per_choice = 40
 
 // A goose with no more cover than this is at the edge of its flock.
@@ -20,9 +21,12 @@ const edge_cover = 6
 const reach = 1.3
 
 // Speeds are in paces a second.
-const grazing_speed = 0.5
+const grazing_speed = 0.4
 const retreating_speed = 2
 const pushing_speed = 2.6
+const flying_speed = 25
+
+pub type Footing = standing | leaving(in_ticks: Size) | airborne
 
 // `clock` counts ticks from a start of its own, so that the geese don't all act together.
 // `patience` runs down while the goose is at the edge, and then it pushes inward for `push_left`.
@@ -33,6 +37,8 @@ pub data Goose {
   clock: Size,
   patience: Int,
   facing: F32,
+  footing: Footing = :standing,
+  altitude: F32 = 0,
   velocity: Vec2 = Vec2.zero(),
   toward_food: Vec2 = Vec2.zero(),
   retreat: Vec2 = Vec2.zero(),
@@ -79,11 +85,15 @@ fn Goose.look_around(edit self, sightings: [Sighting], walker: Walker) {
   @retreat = (@at - walker.at).normalize_or_zero() * smoothstep(22, 10, distance) * retreating_speed
 }
 
+pub fn Goose.take_fright(edit self) { @grazer.head.startle(@neighbors.cover, worst_fright) }
+
 pub fn Goose.distance_to(self, walker: Walker) -> F32 {
   alarm.seeming_distance((walker.at - @at).length(), walker.is_walking)
 }
 
-pub fn Goose.sighting(self) -> Sighting {
+// A goose overhead is nobody's neighbor.
+pub fn Goose.sighting(self) -> Sighting? {
+  if @footing == :airborne { return none }
   Sighting { at: @at, call: alarm.call_after(@grazer.head.last_fright) }
 }
 
@@ -137,8 +147,27 @@ fn Goose.walk(edit self, wanted: Vec2) {
   @move()
 }
 
+pub fn Goose.fly_to(edit self, station: Station) {
+  match @footing {
+    :standing => return
+    :leaving(in_ticks) => @footing = if in_ticks == 0 { :airborne } else { :leaving(in_ticks - 1) }
+    :airborne => @keep_station(station)
+  }
+
+  // Its head stays up all the way, so it has a look around before it eats again.
+  @grazer.head.look_up(@neighbors.cover)
+}
+
+fn Goose.keep_station(edit self, station: Station) {
+  way = station.at - @at
+  @velocity = @velocity.mix(way.normalize_or_zero() * min(way.length() * 2.6, flying_speed), 0.08)
+  @altitude += (max(station.altitude, min(way.length() * 0.4, 2.5)) - @altitude) * 0.045
+  @move()
+  if station.altitude == 0 and @altitude < 0.3 { (@footing, @altitude) = (:standing, 0) }
+}
+
 // Moves by one tick's worth of its velocity. It takes more than a nudge to turn a goose around.
-pub fn Goose.move(edit self) {
+fn Goose.move(edit self) {
   @at += @velocity * tick_seconds
   @stride += @velocity.length() * tick_seconds
   if @velocity.x.abs() > 0.45 { @facing = sign(@velocity.x) }

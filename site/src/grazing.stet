@@ -11,7 +11,7 @@ const stubble_leaf = 160
 const tender_leaf = 450
 
 pub const best_bite = 32
-const toughest_bite = 16
+const toughest_bite = 20
 
 pub type Grass = Int where roots <= it <= roots + tallest_leaf
 pub type Leaf = Int where 0 <= it <= tallest_leaf

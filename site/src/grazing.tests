@@ -3,8 +3,8 @@ test bite_size {
   100  => 20
   160  => 32
   450  => 32
-  725  => 24
-  1000 => 16
+  725  => 26
+  1000 => 20
 }
 
 test "a goose that bites one patch for ever leaves its roots, and it grows back" {

@@ -49,9 +49,9 @@ pub fn Marsh.is_lawn(self, patch: Patch) -> Bool { @sward.leaf(patch) <= lawn_le
 
 // Cropped grass sprouts quickly, but in winter it's slow to go rank, so a lawn outlasts a visit.
 table growth_per_second(leaf: Leaf) -> Size {
-  0..=319   => 4
-  320..=399 => 2
-  else      => 1
+  0..=279   => 3
+  280..=799 => 1
+  else      => 0
 }
 
 // The patches take turns, so that each grows once a second and no tick has much to do.

@@ -10,7 +10,7 @@ test "a new marsh is mostly grass, and has no lawn" {
 
 test "grass grows on the land, and not in a pool" {
   var marsh = Marsh.new()
-  (land, pool) = (vec2(60, 40), vec2(66, 61))
+  (land, pool) = (vec2(12, 16), vec2(66, 61))
   before = marsh.leaf_at(land)
   for tick in 0..10 * ticks_per_second { marsh.grow(tick) }
   expect marsh.leaf_at(land) == before + 10

@@ -1,7 +1,7 @@
 // Everything that lives and changes. It knows nothing of the page or the GPU.
 import random { Rng }
 import shading { vec2 }
-import ./flock { Flock }
+import ./flock { Flock, Surroundings }
 import ./goose { Goose }
 import ./habits { Habits }
 import ./marsh { Marsh }
@@ -10,7 +10,7 @@ import ./walker { Walker }
 
 pub type World {
   pub readonly marsh: Marsh,
-  pub readonly flocks: List<Flock>,
+  pub readonly flocks: [Flock; 2],
   pub walker: Walker = Walker.new(),
   pub readonly habits: Habits = Habits.new(),
   rng: Rng,
@@ -34,8 +34,10 @@ pub fn World.step(edit self) {
   @habits.step(@walker, @tick)
 
   // Every goose sees the others as they were before any of them moved.
-  sightings = @flocks.flat_map(flock => flock.geese.map(goose => goose.sighting()))
-  for edit flock in @flocks {
-    flock.step(edit @marsh, @habits, sightings, @walker, edit @rng)
+  sightings = @flocks.flat_map(flock => flock.geese.filter_map(goose => goose.sighting()))
+  for index in 0..2 {
+    rival = @flocks[1 - index].destination()
+    around = Surroundings { walker: @walker, habits: @habits, sightings, rival }
+    @flocks[index].step(edit @marsh, around, edit @rng)
   }
 }

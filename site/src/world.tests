@@ -99,3 +99,36 @@ test "a walker who keeps their distance frightens nobody" {
   run_for(edit world, 15)
   expect world.geese().all(goose => goose.grazer.head.last_fright.strength == 0)
 }
+
+test "a flock that's walked into flies off, and settles far from the walker" {
+  set_time_limit(2m)
+  var world = World.new(1)
+  world.walker.go_to(vec2(52, 42))
+  run_for(edit world, 9)
+  expect world.flocks[0].flushes == 1 and world.flocks[0].geese.all(goose => goose.altitude > 1)
+
+  run_for(edit world, 10)
+  expect world.flocks[0].activity == :grazing
+  expect world.flocks[0].geese.all(
+    goose => goose.altitude == 0 and (goose.at - world.walker.at).length() > 14
+  )
+}
+
+test "once lawns have had time to regrow, flocks fly back to them far more than chance would have it" {
+  set_time_limit(2m)
+  var world = quiet_world(each(1, 2)), landings = List<Int>()
+  run_for(edit world, 200)
+  for _ in 0..160 * ticks_per_second {
+    was_grazing = world.flocks.map(flock => flock.activity == :grazing)
+    world.step()
+    for index, flock in world.flocks {
+      if was_grazing[index] and flock.activity is :flying(flight) {
+        landings.push(percent_lawn_around(world, flight.goal))
+      }
+    }
+  }
+
+  lawn = world.marsh.grassy.count(patch => world.marsh.is_lawn(patch))
+  by_chance = 100 * lawn / world.marsh.grassy.size
+  expect landings.size >= 5 and landings.sum() / landings.size > by_chance * 3 / 2
+}

@@ -1,4 +1,5 @@
 // A barnacle goose, seen from the side. In a figure, x runs toward the bill and y up from the feet.
+import math { tau }
 import shading { Quad, Rgb, Rgba, Vec2, abs, black, direction, fract, rgb, sin, smoothstep, vec2 }
 import ../goose { Goose }
 import ./light { Light }
@@ -12,30 +13,43 @@ const snow = rgb(0.85, 0.86, 0.86)
 const slate = rgb(0.2, 0.24, 0.31)
 
 const ripple_ticks = 45
+const wingbeat_ticks = 22
 
-// `ripple` runs from 0.0 to 1.0 just after a fright.
-pub data GooseFigure { at: Vec2, facing: F32, pose: Pose, step: F32, ripple: F32 }
+// `ripple` runs from 0.0 to 1.0 just after a fright, and `wingbeat` is an angle.
+pub data GooseFigure {
+  at: Vec2,
+  facing: F32,
+  pose: Pose,
+  step: F32,
+  ripple: F32,
+  altitude: F32,
+  wingbeat: F32,
+}
 
 pub fn GooseFigure.of(goose: Goose) -> GooseFigure {
   GooseFigure {
     at: goose.at,
     facing: goose.facing,
     pose: Pose.of(goose),
-    step: sin(goose.stride * 7),
+    step: if goose.footing == :airborne { 0 } else { sin(goose.stride * 7) },
     ripple: min(F32(goose.grazer.head.last_fright.age) / ripple_ticks, 1),
+    altitude: goose.altitude,
+    wingbeat: F32(goose.clock % wingbeat_ticks) / wingbeat_ticks * tau,
   }
 }
 
 pub fn GooseFigure.quad(self, view: View) -> Quad {
-  Quad.square(view.project(@at, altitude: 1), 1.85)
+  Quad.square(view.project(@at, altitude: @altitude + 1), 1.9)
 }
 
 pub fn GooseFigure.color_at(self, place: Vec2, view: View, light: Light) -> Rgba {
-  at = (place - view.project(@at)) * vec2(@facing, -1)
+  at = (place - view.project(@at, altitude: @altitude)) * vec2(@facing, -1)
   var paint = Paint { size: view.pixel }
-  @paint_legs(edit paint, at)
+  if @altitude > 0 { @paint_open_wing(edit paint, at - vec2(0.25, 0.1), 0.5) }
+  if @altitude < 2 { @paint_legs(edit paint, at) }
   @paint_body(edit paint, at)
   @paint_neck_and_head(edit paint, at)
+  if @altitude > 0 { @paint_open_wing(edit paint, at, 1.3) }
   paint.lit_by(light.falling_on(@at))
 }
 
@@ -58,6 +72,15 @@ fn GooseFigure.paint_body(self, edit paint: Paint, place: Vec2) {
   paint.add(trunk, snow * (0.62 + smoothstep(-0.4, -0.1, at.y) * 0.38))
   paint.add(breast - 0.01, soot)
   paint.add(folded_wing, plumage(at, paint.size))
+}
+
+// The tip lags behind the wrist, which makes the wing look supple.
+fn GooseFigure.paint_open_wing(self, edit paint: Paint, at: Vec2, brightness: F32) {
+  shoulder = vec2(0, 0.88)
+  wrist = shoulder + vec2(0.12, sin(@wingbeat) * 0.8)
+  tip = wrist + vec2(-0.65, sin(@wingbeat - 0.6) * 0.9)
+  paint.add(limb(at, wrist, tip, 0.27, 0.04), slate.mix(soot, 0.75) * brightness)
+  paint.add(limb(at, shoulder, wrist, 0.33, 0.27), slate * brightness)
 }
 
 // Each row of feathers darkens toward a pale tip. From afar the rows would shimmer, so they blur.
@@ -90,7 +113,8 @@ pub fn GooseFigure.shadow_quad(self, view: View) -> Quad {
 // A ring of light spreads out from the shadow of a goose that has just raised the alarm.
 pub fn GooseFigure.shadow_at(self, uv: Vec2) -> Rgba {
   at = uv * 2 - 1
-  shadow = smoothstep(0.45, 0.12, (at * vec2(1, 1.5)).length()) * 0.5
+  shadow = smoothstep(0.45, 0.12, (at * vec2(1, 1.5)).length()) * 0.5 / (1 + @altitude * 0.12)
   ring = smoothstep(0.14, 0, abs(at.length() - 0.15 - @ripple * 0.7)) * (1 - @ripple)
+    * smoothstep(1, 0, @altitude)
   black.with_alpha(shadow) + rgb(0.6, 0.55, 0.3).with_alpha(0.3) * ring
 }

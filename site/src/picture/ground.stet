@@ -22,7 +22,9 @@ fn turf_color(at: Vec2, turf: Turf, light: Light) -> Rgb {
   nap = noise(at * vec2(0.25, 0.4)) * 0.45 + noise(at * vec2(5, 4)) * 0.2 + light.gust(at) * 0.35
   lawn = lawn_color(turf) * rgb(0.5, 0.62, 0.9).mix(rgb(1.8, 1.45, 1.2), nap)
   thatch = rgb(0.15, 0.125, 0.04).mix(rgb(0.27, 0.2, 0.065), nap)
-  lawn.mix(thatch, turf.roughness).mix(rgb(0.12, 0.075, 0.04) * (0.6 + nap), turf.wear * 0.85)
+  lawn
+    .mix(thatch, turf.roughness)
+    .mix(rgb(0.12, 0.075, 0.04) * (0.6 + nap), turf.wear * turf.wear * 0.7)
 }
 
 // Stubble is pale, and deepens as it grows back.

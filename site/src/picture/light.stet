@@ -22,7 +22,7 @@ pub fn Light.falling_on(self, at: Vec2) -> Rgb {
 
 // Far things fade into the haze.
 pub fn Light.through_air(self, color: Rgb, at: Vec2) -> Rgb {
-  color.mix(@haze, smoothstep(45, -25, at.y) * 0.2)
+  color.mix(@haze, smoothstep(45, -25, at.y) * 0.12)
 }
 
 // How hard the wind is blowing here, from 0.0 to 1.0.

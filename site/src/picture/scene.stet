@@ -36,7 +36,9 @@ pub fn draw(canvas: HTMLCanvasElement, world: World, view: View) {
 }
 
 fn draw_geese(edit pass: RenderPass, world: World, view: View, light: Light) {
-  geese = gpu.Buffer.of(world.geese().map(GooseFigure.of).sorted_by(goose => goose.at.y))
+  geese = gpu.Buffer.of(
+    world.geese().map(GooseFigure.of).sorted_by(goose => goose.at.y + goose.altitude * 4)
+  )
   pass.draw_quads(
     geese,
     :premultiplied,

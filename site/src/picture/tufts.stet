@@ -53,11 +53,12 @@ fn corner_of(
   turf = chart.turf_at(grass, at)
   roughness = mix(turf.roughness, 0.58, on_wall)
 
-  if luck < turf.wear * turf.wear { return none }
+  if luck < turf.wear * 0.6 { return none }
 
   // Rank grass gathers into tussocks, and runs to seed there and along the water.
   tussock = smoothstep(0.45, 0.85, noise(at * 0.42) + smoothstep(3, 1, dryness) * 0.2)
-  height = 0.16 + roughness * roughness * (0.8 + luck * 0.6 + tussock * 1.1) * (1 - turf.wear)
+  height =
+    0.16 + roughness * roughness * (0.8 + luck * 0.6 + tussock * 1.1) * (1 - turf.wear * 0.85)
   gust = light.gust(at)
   lean = (0.08 + gust * 0.4 + (light.time * 2.3 + luck * 9).sin() * 0.05) * height
 
