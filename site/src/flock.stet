@@ -1,7 +1,9 @@
 // A flock, which grazes its way across the marsh, and flies when it's frightened or can do better.
+// It spends each night on the estuary, and the summer out of sight in the north.
 import random { Rng }
 import shading { Vec2, smoothstep, sqrt, vec2 }
 import ./alarm
+import ./calendar { Urge }
 import ./flight { Flight }
 import ./goose { Company, Goose }
 import ./habits { Habits }
@@ -16,14 +18,20 @@ import ./walker { Walker }
 const shortest_stay = 28 * ticks_per_second
 const worth_a_flight = 0.2
 
-pub type Activity = grazing | flying(Flight)
+const roost_y = -8
+const the_north = vec2(-100, -12)
+
+pub type Activity = grazing | flying(Flight) | resting
 
 // `heading` and `pace` say how the whole flock is walking, and `ticks` how long it has been at its
-// activity. `flushes` counts the times that the walker has put it to flight.
+// activity. `flushes` counts the times that the walker has put it to flight, and `urge` is the last
+// one that it acted on.
 pub type Flock {
   pub readonly geese: List<Goose>,
   pub readonly activity: Activity = :grazing,
   pub readonly flushes: Int = 0,
+  roost_x: F32,
+  urge: Urge = :feed,
   heading: Vec2 = vec2(1, 0),
   pace: F32 = 0,
   flights: Size = 0,
@@ -36,10 +44,12 @@ pub data Surroundings {
   habits: read Habits,
   sightings: [Sighting],
   rival: Vec2,
+  urge: Urge,
 }
 
 pub fn Flock.new(count: Size, center: Vec2, edit rng: Rng) -> Flock {
   Flock {
+    roost_x: center.x - 20,
     geese: List.filled_by(count, k => Goose.new(center + place_in_flock(k, count), edit rng)),
   }
 }
@@ -63,12 +73,14 @@ pub fn Flock.destination(self) -> Vec2 {
 pub fn Flock.step(edit self, edit marsh: Marsh, around: Surroundings, edit rng: Rng) {
   @ticks += 1
   for edit goose in @geese { goose.keep_watch(around.sightings, around.walker, edit rng) }
+  if around.urge != @urge and @activity is not :flying(_) { @follow_urge(marsh, around) }
   match @activity {
     :grazing => {
       @graze(edit marsh, around.habits, edit rng)
       @think_of_leaving(marsh, around)
     }
     :flying(flight) => @fly(flight)
+    :resting => {}
   }
 }
 
@@ -110,6 +122,18 @@ fn Flock.think_of_leaving(edit self, marsh: Marsh, around: Surroundings) {
 
 // ## In the air
 
+fn Flock.follow_urge(edit self, marsh: Marsh, around: Surroundings) {
+  here = @site()
+  goal = match around.urge {
+    :feed => sites.best(here.radius, [around.walker.at, around.rival], marsh, around.habits).center
+    :roost => vec2(@roost_x, roost_y)
+    :migrate => the_north
+  }
+
+  @urge = around.urge
+  @take_off(goal, goal - here.center, goal)
+}
+
 // The birds peel off one after another, beginning with those that are nearest to `first`.
 fn Flock.take_off(edit self, first: Vec2, heading: Vec2, goal: Vec2) {
   site = @site()
@@ -125,12 +149,17 @@ fn Flock.take_off(edit self, first: Vec2, heading: Vec2, goal: Vec2) {
 fn Flock.fly(edit self, take flight: Flight) {
   flight.step()
   count = @geese.size
+
+  // On the water, a flock settles in a long, thin raft.
+  shape = if @urge == :feed { vec2(1, 1) } else { vec2(1.7, 0.36) }
   for index, edit goose in @geese {
     // The places change hands on each flight, so the same birds don't always land at the edge.
     place = (index + @flights * 31) % count
-    goose.fly_to(flight.station(place, place_in_flock(place, count)))
+    goose.fly_to(flight.station(place, place_in_flock(place, count) * shape))
   }
 
   @activity = :flying(flight)
-  if @geese.all(goose => goose.footing == :standing) { @begin(:grazing) }
+  if @geese.all(goose => goose.footing == :standing) {
+    @begin(if @urge == :feed { :grazing } else { :resting })
+  }
 }

@@ -65,6 +65,8 @@ fn new_patience(edit rng: Rng) -> Int { rng.between(4 * ticks_per_second, 20 * t
 pub fn Goose.is_watching(self) -> Bool { @grazer.head.is_up() }
 pub fn Goose.is_at_edge(self) -> Bool { @neighbors.cover <= edge_cover }
 
+pub fn Goose.is_afloat(self) -> Bool { @altitude == 0 and terrain.dryness(@at) < 0 }
+
 // A goose can only push between its watches.
 pub fn Goose.is_pushing(self) -> Bool { @push_left > 0 and not @is_watching() }
 
@@ -101,7 +103,7 @@ pub fn Goose.graze(edit self, edit marsh: Marsh, company: Company, edit rng: Rng
   if @clock % ticks_per_choice == 0 { @toward_food = @way_to_food(marsh, 2, edit rng) / 2 }
   @mind_the_edge(company, edit rng)
   @walk(@wanted_velocity(company) + @retreat)
-  if @clock % ticks_per_bite == 0 and not @is_pushing() {
+  if @clock % ticks_per_bite == 0 and not @is_pushing() and not @is_afloat() {
     mouthful = @at + @way_to_food(marsh, F32(rng.float()).sqrt() * reach, edit rng)
     @grazer.bite(edit marsh.sward, patch_at(mouthful))
   }
@@ -156,6 +158,7 @@ pub fn Goose.fly_to(edit self, station: Station) {
 
   // Its head stays up all the way, so it has a look around before it eats again.
   @grazer.head.look_up(@neighbors.cover)
+  @push_left = 0
 }
 
 fn Goose.keep_station(edit self, station: Station) {

@@ -25,6 +25,12 @@ pub fn Habits.step(edit self, walker: Walker, tick: Size) {
   }
 }
 
+// A path heals over the summer.
+pub fn Habits.heal(edit self, tick: Size) {
+  if tick % (ticks_per_second / 4) != 0 { return }
+  for edit wear in @wear { wear = max(wear - 0.01, 0) }
+}
+
 // Moves the marks around a place toward 1.0, by `share` of the way at most.
 fn deepen(edit marks: List<F32>, around: Vec2, radius: F32, share: F32) {
   (first, last) = (patch_at(around - radius), patch_at(around + radius))

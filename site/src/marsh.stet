@@ -48,16 +48,17 @@ pub fn Marsh.food_at(self, at: Vec2) -> F32 {
 pub fn Marsh.is_lawn(self, patch: Patch) -> Bool { @sward.leaf(patch) <= lawn_leaf }
 
 // Cropped grass sprouts quickly, but in winter it's slow to go rank, so a lawn outlasts a visit.
-table growth_per_second(leaf: Leaf) -> Size {
-  0..=279   => 3
-  280..=799 => 1
-  else      => 0
+table growth_per_second(leaf: Leaf, is_summer: Bool) -> Size {
+  0..=799   | true  => 12
+  0..=279   | false => 3
+  280..=799 | false => 1
+  _         | _     => 0
 }
 
 // The patches take turns, so that each grows once a second and no tick has much to do.
-pub fn Marsh.grow(edit self, tick: Size) {
+pub fn Marsh.grow(edit self, tick: Size, is_summer: Bool = false) {
   for index in tick % ticks_per_second..@grassy.size by ticks_per_second {
     patch = @grassy[index]
-    @sward.grow(patch, growth_per_second(@sward.leaf(patch)))
+    @sward.grow(patch, growth_per_second(@sward.leaf(patch), is_summer))
   }
 }

@@ -1,6 +1,7 @@
 // Everything that lives and changes. It knows nothing of the page or the GPU.
 import random { Rng }
 import shading { vec2 }
+import ./calendar { Date }
 import ./flock { Flock, Surroundings }
 import ./goose { Goose }
 import ./habits { Habits }
@@ -13,6 +14,7 @@ pub type World {
   pub readonly flocks: [Flock; 2],
   pub walker: Walker = Walker.new(),
   pub readonly habits: Habits = Habits.new(),
+  pub readonly date: Date = Date {},
   rng: Rng,
   tick: Size = 0,
 }
@@ -29,15 +31,20 @@ pub fn World.geese(self) -> List<Goose> { @flocks.flat_map(flock => flock.geese)
 
 pub fn World.step(edit self) {
   @tick += 1
-  @marsh.grow(@tick)
+  @date.step()
+  @marsh.grow(@tick, is_summer: @date.month == :summer)
   @walker.step()
   @habits.step(@walker, @tick)
+  if @date.month == :summer { @habits.heal(@tick) }
+  @move_flocks()
+}
 
+fn World.move_flocks(edit self) {
   // Every goose sees the others as they were before any of them moved.
   sightings = @flocks.flat_map(flock => flock.geese.filter_map(goose => goose.sighting()))
   for index in 0..2 {
     rival = @flocks[1 - index].destination()
-    around = Surroundings { walker: @walker, habits: @habits, sightings, rival }
+    around = Surroundings { walker: @walker, habits: @habits, sightings, rival, urge: @date.urge() }
     @flocks[index].step(edit @marsh, around, edit @rng)
   }
 }

@@ -1,4 +1,5 @@
 import shading { Vec2 }
+import ./calendar { Month }
 import ./vigilance { ticks_per_second }
 
 // The walker goes off to stand in a corner.
@@ -119,10 +120,10 @@ test "once lawns have had time to regrow, flocks fly back to them far more than 
   var world = quiet_world(each(1, 2)), landings = List<Int>()
   run_for(edit world, 200)
   for _ in 0..160 * ticks_per_second {
-    was_grazing = world.flocks.map(flock => flock.activity == :grazing)
+    was_down = world.flocks.map(flock => flock.activity is not :flying(_))
     world.step()
     for index, flock in world.flocks {
-      if was_grazing[index] and flock.activity is :flying(flight) {
+      if was_down[index] and world.date.urge() == :feed and flock.activity is :flying(flight) {
         landings.push(percent_lawn_around(world, flight.goal))
       }
     }
@@ -131,4 +132,61 @@ test "once lawns have had time to regrow, flocks fly back to them far more than 
   lawn = world.marsh.grassy.count(patch => world.marsh.is_lawn(patch))
   by_chance = 100 * lawn / world.marsh.grassy.size
   expect landings.size >= 5 and landings.sum() / landings.size > by_chance * 3 / 2
+}
+
+fn run_until(edit world: World, month: Month) {
+  while world.date.month != month { world.step() }
+}
+
+test "the geese sleep on the water, leave in April, and come back to a marsh that has grown over" {
+  set_time_limit(5m)
+  var world = World.new(1)
+  run_until(edit world, :november)
+  run_for(edit world, 3)
+  expect world.geese().all(goose => goose.is_afloat())
+
+  run_until(edit world, :summer)
+  expect world.geese().all(goose => goose.at.x < -60)
+
+  run_until(edit world, :october)
+  expect not world.marsh.grassy.any(patch => world.marsh.is_lawn(patch))
+  run_for(edit world, 25)
+  expect world.flocks.all(flock => flock.activity == :grazing)
+}
+
+test "over a winter, the side that's walked stays rough and the other becomes lawn" {
+  set_time_limit(5m)
+  (walked_x, quiet_x) = each((28, 92), (92, 28))
+  var world = World.new(1)
+  world.walker.begin_route(vec2(F32(walked_x), 75))
+  world.walker.extend_route(vec2(F32(walked_x), 10))
+  world.walker.end_route()
+  run_until(edit world, :april)
+
+  lawns = world.marsh.grassy.filter(patch => world.marsh.is_lawn(patch)).map(marsh.center_of)
+  expect lawns.count(at => (at.x - F32(walked_x)).abs() < 12) < 50
+  expect lawns.count(at => (at.x - F32(quiet_x)).abs() < 12) > 500
+}
+
+// The proofs cover each bite. This checks that the rest of the world doesn't get around them.
+test "however the geese are chased, none eats with its head up, and the grass all adds up" {
+  set_time_limit(5m)
+  var world = World.new(each(1, 2, 3))
+  for tick in 0..150 * ticks_per_second {
+    if tick % 300 == 0 {
+      world.walker.go_to(world.flocks[tick / 1800 % 2].destination())
+    }
+
+    before = world.geese()
+    world.step()
+    for index, goose in world.geese() {
+      if goose.grazer.head.lift > 0 or goose.altitude > 0 {
+        expect goose.grazer.eaten == before[index].grazer.eaten
+      }
+    }
+
+    expect world.geese().sum(goose => goose.grazer.eaten) == world.marsh.sward.grazed
+  }
+
+  expect world.flocks.sum(flock => flock.flushes) >= 3 and world.marsh.sward.grazed > 0
 }

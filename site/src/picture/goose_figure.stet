@@ -5,7 +5,7 @@ import ../goose { Goose }
 import ./light { Light }
 import ./pose { Pose }
 import ./shapes { Paint, ellipse, limb }
-import ./view { View }
+import ./view { View, coverage }
 
 const soot = rgb(0.008, 0.009, 0.014)
 const cream = rgb(0.95, 0.9, 0.78)
@@ -14,6 +14,9 @@ const slate = rgb(0.2, 0.24, 0.31)
 
 const ripple_ticks = 45
 const wingbeat_ticks = 22
+
+// A swimming goose sits this deep in the water.
+const draft = 0.5
 
 // `ripple` runs from 0.0 to 1.0 just after a fright, and `wingbeat` is an angle.
 pub data GooseFigure {
@@ -33,7 +36,7 @@ pub fn GooseFigure.of(goose: Goose) -> GooseFigure {
     pose: Pose.of(goose),
     step: if goose.footing == :airborne { 0 } else { sin(goose.stride * 7) },
     ripple: min(F32(goose.grazer.head.last_fright.age) / ripple_ticks, 1),
-    altitude: goose.altitude,
+    altitude: if goose.is_afloat() { -draft } else { goose.altitude },
     wingbeat: F32(goose.clock % wingbeat_ticks) / wingbeat_ticks * tau,
   }
 }
@@ -50,7 +53,8 @@ pub fn GooseFigure.color_at(self, place: Vec2, view: View, light: Light) -> Rgba
   @paint_body(edit paint, at)
   @paint_neck_and_head(edit paint, at)
   if @altitude > 0 { @paint_open_wing(edit paint, at, 1.3) }
-  paint.lit_by(light.falling_on(@at))
+  above_water = if @altitude < 0 { coverage(draft - at.y, view.pixel) } else { 1 }
+  paint.lit_by(light.falling_on(@at)) * above_water
 }
 
 fn GooseFigure.paint_legs(self, edit paint: Paint, at: Vec2) {

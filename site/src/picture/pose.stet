@@ -9,6 +9,7 @@ pub data Pose { nape: Vec2, head: Vec2, bill_angle: F32, pitch: F32 }
 const grazing = Pose { nape: vec2(0.9, 0.66), head: vec2(1.1, 0.3), bill_angle: -1.2, pitch: -0.2 }
 const watching = Pose { nape: vec2(0.52, 1.45), head: vec2(0.6, 2.05), bill_angle: 0, pitch: 0.28 }
 const pushing = Pose { nape: vec2(0.9, 0.58), head: vec2(1.35, 0.6), bill_angle: 0.15, pitch: -0.1 }
+const dozing = Pose { nape: vec2(0.5, 1.1), head: vec2(0.2, 1.24), bill_angle: -2.8, pitch: 0 }
 const flying = Pose { nape: vec2(0.95, 0.8), head: vec2(1.4, 0.86), bill_angle: -0.1, pitch: 0 }
 
 pub fn Pose.of(goose: Goose) -> Pose {
@@ -20,10 +21,8 @@ pub fn Pose.of(goose: Goose) -> Pose {
   since_bite = F32(goose.clock % ticks_per_bite) / ticks_per_bite
   tug = vec2(-0.2, 0.45) * (since_bite * (1 - since_bite))
   peer = sin(F32(goose.clock) * tick_seconds * 2.5) * 0.15
-  Pose { ..grazing, head: grazing.head + tug }.mix(
-    Pose { ..watching, bill_angle: peer },
-    F32(goose.grazer.head.lift) / full_lift,
-  )
+  lowered = if goose.is_afloat() { dozing } else { Pose { ..grazing, head: grazing.head + tug } }
+  lowered.mix(Pose { ..watching, bill_angle: peer }, F32(goose.grazer.head.lift) / full_lift)
 }
 
 fn Pose.mix(self, other: Pose, t: F32) -> Pose {

@@ -1,0 +1,44 @@
+// The year. Each month passes as a single day, from one midnight to the next.
+import ./vigilance { tick_seconds, ticks_per_second }
+
+pub table Month | title: Str | seconds: Size | has_geese: Bool {
+  october       | "October"  | 110           | true
+  november      | "November" | 80            | true
+  december      | "December" | 75            | true
+  january       | "January"  | 75            | true
+  february      | "February" | 80            | true
+  march         | "March"    | 90            | true
+  april         | "April"    | 45            | false
+  summer        | "Summer"   | 32            | false
+}
+
+// What the time of day and year tells a flock to do.
+pub type Urge = feed | roost | migrate
+
+// `winter` counts from 1, and `ticks` from the start of the month.
+pub data Date { winter: Int = 1, month: Month = :october, ticks: Size = 10 * ticks_per_second }
+
+pub fn Date.step(edit self) {
+  @ticks += 1
+  if @ticks < @month.seconds * ticks_per_second { return }
+  if @month == :summer { @winter += 1 }
+  (@month, @ticks) = (Month.all[(Int(@month) + 1) % Month.all.size], 0)
+}
+
+pub fn Date.seconds_gone(self) -> F32 { F32(@ticks) * tick_seconds }
+pub fn Date.seconds_left(self) -> F32 { F32(@month.seconds) - @seconds_gone() }
+
+// This runs from 0.0 to 1.0, and is 0.5 at noon.
+pub fn Date.time_of_day(self) -> F32 { @seconds_gone() / F32(@month.seconds) }
+
+// How many months have passed since October began.
+pub fn Date.season(self) -> F32 { F32(Int(@month)) + @time_of_day() }
+
+pub fn Date.urge(self) -> Urge {
+  is_before_dawn = @seconds_gone() < 5
+  if @month == :april and is_before_dawn { return :roost }
+  if not @month.has_geese { return :migrate }
+
+  // The geese fly south through the night, and are in time for October's first morning.
+  if @seconds_left() < 11 or (is_before_dawn and @month != :october) { :roost } else { :feed }
+}
