@@ -173,6 +173,23 @@ test "a flock that's put to flight is drawn in the air" {
   expect fliers.count(goose => is_black(color_on(tab, goose, 0.6, goose.altitude + 0.76))) >= 15
 }
 
+test "the year brings night, frost and flowers" {
+  set_time_limit(12m)
+  tab = open_marsh()
+  margin = List.filled_by(40, k => vec2(F32(k) * 3 + 1, 76))
+  blue_in_autumn = margin.sum(at => color_of(tab, at).b) / 40
+  let_pass(tab, 100s)
+  expect is_black(color_of(tab, vec2(20, -15), altitude: 16))
+  expect is_white(color_of(tab, vec2(71.1, -15), altitude: 10.7))  // This is the moon.
+
+  let_pass(tab, 185s)
+  expect margin.sum(at => color_of(tab, at).b) / 40 > blue_in_autumn + 45
+
+  let_pass(tab, 276s)
+  colors = margin.map(at => color_of(tab, at))
+  expect colors.count(is_green) > 15 and colors.any(color => color.b > color.g)
+}
+
 test "a browser with no GPU is told so" {
   expect open_tab("/").is_visible("This page needs WebGPU.")
 }

@@ -2,7 +2,7 @@
 import ./vigilance { tick_seconds, ticks_per_second }
 
 pub table Month | title: Str | seconds: Size | has_geese: Bool {
-  october       | "October"  | 110           | true
+  october       | "October"  | 120           | true
   november      | "November" | 80            | true
   december      | "December" | 75            | true
   january       | "January"  | 75            | true
@@ -16,7 +16,7 @@ pub table Month | title: Str | seconds: Size | has_geese: Bool {
 pub type Urge = feed | roost | migrate
 
 // `winter` counts from 1, and `ticks` from the start of the month.
-pub data Date { winter: Int = 1, month: Month = :october, ticks: Size = 10 * ticks_per_second }
+pub data Date { winter: Int = 1, month: Month = :october, ticks: Size = 20 * ticks_per_second }
 
 pub fn Date.step(edit self) {
   @ticks += 1

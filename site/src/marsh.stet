@@ -49,8 +49,8 @@ pub fn Marsh.is_lawn(self, patch: Patch) -> Bool { @sward.leaf(patch) <= lawn_le
 
 // Cropped grass sprouts quickly, but in winter it's slow to go rank, so a lawn outlasts a visit.
 table growth_per_second(leaf: Leaf, is_summer: Bool) -> Size {
-  0..=799   | true  => 12
-  0..=279   | false => 3
+  0..=799   | true  => 16
+  0..=279   | false => 2
   280..=799 | false => 1
   _         | _     => 0
 }

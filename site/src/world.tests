@@ -54,7 +54,8 @@ test "most geese at the edge get a turn in the middle" {
   for _ in 0..50 {
     run_for(edit world, 1)
     for index, goose in world.geese() {
-      if goose.neighbors.cover == 8 { waiting[index] = false }
+      site = world.flocks[if index < 90 { 0 } else { 1 }].site()
+      if (goose.at - site.center).length() < site.radius * 0.6 { waiting[index] = false }
     }
   }
 

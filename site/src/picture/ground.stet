@@ -1,9 +1,9 @@
 // Everything that lies flat: turf, mud, water and the sea wall.
 import graphics { Texture }
-import shading { Rgb, Vec2, abs, noise, rgb, sin, smoothstep, vec2 }
+import shading { Rgb, Vec2, abs, mix, noise, rgb, sin, smoothstep, vec2 }
 import ../terrain
 import ./chart { Turf }
-import ./light { Light }
+import ./light { Light, moon_at }
 import ./view { View, coverage, horizon_y }
 
 pub fn color_at(place: Vec2, grass: Texture, view: View, light: Light) -> Rgb {
@@ -11,9 +11,10 @@ pub fn color_at(place: Vec2, grass: Texture, view: View, light: Light) -> Rgb {
   dryness = terrain.dryness(at)
   turf = with_sea_wall(turf_color(at, chart.turf_at(grass, at), light), at)
   land = mud_color(dryness).mix(turf, coverage(terrain.mud_width - dryness, view.pixel * 2))
+  lit = light.frosted(land, 0.1) * light.falling_on(at)
   tide = sin(light.time * 0.11) * 0.22
   wetness = coverage(dryness - tide, view.pixel * 1.5)
-  color = (land * light.falling_on(at)).mix(water_color(at, tide - dryness, light), wetness)
+  color = lit.mix(water_color(at, tide - dryness, light), wetness)
   light.through_air(color, at)
 }
 
@@ -21,7 +22,7 @@ pub fn color_at(place: Vec2, grass: Texture, view: View, light: Light) -> Rgb {
 fn turf_color(at: Vec2, turf: Turf, light: Light) -> Rgb {
   nap = noise(at * vec2(0.25, 0.4)) * 0.45 + noise(at * vec2(5, 4)) * 0.2 + light.gust(at) * 0.35
   lawn = lawn_color(turf) * rgb(0.5, 0.62, 0.9).mix(rgb(1.8, 1.45, 1.2), nap)
-  thatch = rgb(0.15, 0.125, 0.04).mix(rgb(0.27, 0.2, 0.065), nap)
+  thatch = rgb(0.15, 0.125, 0.04).mix(rgb(0.27, 0.2, 0.065), nap).mix(lawn, light.bloom * 0.7)
   lawn
     .mix(thatch, turf.roughness)
     .mix(rgb(0.12, 0.075, 0.04) * (0.6 + nap), turf.wear * turf.wear * 0.7)
@@ -42,7 +43,10 @@ fn water_color(at: Vec2, depth: F32, light: Light) -> Rgb {
     * noise(vec2(at.x * 0.8 + light.time * 0.4, at.y * 3.4 + 9))
   steepness = smoothstep(horizon_y - 8, 14, at.y) * 0.6 + 0.2 - ripples * 0.4
   mirrored = light.haze.mix(light.zenith, steepness) * rgb(0.72, 0.82, 0.84)
-  mirrored + light.haze * (smoothstep(0.22, 0, depth) * 0.22)
+  glare_x = mix(light.sun_at.x, moon_at.x, light.night)
+  foam = smoothstep(0.22, 0, depth) * 0.22
+  glitter = smoothstep(0.5, 0.75, ripples + smoothstep(14, 0, abs(at.x - glare_x)) * 0.5 - 0.2)
+  mirrored + light.haze * foam + light.sunlight * glitter
 }
 
 // The wall is a grassy bank. Its far side is in shade, and a worn path runs along its top.

@@ -9,13 +9,14 @@ import ./goose_figure { GooseFigure }
 import ./ground
 import ./light { Light }
 import ./sky
+import ./snow
 import ./tufts
 import ./view { View, horizon_y }
 import ./walker_figure
 
 pub fn draw(canvas: HTMLCanvasElement, world: World, view: View) {
   var frame = Frame.new(canvas)
-  light = Light.new(world.seconds())
+  light = Light.new(world.seconds(), world.date, world.walker.at)
   grass = chart.render(edit frame, world.marsh, world.habits)
   frame.render_to_screen(black, (edit pass) => {
     pass.camera = view.camera
@@ -32,6 +33,7 @@ pub fn draw(canvas: HTMLCanvasElement, world: World, view: View) {
     walker_figure.draw_route(edit pass, world.walker, view)
     walker_figure.draw(edit pass, world.walker, view, light)
     draw_geese(edit pass, world, view, light)
+    snow.draw(edit pass, light)
   })
 }
 

@@ -18,7 +18,7 @@ const blade_count = 5
 
 // What one corner of a tuft passes to its pixels. `offset.x` is in paces from the tuft's middle,
 // and `offset.y` runs from 0.0 at its foot to 1.0 at its top.
-data Corner { offset: Vec2, foot_color: Rgb, tip_color: Rgb, plume: F32 }
+data Corner { offset: Vec2, foot_color: Rgb, tip_color: Rgb, flower: Rgba, plume: F32 }
 
 pub fn draw(edit pass: RenderPass, grass: Texture, view: View, light: Light) {
   pass.draw(
@@ -66,24 +66,32 @@ fn corner_of(
   place = view.project(at) + vec2(offset.x + lean * offset.y, -height * offset.y)
   (green, lit) = (ground.lawn_color(turf), light.falling_on(at))
   foot = green.mix(rgb(0.12, 0.1, 0.03), roughness) * (1 - tussock * roughness * 0.4)
-  tip = tip_color(at, green, roughness) * (0.8 + luck * 0.3 * roughness + gust * 0.3)
+  tip = tip_color(at, green, roughness, light.bloom) * (0.8 + luck * 0.3 * roughness + gust * 0.3)
   (
     view.camera.project(place),
     Corner {
       offset,
-      foot_color: light.through_air(foot * lit, at),
-      tip_color: light.through_air(tip * lit, at),
+      foot_color: light.through_air(light.frosted(foot, 0.12) * lit, at),
+      tip_color: light.through_air(light.frosted(tip, 0.14 + roughness * 0.66) * lit, at),
+      flower: (flower_color(luck) * lit).with_alpha(
+        light.bloom * smoothstep(0.62, 0.7, noise(at * 0.2 + 7) * 0.6 + luck * 0.4) * roughness
+      ),
       plume: smoothstep(1.7, 2.4, height),
     },
   )
 }
 
-fn tip_color(at: Vec2, green: Rgb, roughness: F32) -> Rgb {
+fn tip_color(at: Vec2, green: Rgb, roughness: F32, bloom: F32) -> Rgb {
   straw =
     rgb(0.68, 0.5, 0.2).mix(rgb(0.5, 0.24, 0.08), smoothstep(0.4, 0.85, noise(at * 0.11 + 20)))
   (green * 1.6)
     .mix(rgb(0.3, 0.37, 0.09), smoothstep(0.1, 0.55, roughness))
-    .mix(straw, smoothstep(0.45, 1, roughness))
+    .mix(straw.mix(rgb(0.22, 0.45, 0.11), bloom), smoothstep(0.45, 1, roughness))
+}
+
+// Thrift is pink, and sea lavender is mauve.
+fn flower_color(luck: F32) -> Rgb {
+  rgb(0.95, 0.36, 0.55).mix(rgb(0.5, 0.36, 0.9), fract(luck * 13))
 }
 
 // The blades fan out from the foot and taper, and the tallest end in plumes of seed.
@@ -100,5 +108,7 @@ fn color_at(corner: Corner, luck: F32, pixel: F32) -> Rgba? {
   }
 
   color = corner.foot_color.mix(corner.tip_color, smoothstep(0, 0.8, corner.offset.y))
+  petals = coverage(((corner.offset - vec2(0, 0.82)) * vec2(1, 1.5)).length() - 0.22, pixel)
   color.with_alpha(cover * smoothstep(0, 0.15, corner.offset.y))
+    .mix(corner.flower.rgb().opaque(), petals * corner.flower.a)
 }
