@@ -190,6 +190,25 @@ test "the year brings night, frost and flowers" {
   expect colors.count(is_green) > 15 and colors.any(color => color.b > color.g)
 }
 
+test "the telescope shows the goose that's pointed at, and moves on when it's clicked" {
+  set_time_limit(12m)
+  tab = open_marsh()
+  goose = twin_world(0).geese()[100]
+  point_to(tab, goose.at - vec2(0, 1.4))
+  wait(200ms)
+  expect tab.has_text(css(".portrait h2"), "Goose 101, ")
+  expect tab.texts(css(".portrait p"))[1] == "No recent fright"
+
+  // The eyepiece is 168 pixels across, with 24 to a pace.
+  breast_x = 84 + F64(goose.facing) * 13
+  expect is_white(tab.color_at(css("#eyepiece"), 84, 95))
+  expect is_black(tab.color_at(css("#eyepiece"), breast_x, 90))
+
+  tab.click("Watch another goose")
+  wait(200ms)
+  expect tab.has_text(css(".portrait h2"), "Goose 14, ")
+}
+
 test "a browser with no GPU is told so" {
   expect open_tab("/").is_visible("This page needs WebGPU.")
 }

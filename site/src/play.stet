@@ -6,6 +6,7 @@ import graphics
 import shading { Vec2, mix, vec2 }
 import ./picture/scene
 import ./picture/view { View }
+import ./portrait { Portrait }
 import ./vigilance { ticks_per_second }
 import ./world { World }
 
@@ -18,7 +19,14 @@ pub var has_gpu: Bool? = none
 var focus_x: F32 = 50
 var is_pressed = false
 
+// The telescope is trained on the goose whose number is `watched`. There's no portrait of a goose
+// that's out of sight.
+var eyepiece: HTMLCanvasElement? = none
+var watched: Size = 0
+pub var portrait: Portrait? = none
+
 pub fn show_on(canvas: HTMLCanvasElement) { @screen = canvas }
+pub fn show_telescope_on(canvas: HTMLCanvasElement) { @eyepiece = canvas }
 
 // A browser may take its GPU away, as after a long sleep, and then have none for a while.
 task find_gpu {
@@ -56,7 +64,18 @@ task animate {
 
 fn draw(canvas: HTMLCanvasElement) {
   graphics.resize_to_display(canvas)
-  scene.draw(canvas, @world, View.of_marsh(vec2(F32(canvas.width), F32(canvas.height)), @focus_x))
+  view = View.of_marsh(vec2(F32(canvas.width), F32(canvas.height)), @focus_x)
+  scene.draw(canvas, @world, view)
+  draw_telescope(view)
+}
+
+fn draw_telescope(view: View) {
+  goose = @world.geese()[@watched]
+  @portrait = if goose.at.x > -20 { Portrait.of(goose, @watched, @world.marsh) } else { none }
+  if @portrait is not none and @eyepiece is some(canvas) {
+    place = view.project(goose.at, altitude: goose.altitude + 1)
+    scene.draw(canvas, @world, view.close_up(place, F32(canvas.width)))
+  }
 }
 
 // ## Input
@@ -72,7 +91,22 @@ pub fn press(event: PointerEvent) {
   @world.walker.begin_route(ground_under(event))
 }
 
-pub fn drag(event: PointerEvent) { @world.walker.extend_route(ground_under(event)) }
+pub fn move(event: PointerEvent) {
+  at = ground_under(event)
+  if @is_pressed { @world.walker.extend_route(at) } else { watch_goose_at(at) }
+}
+
+// A goose's body is drawn over the ground a little way behind its feet.
+fn watch_goose_at(at: Vec2) {
+  var nearest: F32 = 2
+  for number, goose in @world.geese() {
+    distance = (goose.at - vec2(0, 1.4) - at).length()
+    if distance < nearest and goose.altitude == 0 { (nearest, @watched) = (distance, number) }
+  }
+}
+
+// The stride has no factor in common with the number of geese, so each one gets its turn.
+pub fn watch_another() { @watched = (@watched + 53) % @world.geese().size }
 
 pub fn release() {
   @is_pressed = false

@@ -23,6 +23,16 @@ pub fn View.of_marsh(pixels: Vec2, focus_x: F32) -> View {
   View { camera, tilt, pixel: height / pixels.y }
 }
 
+// A close look at one place in this picture, for a square canvas that's `pixels` across.
+pub fn View.close_up(self, place: Vec2, pixels: F32) -> View {
+  size = vec2(7, 7)
+  View {
+    camera: Camera2d { top_left: place - size / 2, size },
+    tilt: @tilt,
+    pixel: size.x / pixels,
+  }
+}
+
 // The place in the picture of something that's `altitude` above the ground.
 pub fn View.project(self, at: Vec2, altitude: F32 = 0) -> Vec2 {
   vec2(at.x, at.y * @tilt - altitude)

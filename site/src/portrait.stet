@@ -1,0 +1,38 @@
+// What the viewer can tell about one goose through the telescope.
+import ./goose { Goose }
+import ./marsh { Marsh, patch_at }
+import ./vigilance { ticks_per_second, watch_ticks }
+
+pub data Portrait {
+  ring: Text,
+  doing: Text,
+  neighbors: Text,
+  fright: Text,
+  watch: Text,
+  eaten: Text,
+}
+
+pub fn Portrait.of(goose: Goose, number: Size, marsh: Marsh) -> Portrait {
+  (cover, fright) = (goose.neighbors.cover, goose.grazer.head.last_fright)
+  watch_seconds = F64(watch_ticks(cover, fright)) / ticks_per_second
+  Portrait {
+    ring: "Goose {number + 1}",
+    doing: doing(goose, marsh),
+    neighbors: "Neighbors on {cover} of {vigilance.side_count} sides",
+    fright: if fright.fear() == 0 {
+      "No recent fright"
+    } else {
+      "Frightened {fright.age / ticks_per_second} s ago"
+    },
+    watch: "So it watches for {watch_seconds.to_fixed(1)} s",
+    eaten: "{goose.grazer.eaten.with_commas()} blades eaten",
+  }
+}
+
+fn doing(goose: Goose, marsh: Marsh) -> Text {
+  if goose.footing == :airborne { return "flying" }
+  if goose.is_watching() { return "keeping watch" }
+  if goose.is_pushing() { return "pushing inward" }
+  if goose.is_afloat() { return "afloat" }
+  if marsh.is_lawn(patch_at(goose.at)) { "cropping the lawn" } else { "tugging at tall grass" }
+}
