@@ -14,16 +14,17 @@ fn open_marsh() -> BrowserTab {
   tab.resize(960, 600)
   tab.set_frame_rate(5)
   tab.visit("/")
+  tab.set_gpu_drawing(false)
   let_pass(tab, 400ms)
   tab
 }
 
 // Drawing in software is slow, so this only draws the last frame.
 fn let_pass(tab: BrowserTab, time: Duration) {
-  tab.set_gpu_drawing(false)
   wait(time - 200ms)
   tab.set_gpu_drawing(true)
   wait(200ms)
+  tab.set_gpu_drawing(false)
 }
 
 // Where a place on the ground is in a window of 960 by 600. It's worked out by hand, so that a
@@ -154,10 +155,10 @@ test "a route that's dragged out is dotted on the marsh, and the walker comes ba
 
   // In time the route is worn down to dark earth.
   let_pass(tab, 24s)
-  path = color_of(tab, vec2(27, 74.6))
-  expect path.r > path.g
-    and path.g < 105
-    and grain_at(tab, vec2(27, 74.6)) < grain_at(tab, vec2(27, 70))
+  path = List.filled_by(12, k => color_of(tab, vec2(23 + F32(k) / 2, 74.6)))
+  verge = List.filled_by(12, k => color_of(tab, vec2(23 + F32(k) / 2, 69)))
+  expect path.all(is_tawny) and path.sum(color => color.g) < verge.sum(color => color.g) * 9 / 10
+  expect grain_at(tab, vec2(27, 74.6)) < grain_at(tab, vec2(27, 70))
 }
 
 test "a flock that's put to flight is drawn in the air" {
@@ -195,7 +196,7 @@ test "the telescope shows the goose that's pointed at, and moves on when it's cl
   tab = open_marsh()
   goose = twin_world(0).geese()[100]
   point_to(tab, goose.at - vec2(0, 1.4))
-  wait(200ms)
+  let_pass(tab, 200ms)
   expect tab.has_text(css(".portrait h2"), "Goose 101, ")
   expect tab.texts(css(".portrait p"))[1] == "No recent fright"
 

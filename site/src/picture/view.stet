@@ -40,12 +40,6 @@ pub fn View.project(self, at: Vec2, altitude: F32 = 0) -> Vec2 {
 
 pub fn View.ground_at(self, place: Vec2) -> Vec2 { vec2(place.x, place.y / @tilt) }
 
-// Whether a place in the picture is in sight, or within `margin` of being so.
-pub fn View.shows(self, place: Vec2, margin: F32) -> Bool {
-  outside = (place - @camera.top_left - @camera.size / 2).abs() - @camera.size / 2
-  max(outside.x, outside.y) < margin
-}
-
 // How much of a pixel is covered by a shape whose outline is `distance` away.
 pub fn coverage(distance: F32, pixel: F32) -> F32 {
   smoothstep(pixel * 0.7, pixel * -0.7, distance)
