@@ -22,3 +22,12 @@ em { font-weight: normal; color: #ffdf9a; }
 }
 #eyepiece { display: block; width: 168px; height: 168px; border-radius: 50%; }
 .portrait { width: 17em; }
+
+.notes { position: fixed; top: 12px; left: 12px; width: 23.5em; }
+.notes h1 { font-size: 1.5em; font-weight: normal; line-height: 1.2; }
+.budget { margin-top: 0.25em; font-size: 0.93em; white-space: nowrap; }
+.bar { display: block; height: 3px; border-radius: 2px; background: #6dbb55; overflow: hidden; }
+.bar span { display: block; height: 100%; background: #ffdf9a; transition: width 0.5s linear; }
+
+.report { position: fixed; top: 12px; right: 12px; width: 27em; }
+.report h2 { font-size: 1.25em; font-weight: normal; }

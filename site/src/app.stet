@@ -1,5 +1,7 @@
 // The page.
 import browser
+import ./census { Tally }
+import ./notebook { Notebook }
 import ./play
 
 view Page() {
@@ -14,9 +16,53 @@ view Page() {
       on.pointerup={play.release()}
       on.pointercancel={play.release()}
     ></canvas>
+    if play.has_gpu == true { <FieldNotes notes={play.notes}/> }
     <Telescope/>
+    if play.portrait is none and not play.notes.month.has_geese {
+      <WinterReport notes={play.notes}/>
+    }
     if play.has_gpu == false { <p class="card notice">"This page needs WebGPU."</p> }
   </main>
+}
+
+view FieldNotes(notes: Notebook) {
+  <header class="card notes">
+    <h1>"The Goose Lawn"</h1>
+    <p class="date">
+      <em>{notes.month.title}</em>
+      if notes.month.has_geese { " of winter {notes.winter} · {notes.percent_lawn}% lawn" }
+    </p>
+    if notes.month.has_geese {
+      <TimeBudget place="At the edge" tally={notes.edge}/>
+      <TimeBudget place="In the middle" tally={notes.middle}/>
+    }
+  </header>
+}
+
+view TimeBudget(place: Str, tally: Tally) {
+  <p class="budget">
+    "{place}: {tally.percent_watching()}% on watch, {tally.eaten_per_second()} blades a second"
+    <span class="bar"><span style.width="{tally.percent_watching()}%"></span></span>
+  </p>
+}
+
+view WinterReport(notes: Notebook) {
+  <section class="card report" role="status">
+    <h2>"The geese have gone north"</h2>
+    <p>
+      "They left {notes.percent_lawn}% of the marsh as lawn: "
+      "{notes.percent_lawn_near_walks}% of the ground near your usual walks, "
+      "and {notes.percent_lawn_elsewhere}% of the rest."
+    </p>
+    <p>
+      match notes.flushes {
+        0 => "You never put them to flight."
+        1 => "You put them to flight once."
+        else => "You put them to flight {notes.flushes} times."
+      }
+    </p>
+    <p><em>"They'll be back in October."</em></p>
+  </section>
 }
 
 view Telescope() {

@@ -174,7 +174,11 @@ test "a flock that's put to flight is drawn in the air" {
   expect fliers.count(goose => is_black(color_on(tab, goose, 0.6, goose.altitude + 0.76))) >= 15
 }
 
-test "the year brings night, frost and flowers" {
+fn percent_lawn(world: World) -> Int {
+  100 * world.marsh.grassy.count(patch => world.marsh.is_lawn(patch)) / world.marsh.grassy.size
+}
+
+test "the year brings night, frost, flowers and a report on the winter" {
   set_time_limit(12m)
   tab = open_marsh()
   margin = List.filled_by(40, k => vec2(F32(k) * 3 + 1, 76))
@@ -184,11 +188,20 @@ test "the year brings night, frost and flowers" {
   expect is_white(color_of(tab, vec2(71.1, -15), altitude: 10.7))  // This is the moon.
 
   let_pass(tab, 185s)
+  expect tab.has_text(css(".date"), "January of winter 1") and tab.count(css(".report")) == 0
   expect margin.sum(at => color_of(tab, at).b) / 40 > blue_in_autumn + 45
 
   let_pass(tab, 276s)
   colors = margin.map(at => color_of(tab, at))
   expect colors.count(is_green) > 15 and colors.any(color => color.b > color.g)
+
+  lawn = percent_lawn(twin_world(499))
+  expect tab.texts(css(".date")) == ["Summer"]
+  expect tab.has_text(
+    css(".report"),
+    "They left {lawn}% of the marsh as lawn: 0% of the ground near",
+  )
+  expect tab.has_text(css(".report"), "You never put them to flight.")
 }
 
 test "the telescope shows the goose that's pointed at, and moves on when it's clicked" {
@@ -208,6 +221,22 @@ test "the telescope shows the goose that's pointed at, and moves on when it's cl
   tab.click("Watch another goose")
   wait(200ms)
   expect tab.has_text(css(".portrait h2"), "Goose 14, ")
+}
+
+test "the notes give the month, and how the edge and the middle spend their time" {
+  set_time_limit(12m)
+  tab = open_marsh()
+  let_pass(tab, 20s)
+
+  // The notes were last taken at the world's 1200th tick.
+  var world = World.new(1)
+  for _ in 0..1200 { world.step() }
+  (edge, middle) = (world.census.edge, world.census.middle)
+  expect tab.texts(css(".date")) == ["October of winter 1 · {percent_lawn(world)}% lawn"]
+  expect tab.texts(css(".budget")) == [
+    "At the edge: {edge.percent_watching()}% on watch, {edge.eaten_per_second()} blades a second",
+    "In the middle: {middle.percent_watching()}% on watch, {middle.eaten_per_second()} blades a second",
+  ]
 }
 
 test "a browser with no GPU is told so" {

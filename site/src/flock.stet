@@ -24,8 +24,8 @@ const the_north = vec2(-100, -12)
 pub type Activity = grazing | flying(Flight) | resting
 
 // `heading` and `pace` say how the whole flock is walking, and `ticks` how long it has been at its
-// activity. `flushes` counts the times that the walker has put it to flight, and `urge` is the last
-// one that it acted on.
+// activity. `flushes` counts the times that the walker has put it to flight this winter, and `urge`
+// is the last one that it acted on.
 pub type Flock {
   pub readonly geese: List<Goose>,
   pub readonly activity: Activity = :grazing,
@@ -130,6 +130,7 @@ fn Flock.follow_urge(edit self, marsh: Marsh, around: Surroundings) {
     :migrate => the_north
   }
 
+  if @urge == :migrate { @flushes = 0 }
   @urge = around.urge
   @take_off(goal, goal - here.center, goal)
 }

@@ -4,6 +4,7 @@ import browser
 import gpu
 import graphics
 import shading { Vec2, mix, vec2 }
+import ./notebook { Notebook }
 import ./picture/scene
 import ./picture/view { View }
 import ./portrait { Portrait }
@@ -14,6 +15,7 @@ import ./world { World }
 var world = World.new(1)
 var screen: HTMLCanvasElement? = none
 pub var has_gpu: Bool? = none
+pub var notes = Notebook.of(@world)
 
 // A narrow window follows the walker, except while a route is being drawn on it.
 var focus_x: F32 = 50
@@ -38,6 +40,14 @@ task find_gpu {
     }
 
     await sleep(2s)
+  }
+}
+
+// Figures that changed on every frame couldn't be read.
+task take_notes {
+  loop {
+    await sleep(500ms)
+    @notes.update(@world)
   }
 }
 

@@ -2,6 +2,7 @@
 import random { Rng }
 import shading { vec2 }
 import ./calendar { Date }
+import ./census { Census }
 import ./flock { Flock, Surroundings }
 import ./goose { Goose }
 import ./habits { Habits }
@@ -15,6 +16,7 @@ pub type World {
   pub walker: Walker = Walker.new(),
   pub readonly habits: Habits = Habits.new(),
   pub readonly date: Date = Date {},
+  pub readonly census: Census = Census.new(),
   rng: Rng,
   tick: Size = 0,
 }
@@ -37,6 +39,7 @@ pub fn World.step(edit self) {
   @habits.step(@walker, @tick)
   if @date.month == :summer { @habits.heal(@tick) }
   @move_flocks()
+  if @tick % census.ticks_per_count == 0 { @census.count(@flocks) }
 }
 
 fn World.move_flocks(edit self) {

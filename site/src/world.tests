@@ -191,3 +191,13 @@ test "however the geese are chased, none eats with its head up, and the grass al
 
   expect world.flocks.sum(flock => flock.flushes) >= 3 and world.marsh.sward.grazed > 0
 }
+
+test "the census agrees with a count that's made at every tick" {
+  set_time_limit(2m)
+  var world = quiet_world(1)
+  (edge, middle) = edge_and_middle(edit world, 20)
+  for (counted, exact) in [(world.census.edge, edge), (world.census.middle, middle)] {
+    expect (F64(counted.percent_watching()) - 100 * exact.watched / exact.ticks).abs() < 3
+    expect (F64(counted.eaten_per_second()) - 60 * exact.eaten / exact.ticks).abs() < 4
+  }
+}
