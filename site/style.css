@@ -31,3 +31,21 @@ em { font-weight: normal; color: #ffdf9a; }
 
 .report { position: fixed; top: 12px; right: 12px; width: 27em; }
 .report h2 { font-size: 1.25em; font-weight: normal; }
+
+.controls { position: fixed; inset: auto 12px 4px; display: flex; flex-wrap: wrap; justify-content: end; gap: 4px 8px; pointer-events: none; }
+.controls .card { padding: 0.1em 0.8em; }
+.controls p { margin-right: auto; }
+.controls button { border: 1px solid #c9a55c; color: inherit; font: inherit; cursor: pointer; pointer-events: auto; }
+.controls button[aria-pressed="true"] { background: #ffdf9a; color: #1c2230; }
+
+@media (max-width: 800px), (max-height: 520px) {
+  body { font-size: 11px; }
+  #eyepiece { width: 96px; height: 96px; }
+}
+
+/* A phone has room for the cards one above the other, in its tall sky. */
+@media (max-width: 600px) {
+  .notes { right: 12px; width: auto; }
+  .telescope, .report { top: 116px; }
+  .controls button.card { padding: 0.6em 0.9em; }
+}

@@ -16,13 +16,30 @@ view Page() {
       on.pointerup={play.release()}
       on.pointercancel={play.release()}
     ></canvas>
-    if play.has_gpu == true { <FieldNotes notes={play.notes}/> }
+    if play.has_gpu == true {
+      <FieldNotes notes={play.notes}/>
+      <Controls/>
+    }
     <Telescope/>
     if play.portrait is none and not play.notes.month.has_geese {
       <WinterReport notes={play.notes}/>
     }
     if play.has_gpu == false { <p class="card notice">"This page needs WebGPU."</p> }
   </main>
+}
+
+view Controls() {
+  <footer class="controls">
+    <p class="card">
+      "Tap to walk. Drag to make a habit of a route. The geese will mow around it."
+    </p>
+    <button class="card" aria-pressed={play.shows_unease} on.click={play.toggle_unease()}>
+      "Where they fear you"
+    </button>
+    <button class="card" aria-pressed={play.is_hurrying} on.click={play.toggle_hurry()}>
+      "Hurry the winter"
+    </button>
+  </footer>
 }
 
 view FieldNotes(notes: Notebook) {

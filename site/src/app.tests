@@ -213,10 +213,12 @@ test "the telescope shows the goose that's pointed at, and moves on when it's cl
   expect tab.has_text(css(".portrait h2"), "Goose 101, ")
   expect tab.texts(css(".portrait p"))[1] == "No recent fright"
 
-  // The eyepiece is 168 pixels across, with 24 to a pace.
-  breast_x = 84 + F64(goose.facing) * 13
-  expect is_white(tab.color_at(css("#eyepiece"), 84, 95))
-  expect is_black(tab.color_at(css("#eyepiece"), breast_x, 90))
+  // The eyepiece is 168 pixels across, with 30 to a pace.
+  breast_x = 84 + F64(goose.facing) * 16
+  expect is_white(tab.color_at(css("#eyepiece"), 84, 98))
+  expect is_black(tab.color_at(css("#eyepiece"), breast_x, 92))
+  pin = tab.color_at(css("#eyepiece"), 84, 22)
+  expect pin.r > 240 and pin.b < 100
 
   tab.click("Watch another goose")
   wait(200ms)
@@ -237,6 +239,44 @@ test "the notes give the month, and how the edge and the middle spend their time
     "At the edge: {edge.percent_watching()}% on watch, {edge.eaten_per_second()} blades a second",
     "In the middle: {middle.percent_watching()}% on watch, {middle.eaten_per_second()} blades a second",
   ]
+}
+
+test "the buttons hurry the winter, and hatch the ground that the geese fear" {
+  set_time_limit(12m)
+  tab = open_marsh()
+  draw_route(tab, [vec2(20, 74)])
+  tab.click("Hurry the winter")
+  let_pass(tab, 26s)
+  expect tab.has_text(css(".date"), "November") and not is_hatched(tab, vec2(24, 74))
+
+  tab.click("Where they fear you")
+  let_pass(tab, 200ms)
+  expect is_hatched(tab, vec2(24, 74)) and not is_hatched(tab, vec2(70, 76))
+}
+
+fn is_hatched(tab: BrowserTab, at: Vec2) -> Bool {
+  List
+    .filled_by(8, k => color_of(tab, at + vec2(F32(k) / 4, 0)))
+    .any(color => color.r > color.g + 60)
+}
+
+test "the winter goes on from where it was when a lost GPU comes back" {
+  set_time_limit(12m)
+  tab = open_marsh()
+  draw_route(tab, [vec2(25, 75)])
+  let_pass(tab, 5s)
+  tab.lose_gpu(missing_for: 1s)
+  let_pass(tab, 5s)
+  expect shows_walker(tab, vec2(25, 75))
+}
+
+test "on a phone, the cards fit the screen and keep clear of each other" {
+  set_time_limit(12m)
+  tab = open_marsh()
+  tab.resize(360, 740)
+  boxes = tab.bounding_boxes(css(".card, #eyepiece"))
+  expect boxes.all(box => box.x >= 0 and box.x + box.width <= 360)
+  expect boxes.all(box => boxes.count(other => box.overlaps(other)) == 1)
 }
 
 test "a browser with no GPU is told so" {

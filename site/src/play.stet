@@ -5,17 +5,22 @@ import gpu
 import graphics
 import shading { Vec2, mix, vec2 }
 import ./notebook { Notebook }
+import ./picture/marks { Marks }
 import ./picture/scene
 import ./picture/view { View }
 import ./portrait { Portrait }
 import ./vigilance { ticks_per_second }
 import ./world { World }
 
+const hurried_speed = 5
+
 // Nothing in the world lives on the GPU, so losing the GPU doesn't lose the winter.
 var world = World.new(1)
 var screen: HTMLCanvasElement? = none
 pub var has_gpu: Bool? = none
 pub var notes = Notebook.of(@world)
+pub var is_hurrying = false
+pub var shows_unease = false
 
 // A narrow window follows the walker, except while a route is being drawn on it.
 var focus_x: F32 = 50
@@ -61,7 +66,8 @@ task animate {
     // A hidden tab gets no frames, so the gap is limited.
     seconds = min(now - last_frame, 250.0) / 1000.0
     last_frame = now
-    ticks_due += seconds * ticks_per_second
+    speed: F64 = if @is_hurrying { hurried_speed } else { 1 }
+    ticks_due += seconds * speed * ticks_per_second
     while ticks_due >= 1 {
       @world.step()
       ticks_due -= 1
@@ -75,20 +81,24 @@ task animate {
 fn draw(canvas: HTMLCanvasElement) {
   graphics.resize_to_display(canvas)
   view = View.of_marsh(vec2(F32(canvas.width), F32(canvas.height)), @focus_x)
-  scene.draw(canvas, @world, view)
-  draw_telescope(view)
-}
-
-fn draw_telescope(view: View) {
   goose = @world.geese()[@watched]
+  marks = Marks {
+    watched: view.project(goose.at, altitude: goose.altitude + 1),
+    shows_unease: @shows_unease,
+  }
+
+  scene.draw(canvas, @world, view, marks)
+
   @portrait = if goose.at.x > -20 { Portrait.of(goose, @watched, @world.marsh) } else { none }
-  if @portrait is not none and @eyepiece is some(canvas) {
-    place = view.project(goose.at, altitude: goose.altitude + 1)
-    scene.draw(canvas, @world, view.close_up(place, F32(canvas.width)))
+  if @portrait is not none and @eyepiece is some(eyepiece) {
+    scene.draw(eyepiece, @world, view.close_up(marks.watched, F32(eyepiece.width)), marks)
   }
 }
 
 // ## Input
+
+pub fn toggle_hurry() { @is_hurrying = not @is_hurrying }
+pub fn toggle_unease() { @shows_unease = not @shows_unease }
 
 fn ground_under(event: PointerEvent) -> Vec2 {
   pixels = vec2(F32(event.width), F32(event.height)).max(vec2(1, 1))

@@ -8,13 +8,14 @@ import ./chart
 import ./goose_figure { GooseFigure }
 import ./ground
 import ./light { Light }
+import ./marks { Marks }
 import ./sky
 import ./snow
 import ./tufts
 import ./view { View, horizon_y }
 import ./walker_figure
 
-pub fn draw(canvas: HTMLCanvasElement, world: World, view: View) {
+pub fn draw(canvas: HTMLCanvasElement, world: World, view: View, marked: Marks) {
   var frame = Frame.new(canvas)
   light = Light.new(world.seconds(), world.date, world.walker.at)
   grass = chart.render(edit frame, world.marsh, world.habits)
@@ -30,10 +31,12 @@ pub fn draw(canvas: HTMLCanvasElement, world: World, view: View) {
     })
 
     tufts.draw(edit pass, grass, view, light)
-    walker_figure.draw_route(edit pass, world.walker, view)
+    if marked.shows_unease { marks.draw_unease(edit pass, grass, view) }
+    marks.draw_route(edit pass, world.walker.route, view)
     walker_figure.draw(edit pass, world.walker, view, light)
     draw_geese(edit pass, world, view, light)
     snow.draw(edit pass, light)
+    marks.draw_pin_over(edit pass, marked.watched, view)
   })
 }
 

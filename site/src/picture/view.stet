@@ -25,7 +25,7 @@ pub fn View.of_marsh(pixels: Vec2, focus_x: F32) -> View {
 
 // A close look at one place in this picture, for a square canvas that's `pixels` across.
 pub fn View.close_up(self, place: Vec2, pixels: F32) -> View {
-  size = vec2(7, 7)
+  size = vec2(5.6, 5.6)
   View {
     camera: Camera2d { top_left: place - size / 2, size },
     tilt: @tilt,

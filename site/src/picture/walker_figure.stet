@@ -1,4 +1,4 @@
-// The walker, in a red coat, and the dotted line of their route.
+// The walker, in a red coat. In the figure, x runs forward and y up from the feet.
 import gpu
 import graphics { RenderPass }
 import shading { Quad, Rgba, Vec2, abs, black, rgb, sin, smoothstep, vec2 }
@@ -66,19 +66,4 @@ fn paint_head(edit paint: Paint, at: Vec2, time: F32) {
   paint.add(ellipse(at, vec2(0, 4.5), vec2(0.15, 0.15)), wool)
   paint.add(limb(at, vec2(0.28, 3.46), vec2(-0.15, 3.52), 0.13, 0.15), wool)
   paint.add(limb(at, vec2(-0.15, 3.5), scarf_end, 0.11, 0.09), wool)
-}
-
-pub fn draw_route(edit pass: RenderPass, walker: Walker, view: View) {
-  pass.draw_quads(
-    gpu.Buffer.of(walker.route),
-    :premultiplied,
-    at => Quad.square(view.project(at), 0.6),
-    (pixel, at) => {
-      dot = ellipse(pixel.position_2d(), view.project(at), vec2(0.27, 0.2))
-      var paint = Paint { size: view.pixel }
-      paint.add(dot - 0.1, hazel, opacity: 0.5)
-      paint.add(dot, wool)
-      paint.color
-    },
-  )
 }

@@ -1,0 +1,54 @@
+// Marks that are drawn over the marsh to help the viewer, and aren't part of it.
+import gpu
+import graphics { RenderPass, Texture }
+import shading { Quad, Rgb, Rgba, Vec2, abs, fract, rgb, smoothstep, vec2 }
+import ./chart
+import ./shapes { Paint, ellipse, limb }
+import ./view { View, coverage }
+
+const outline = rgb(0.05, 0.025, 0.01)
+const chalk = rgb(0.9, 0.85, 0.7)
+const gold = rgb(1, 0.62, 0.08)
+const madder = rgb(0.4, 0.02, 0.07)
+
+// `watched` is the place in the picture of the goose that the telescope follows.
+pub data Marks { watched: Vec2, shows_unease: Bool }
+
+pub fn draw_route(edit pass: RenderPass, route: [Vec2], view: View) {
+  pass.draw_quads(
+    gpu.Buffer.of(route.map(at => view.project(at))),
+    :premultiplied,
+    place => Quad.square(place, 0.6),
+    (pixel, place) => outlined(ellipse(pixel.position_2d(), place, vec2(0.27, 0.2)), chalk, view),
+  )
+}
+
+pub fn draw_pin_over(edit pass: RenderPass, goose: Vec2, view: View) {
+  pass.draw_quads(
+    gpu.Buffer.of([goose - vec2(0, 1.55)]),
+    :premultiplied,
+    tip => Quad.square(tip, 1.2),
+    (pixel, tip) => outlined(
+      limb(pixel.position_2d(), tip, tip - vec2(0, 0.55), 0, 0.27),
+      gold,
+      view,
+    ),
+  )
+}
+
+fn outlined(shape: F32, color: Rgb, view: View) -> Rgba {
+  var paint = Paint { size: view.pixel }
+  paint.add(shape - 0.08, outline, opacity: 0.6)
+  paint.add(shape, color)
+  paint.color
+}
+
+// The hatching thickens with the geese's unease.
+pub fn draw_unease(edit pass: RenderPass, grass: Texture, view: View) {
+  pass.fill_with_alpha(:alpha, pixel => {
+    place = pixel.position_2d()
+    unease = chart.turf_at(grass, view.ground_at(place)).unease
+    stripe = coverage(abs(fract((place.x - place.y) * 0.6) - 0.5) - unease * 0.3, view.pixel)
+    madder.with_alpha(unease * 0.25 + stripe * 0.6 * smoothstep(0.03, 0.2, unease))
+  })
+}
