@@ -87,9 +87,11 @@ view Telescope() {
     if play.portrait is some(goose) {
       <div class="card portrait">
         <h2>"{goose.ring}, " <em>{goose.doing}</em></h2>
-        <p>{goose.neighbors}</p>
-        <p>{goose.fright}</p>
-        <p>{goose.watch}</p>
+        if not goose.is_flying {
+          <p>{goose.neighbors}</p>
+          <p>{goose.fright}</p>
+          <p>{goose.watch}</p>
+        }
         <p>{goose.eaten}</p>
       </div>
     }

@@ -131,7 +131,7 @@ fn shows_walker(tab: BrowserTab, at: Vec2) -> Bool {
   coat.r > 2 * coat.g and coat.r > 120
 }
 
-test "the walker goes where the viewer taps, and steps aside for an arrow key" {
+test "the walker goes to a tap, ignores a right click, and steps aside for an arrow key" {
   set_time_limit(12m)
   tab = open_marsh()
   expect shows_walker(tab, vec2(42, 85)) and not shows_walker(tab, vec2(25, 75))
@@ -140,6 +140,9 @@ test "the walker goes where the viewer taps, and steps aside for an arrow key" {
   let_pass(tab, 5s)
   expect shows_walker(tab, vec2(25, 75))
 
+  point_to(tab, vec2(60, 75))
+  tab.right_click(css("#marsh"))
+  let_pass(tab, 1s)
   tab.press("left")
   let_pass(tab, 1s)
   expect shows_walker(tab, vec2(21, 75))
@@ -217,7 +220,7 @@ test "the telescope shows the goose that's pointed at, and moves on when it's cl
   breast_x = 84 + F64(goose.facing) * 16
   expect is_white(tab.color_at(css("#eyepiece"), 84, 98))
   expect is_black(tab.color_at(css("#eyepiece"), breast_x, 92))
-  pin = tab.color_at(css("#eyepiece"), 84, 22)
+  pin = tab.color_at(css("#eyepiece"), 84, 34)
   expect pin.r > 240 and pin.b < 100
 
   tab.click("Watch another goose")
@@ -257,7 +260,7 @@ test "the buttons hurry the winter, and hatch the ground that the geese fear" {
 fn is_hatched(tab: BrowserTab, at: Vec2) -> Bool {
   List
     .filled_by(8, k => color_of(tab, at + vec2(F32(k) / 4, 0)))
-    .any(color => color.r > color.g + 60)
+    .any(color => color.r > color.g + 45)
 }
 
 test "the winter goes on from where it was when a lost GPU comes back" {

@@ -73,9 +73,17 @@ task animate {
       ticks_due -= 1
     }
 
-    if not @is_pressed { @focus_x = mix(@focus_x, @world.walker.at.x, F32(seconds)) }
+    if not @is_pressed {
+      @focus_x = mix(@focus_x, wanted_focus_x(), F32(seconds * speed).clamp(0, 1))
+    }
+
     draw(canvas)
   }
+}
+
+// It leans toward the larger flock, as far as it can without losing sight of the walker.
+fn wanted_focus_x() -> F32 {
+  @world.flocks[0].destination().x.clamp(@world.walker.at.x - 18, @world.walker.at.x + 18)
 }
 
 fn draw(canvas: HTMLCanvasElement) {
@@ -107,6 +115,8 @@ fn ground_under(event: PointerEvent) -> Vec2 {
 }
 
 pub fn press(event: PointerEvent) {
+  // Another button may open a menu, which would swallow its release.
+  if event.button != 0 { return }
   @is_pressed = true
   @world.walker.begin_route(ground_under(event))
 }

@@ -6,6 +6,7 @@ import ./vigilance { ticks_per_second, watch_ticks }
 pub data Portrait {
   ring: Text,
   doing: Text,
+  is_flying: Bool,
   neighbors: Text,
   fright: Text,
   watch: Text,
@@ -18,6 +19,7 @@ pub fn Portrait.of(goose: Goose, number: Size, marsh: Marsh) -> Portrait {
   Portrait {
     ring: "Goose {number + 1}",
     doing: doing(goose, marsh),
+    is_flying: goose.footing == :airborne,
     neighbors: "Neighbors on {cover} of {vigilance.side_count} sides",
     fright: if fright.fear() == 0 {
       "No recent fright"

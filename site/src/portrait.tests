@@ -8,6 +8,7 @@ test "a portrait gives a goose's reasons for the length of its watch" {
   expect Portrait.of(goose, 6, Marsh.new()) == Portrait {
     ring: "Goose 7",
     doing: "tugging at tall grass",
+    is_flying: false,
     neighbors: "Neighbors on 5 of 8 sides",
     fright: "No recent fright",
     watch: "So it watches for 2.3 s",

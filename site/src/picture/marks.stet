@@ -24,12 +24,13 @@ pub fn draw_route(edit pass: RenderPass, route: [Vec2], view: View) {
 }
 
 pub fn draw_pin_over(edit pass: RenderPass, goose: Vec2, view: View) {
+  length = view.camera.size.y.sqrt() * 0.12
   pass.draw_quads(
-    gpu.Buffer.of([goose - vec2(0, 1.55)]),
+    gpu.Buffer.of([goose - vec2(0, 1.4)]),
     :premultiplied,
-    tip => Quad.square(tip, 1.2),
+    tip => Quad.square(tip, length * 2),
     (pixel, tip) => outlined(
-      limb(pixel.position_2d(), tip, tip - vec2(0, 0.55), 0, 0.27),
+      limb(pixel.position_2d(), tip, tip - vec2(0, length), 0, length / 2),
       gold,
       view,
     ),
@@ -49,6 +50,6 @@ pub fn draw_unease(edit pass: RenderPass, grass: Texture, view: View) {
     place = pixel.position_2d()
     unease = chart.turf_at(grass, view.ground_at(place)).unease
     stripe = coverage(abs(fract((place.x - place.y) * 0.6) - 0.5) - unease * 0.3, view.pixel)
-    madder.with_alpha(unease * 0.25 + stripe * 0.6 * smoothstep(0.03, 0.2, unease))
+    madder.with_alpha(unease * 0.2 + stripe * 0.45 * smoothstep(0.03, 0.2, unease))
   })
 }

@@ -19,7 +19,10 @@ pub fn View.of_marsh(pixels: Vec2, focus_x: F32) -> View {
   tilt = min(height * 0.77 / (foreground_y - horizon_y), 0.8)
   spare = terrain.width - size.x
   left = if spare > 0 { clamp(focus_x - size.x / 2, 0, spare) } else { spare / 2 }
-  camera = Camera2d { top_left: vec2(left, foreground_y * tilt - height), size }
+
+  // A tall window has room to keep its buttons clear of the footpath.
+  bottom = foreground_y * tilt + smoothstep(1, 0.7, aspect) * 6
+  camera = Camera2d { top_left: vec2(left, bottom - height), size }
   View { camera, tilt, pixel: height / pixels.y }
 }
 
