@@ -57,13 +57,15 @@ fn color_on(tab: BrowserTab, goose: Goose, forward: F32, up: F32) -> TestColor {
   color_of(tab, goose.at + vec2(forward * goose.facing, 0), altitude: up)
 }
 
-test "the first screen has sky, sea, a pool and rough grass" {
+test "the first screen has sky, sea, a pool, rough grass, a lighthouse and a boat" {
   set_time_limit(12m)
   tab = open_marsh()
   expect is_blue(color_of(tab, vec2(60, -15), altitude: 16))
   expect is_blue(color_of(tab, vec2(60, -4)))
   expect is_blue(color_of(tab, vec2(66, 61)))
   expect is_tawny(color_of(tab, vec2(30, 76)))
+  expect is_white(color_of(tab, vec2(57, -13.5), altitude: 1.4))
+  expect color_of(tab, vec2(107, -5), altitude: 0.3).r < 60
 }
 
 // How much the brightness jumps from one pixel to the next, on average, along a short line.

@@ -7,6 +7,7 @@ import ../world { World }
 import ./chart
 import ./goose_figure { GooseFigure }
 import ./ground
+import ./landmarks
 import ./light { Light }
 import ./marks { Marks }
 import ./sky
@@ -30,6 +31,7 @@ pub fn draw(canvas: HTMLCanvasElement, world: World, view: View, marked: Marks) 
       }
     })
 
+    landmarks.draw(edit pass, view, light)
     tufts.draw(edit pass, grass, view, light)
     if marked.shows_unease { marks.draw_unease(edit pass, grass, view) }
     marks.draw_route(edit pass, world.walker.route, view)
