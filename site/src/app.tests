@@ -4,6 +4,7 @@ import test_tabs { BrowserTab, TestColor, css, open_blank_tab, open_tab, wait }
 
 import ./goose { Goose }
 import ./marsh
+import ./portrait { Portrait }
 import ./world { World }
 
 with test_tabs
@@ -47,7 +48,7 @@ fn is_white(color: TestColor) -> Bool { min(color.r, color.b) > 170 }
 
 // The page's world, this many seconds after `open_marsh`. It says where to look for things.
 fn twin_world(seconds: Int) -> World {
-  var world = World.new(1)
+  var world = World.opening(1)
   for _ in 0..24 + seconds * 60 { world.step() }
   world
 }
@@ -93,14 +94,15 @@ test "geese are drawn where they stand, and only those that are watching have th
   expect grazing.count(goose => is_black(color_on(tab, goose, 0.53, 1.3))) < grazing.size / 4
 }
 
-// A place that's mown all around, and has no goose near it.
+// A place that was rough at first, but is now mown all around, and has no goose near it.
 fn empty_lawn(world: World) -> Vec2 {
-  geese = world.geese()
+  (geese, before) = (world.geese(), twin_world(0).marsh)
   around = [
     vec2(-2, -2), vec2(2, -2), vec2(0, 0), vec2(1, 0), vec2(2, 0), vec2(0, 2), vec2(1, 1),
     vec2(-2, 2), vec2(2, 2),
   ]
   world.marsh.grassy.map(marsh.center_of)
+      .filter(at => before.leaf_at(at) > 750)
       .filter(at => around.all(step => world.marsh.leaf_at(at + step) is 30..=400))
       .first_where(at => geese.all(goose => (goose.at - at).length() > 4))
     else panic("no lawn")
@@ -216,7 +218,10 @@ test "the telescope shows the goose that's pointed at, and moves on when it's cl
   point_to(tab, goose.at - vec2(0, 1.4))
   let_pass(tab, 200ms)
   expect tab.has_text(css(".portrait h2"), "Goose 101, ")
-  expect tab.texts(css(".portrait p"))[1] == "No recent fright"
+  seen = Portrait.of(goose, 100, twin_world(0).marsh)
+  lines = tab.texts(css(".portrait p"))
+  expect lines[..3] == [seen.neighbors, seen.fright, seen.watch]
+    and lines[3].ends_with("blades eaten")
 
   // The eyepiece is 168 pixels across, with 30 to a pace.
   breast_x = 84 + F64(goose.facing) * 16
@@ -235,8 +240,8 @@ test "the notes give the month, and how the edge and the middle spend their time
   tab = open_marsh()
   let_pass(tab, 20s)
 
-  // The notes were last taken at the world's 1200th tick.
-  var world = World.new(1)
+  // The notes were last taken 1200 ticks after the page opened.
+  var world = World.opening(1)
   for _ in 0..1200 { world.step() }
   (edge, middle) = (world.census.edge, world.census.middle)
   expect tab.texts(css(".date")) == ["October of winter 1 · {percent_lawn(world)}% lawn"]

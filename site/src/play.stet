@@ -15,7 +15,7 @@ import ./world { World }
 const hurried_speed = 5
 
 // Nothing in the world lives on the GPU, so losing the GPU doesn't lose the winter.
-var world = World.new(1)
+var world = World.opening(1)
 var screen: HTMLCanvasElement? = none
 pub var has_gpu: Bool? = none
 pub var notes = Notebook.of(@world)

@@ -7,7 +7,7 @@ import ./flock { Flock, Surroundings }
 import ./goose { Goose }
 import ./habits { Habits }
 import ./marsh { Marsh }
-import ./vigilance { tick_seconds }
+import ./vigilance { tick_seconds, ticks_per_second }
 import ./walker { Walker }
 
 pub type World {
@@ -25,6 +25,14 @@ pub fn World.new(seed: Int) -> World {
   var rng = random.new(seed)
   flocks = [Flock.new(90, vec2(52, 42), edit rng), Flock.new(50, vec2(94, 56), edit rng)]
   World { marsh: Marsh.new(), flocks, rng }
+}
+
+// The world as the viewer finds it. The geese have had a head start, so that there are lawns to
+// see.
+pub fn World.opening(seed: Int) -> World {
+  var world = World.new(seed)
+  for _ in 0..27 * ticks_per_second { world.step() }
+  World { ..world, walker: Walker.new(), date: Date {}, tick: 0 }
 }
 
 pub fn World.seconds(self) -> F32 { F32(@tick) * tick_seconds }
