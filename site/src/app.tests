@@ -168,6 +168,30 @@ test "a route that's dragged out is dotted on the marsh, and the walker comes ba
   expect grain_at(tab, vec2(27, 74.6)) < grain_at(tab, vec2(27, 70))
 }
 
+test "a ring of light spreads from each goose that raises the alarm" {
+  set_time_limit(12m)
+  var world = twin_world(0), frames = 0
+  world.walker.go_to(vec2(62, 72))
+  while world.flocks[0].geese.count(has_just_called) < 10 {
+    for _ in 0..12 { world.step() }
+    frames += 1
+  }
+
+  tab = open_marsh()
+  draw_route(tab, [vec2(62, 72)])
+  let_pass(tab, 200ms * frames)
+  callers = world.flocks[0].geese.filter(has_just_called)
+  ringed = callers.count(goose => {
+    radius = 0.21 + F32(goose.grazer.head.last_fright.age) * 0.0218
+    color_on(tab, goose, 0, -radius).r > 150
+  })
+
+  // Some rings are hidden by the geese in front.
+  expect ringed >= callers.size / 2
+}
+
+fn has_just_called(goose: Goose) -> Bool { goose.grazer.head.last_fright.age is 3..=18 }
+
 test "a flock that's put to flight is drawn in the air" {
   set_time_limit(12m)
   tab = open_marsh()
@@ -181,24 +205,38 @@ test "a flock that's put to flight is drawn in the air" {
   expect fliers.count(goose => is_black(color_on(tab, goose, 0.6, goose.altitude + 0.76))) >= 15
 }
 
+// Flakes stand out against the dark shore on the far side of the estuary, away from the lighthouse.
+fn shows_snow(tab: BrowserTab) -> Bool {
+  List
+    .filled_by(480, k => vec2(F32(k) / 4, -15))
+    .filter(at => (at.x - 57).abs() > 2)
+    .any(at => color_of(tab, at, altitude: 0.25).r > 150)
+}
+
 fn percent_lawn(world: World) -> Int {
   100 * world.marsh.grassy.count(patch => world.marsh.is_lawn(patch)) / world.marsh.grassy.size
 }
 
-test "the year brings night, frost, flowers and a report on the winter" {
-  set_time_limit(12m)
+test "the year brings night, frost, snow, flowers and a report on the winter" {
+  set_time_limit(30m)
   tab = open_marsh()
   margin = List.filled_by(40, k => vec2(F32(k) * 3 + 1, 76))
   blue_in_autumn = margin.sum(at => color_of(tab, at).b) / 40
-  let_pass(tab, 100s)
+  expect not shows_snow(tab)
+
+  tab.click("Hurry the winter")
+  let_pass(tab, 20s)
   expect is_black(color_of(tab, vec2(20, -15), altitude: 16))
   expect is_white(color_of(tab, vec2(71.1, -15), altitude: 10.7))  // This is the moon.
 
-  let_pass(tab, 185s)
+  let_pass(tab, 37s)
+  expect shows_snow(tab)
   expect tab.has_text(css(".date"), "January of winter 1") and tab.count(css(".report")) == 0
   expect margin.sum(at => color_of(tab, at).b) / 40 > blue_in_autumn + 45
 
-  let_pass(tab, 276s)
+  let_pass(tab, 42s)
+  tab.click("Hurry the winter")
+  let_pass(tab, 66s)
   colors = margin.map(at => color_of(tab, at))
   expect colors.count(is_green) > 15 and colors.any(color => color.b > color.g)
 
