@@ -13,6 +13,7 @@ em { font-weight: normal; color: #ffdf9a; }
   box-sizing: border-box; padding: 0.6em 0.9em; border-radius: 8px;
   background: rgb(18 26 42 / 0.66); font-variant-numeric: tabular-nums; pointer-events: none;
 }
+.tip { padding: 0.3em 0.7em; border: 0; border-radius: 8px; background: #1c2230; color: inherit; }
 .notice { position: fixed; top: 50%; left: 50%; translate: -50% -50%; }
 
 .telescope { position: fixed; top: 12px; right: 12px; display: flex; align-items: start; gap: 8px; pointer-events: none; }

@@ -1,5 +1,6 @@
-// The page.
+// The page: the marsh, and the cards that lie over it.
 import browser
+import widgets/tooltips { Tooltips }
 import ./census { Tally }
 import ./notebook { Notebook }
 import ./play
@@ -21,6 +22,7 @@ view Page() {
       <Controls/>
     }
     <Telescope/>
+    <Tooltips popup_class="tip"/>
     if play.portrait is none and not play.notes.month.has_geese {
       <WinterReport notes={play.notes}/>
     }
@@ -97,7 +99,7 @@ view Telescope() {
     }
     <button
       aria-label="Watch another goose"
-      title="Watch another goose"
+      data-tip="Click for another goose, or point at one on the marsh"
       on.click={play.watch_another()}
     >
       <canvas

@@ -59,6 +59,7 @@ task take_notes {
 task animate {
   run while @has_gpu == true and @screen is some(canvas)
 
+  // A quarter of a tick in hand keeps a jittery clock from giving one frame two and the next none.
   var last_frame = await Window.next_frame(), ticks_due = 0.25
   loop {
     now = await Window.next_frame()
