@@ -1,0 +1,83 @@
+import shading { Vec2, vec2 }
+import ./vigilance { ticks_per_second }
+
+// What the viewer does, and how many of the marsh's seconds after the page opened.
+type Move = tap(second: Int, at: Vec2) | back_to_wall(second: Int)
+
+const mid_marsh = vec2(55, 42)
+
+fn make_moves(edit world: World, moves: [Move], tick: Int) {
+  for move in moves {
+    match move {
+      :tap(second, at) if tick == second * ticks_per_second => world.walker.go_to(at)
+      :back_to_wall(second) if tick == second * ticks_per_second => {
+        world.walker.begin_route(vec2(55, 85))
+        world.walker.extend_route(vec2(105, 85))
+        world.walker.extend_route(vec2(15, 85))
+        world.walker.end_route()
+      }
+      else => {}
+    }
+  }
+}
+
+// Takes notes twice a second, as the page does, until they reach that winter's April.
+fn april_notes(moves: [Move], winter: Int = 1) -> Notebook {
+  var world = World.opening(1), tick = 0
+  var notes = Notebook.of(world)
+  while notes.winter < winter or notes.month != :april {
+    make_moves(edit world, moves, tick)
+    world.step()
+    tick += 1
+    if tick % 30 == 0 { notes.update(world) }
+  }
+
+  notes
+}
+
+// The figures for the two parts of the marsh may each be a point out.
+fn expect_lawn(notes: Notebook, whole: Int, near: Int, rest: Int) {
+  expect notes.percent_lawn == whole
+  expect near - 1 <= notes.percent_lawn_near_walks <= near + 1
+  expect rest - 1 <= notes.percent_lawn_elsewhere <= rest + 1
+}
+
+test "the sea wall is the usual walk of a viewer who touches nothing" {
+  set_time_limit(2m)
+  expect_lawn(april_notes([]), 33, 0, 37)
+}
+
+test "a short outing in March isn't a usual walk" {
+  set_time_limit(2m)
+  expect_lawn(april_notes([:tap(470, mid_marsh), :back_to_wall(490)]), 33, 0, 37)
+}
+
+test "a short outing in February isn't a usual walk" {
+  set_time_limit(2m)
+  expect_lawn(april_notes([:tap(350, mid_marsh), :back_to_wall(370)]), 35, 0, 38)
+}
+
+test "standing in one place for all of March makes it usual" {
+  set_time_limit(2m)
+  expect_lawn(april_notes([:tap(410, mid_marsh)]), 34, 47, 32)
+}
+
+test "standing in one place for all of October makes it usual" {
+  set_time_limit(2m)
+  expect_lawn(april_notes([:tap(0, mid_marsh), :back_to_wall(100)]), 32, 2, 38)
+}
+
+test "separate visits add up to a usual walk" {
+  set_time_limit(2m)
+  var moves = List<Move>()
+  for second in [20, 200, 350, 440] {
+    moves += [:tap(second, mid_marsh), :back_to_wall(second + 30)]
+  }
+
+  expect_lawn(april_notes(moves), 29, 8, 33)
+}
+
+test "one winter's usual walks don't count in the next" {
+  set_time_limit(4m)
+  expect_lawn(april_notes([:tap(0, mid_marsh), :back_to_wall(545)], winter: 2), 35, 0, 38)
+}
