@@ -4,9 +4,6 @@ import ./census { Tally }
 import ./marsh { Marsh, Patch }
 import ./world { World }
 
-// With this much unease, ground counts as near the viewer's usual walks.
-const usual_unease = 0.3
-
 pub data Notebook {
   winter: Int,
   month: Month,
@@ -19,7 +16,7 @@ pub data Notebook {
 }
 
 pub fn Notebook.of(world: World) -> Notebook {
-  (marsh, unease) = (world.marsh, world.habits.unease)
+  marsh = world.marsh
   Notebook {
     winter: world.date.winter,
     month: world.date.month,
@@ -28,11 +25,11 @@ pub fn Notebook.of(world: World) -> Notebook {
     percent_lawn: percent_lawn(marsh, marsh.grassy),
     percent_lawn_near_walks: percent_lawn(
       marsh,
-      marsh.grassy.filter(patch => unease[patch] >= usual_unease),
+      marsh.grassy.filter(patch => world.is_near_usual_walks(patch)),
     ),
     percent_lawn_elsewhere: percent_lawn(
       marsh,
-      marsh.grassy.filter(patch => unease[patch] < usual_unease),
+      marsh.grassy.filter(patch => not world.is_near_usual_walks(patch)),
     ),
     flushes: world.flocks.sum(flock => flock.flushes),
   }

@@ -6,7 +6,7 @@ import ./census { Census }
 import ./flock { Flock, Surroundings }
 import ./goose { Goose }
 import ./habits { Habits }
-import ./marsh { Marsh }
+import ./marsh { Marsh, Patch }
 import ./vigilance { tick_seconds, ticks_per_second }
 import ./walker { Walker }
 
@@ -38,6 +38,8 @@ pub fn World.opening(seed: Int) -> World {
 pub fn World.seconds(self) -> F32 { F32(@tick) * tick_seconds }
 
 pub fn World.geese(self) -> List<Goose> { @flocks.flat_map(flock => flock.geese) }
+
+pub fn World.is_near_usual_walks(self, patch: Patch) -> Bool { @habits.unease[patch] >= 0.3 }
 
 pub fn World.step(edit self) {
   @tick += 1

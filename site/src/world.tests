@@ -201,3 +201,39 @@ test "the census agrees with a count that's made at every tick" {
     expect (F64(counted.eaten_per_second()) - 60 * exact.eaten / exact.ticks).abs() < 4
   }
 }
+
+// Sends the walker to stand somewhere, or to pace between a few places that are close together.
+fn wander(edit walker: Walker, edit rng: Rng) {
+  start = vec2(F32(rng.float()) * 140 - 10, F32(rng.float()) * 100 - 5)
+  walker.begin_route(start)
+  for _ in 0..rng.below(3) {
+    walker.extend_route(start + vec2(F32(rng.float()), F32(rng.float())) * 40 - 20)
+  }
+
+  walker.end_route()
+}
+
+// The model has a stopwatch on every seventh patch, and a calendar of its own: the page opens 20
+// seconds into a year of 597, whose first 520 are winter.
+test "wherever the walker wanders, ground is usual just when it has had a minute of this winter" {
+  set_time_limit(10m)
+  var world = World.opening(1), rng = random.new(each(1, 2, 3))
+  patches = List.filled_by(marsh.patch_count / 7, k => k * 7)
+  places = patches.map(patch => vec2(F32(patch % 120) + 0.5, F32(patch / 120) + 0.5))
+  var stopwatches = List.filled(patches.size, 0), was_any_usual = false
+  for tick in 20 * 60 + 1..800 * 60 {
+    if rng.below(35 * 60) == 0 { wander(edit world.walker, edit rng) }
+    world.step()
+
+    tick_of_year = tick % (597 * 60)
+    if tick_of_year == 0 { stopwatches.fill(0) }
+    for k, edit ticks in stopwatches {
+      if tick_of_year < 520 * 60 and (places[k] - world.walker.at).length() <= 15 { ticks += 1 }
+      is_usual = ticks >= 60 * 60
+      expect world.is_near_usual_walks(patches[k]) == is_usual
+      if is_usual { was_any_usual = true }
+    }
+  }
+
+  expect was_any_usual
+}
