@@ -15,6 +15,16 @@ It's written in Stet, and needs a browser that has WebGPU.
     stet prove    # proves the claims
     stet test     # runs the tests, which takes a few minutes, since some draw the page in software
 
+## Your usual walks
+
+In April, a report says how much of the marsh is lawn near your usual walks, and how much elsewhere.
+
+- Ground is near your usual walks if you were within 15 paces of it for a minute or more, in all, during that winter. That's measured to the middle of each square pace.
+- Walking and standing count alike, by day or night. Separate visits add up, and October counts as much as March.
+- A winter runs from the start of October, or from the page's opening, to the end of March. April, summer and earlier winters don't count.
+
+The geese's own memory of you fades, so the hatching may show other ground.
+
 ## Its rules
 
 These are **proved,** in grazing.stet and vigilance.stet:

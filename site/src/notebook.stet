@@ -25,11 +25,11 @@ pub fn Notebook.of(world: World) -> Notebook {
     percent_lawn: percent_lawn(marsh, marsh.grassy),
     percent_lawn_near_walks: percent_lawn(
       marsh,
-      marsh.grassy.filter(patch => world.is_near_usual_walks(patch)),
+      marsh.grassy.filter(patch => world.walks.is_usual(patch)),
     ),
     percent_lawn_elsewhere: percent_lawn(
       marsh,
-      marsh.grassy.filter(patch => not world.is_near_usual_walks(patch)),
+      marsh.grassy.filter(patch => not world.walks.is_usual(patch)),
     ),
     flushes: world.flocks.sum(flock => flock.flushes),
   }

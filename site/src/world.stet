@@ -6,9 +6,10 @@ import ./census { Census }
 import ./flock { Flock, Surroundings }
 import ./goose { Goose }
 import ./habits { Habits }
-import ./marsh { Marsh, Patch }
+import ./marsh { Marsh }
 import ./vigilance { tick_seconds, ticks_per_second }
 import ./walker { Walker }
+import ./walks { Walks }
 
 pub type World {
   pub readonly marsh: Marsh,
@@ -17,6 +18,7 @@ pub type World {
   pub readonly habits: Habits = Habits.new(),
   pub readonly date: Date = Date {},
   pub readonly census: Census = Census.new(),
+  pub readonly walks: Walks = Walks.new(),
   rng: Rng,
   tick: Size = 0,
 }
@@ -32,14 +34,12 @@ pub fn World.new(seed: Int) -> World {
 pub fn World.opening(seed: Int) -> World {
   var world = World.new(seed)
   for _ in 0..27 * ticks_per_second { world.step() }
-  World { ..world, walker: Walker.new(), date: Date {}, tick: 0 }
+  World { ..world, walker: Walker.new(), walks: Walks.new(), date: Date {}, tick: 0 }
 }
 
 pub fn World.seconds(self) -> F32 { F32(@tick) * tick_seconds }
 
 pub fn World.geese(self) -> List<Goose> { @flocks.flat_map(flock => flock.geese) }
-
-pub fn World.is_near_usual_walks(self, patch: Patch) -> Bool { @habits.unease[patch] >= 0.3 }
 
 pub fn World.step(edit self) {
   @tick += 1
@@ -50,6 +50,7 @@ pub fn World.step(edit self) {
   if @date.month == :summer { @habits.heal(@tick) }
   @move_flocks()
   if @tick % census.ticks_per_count == 0 { @census.count(@flocks) }
+  @walks.count(@walker.at, @date)
 }
 
 fn World.move_flocks(edit self) {

@@ -230,7 +230,7 @@ test "wherever the walker wanders, ground is usual just when it has had a minute
     for k, edit ticks in stopwatches {
       if tick_of_year < 520 * 60 and (places[k] - world.walker.at).length() <= 15 { ticks += 1 }
       is_usual = ticks >= 60 * 60
-      expect world.is_near_usual_walks(patches[k]) == is_usual
+      expect world.walks.is_usual(patches[k]) == is_usual
       if is_usual { was_any_usual = true }
     }
   }
