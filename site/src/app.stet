@@ -69,9 +69,13 @@ view WinterReport(notes: Notebook) {
   <section class="card report" role="status">
     <h2>"The geese have gone north"</h2>
     <p>
-      "They left {notes.percent_lawn}% of the marsh as lawn: "
-      "{notes.percent_lawn_near_walks}% of the ground near your usual walks, "
-      "and {notes.percent_lawn_elsewhere}% of the rest."
+      "They left {notes.percent_lawn}% of the marsh as lawn"
+      if notes.percent_lawn_near_walks is some(percent) {
+        ": {percent}% of the ground near your usual walks, "
+        "and {notes.percent_lawn_elsewhere}% of the rest."
+      } else {
+        ". You had no usual walks."
+      }
     </p>
     <p>
       match notes.flushes {

@@ -4,6 +4,7 @@ import test_tabs { BrowserTab, TestColor, css, open_blank_tab, open_tab, wait }
 
 import ./goose { Goose }
 import ./marsh
+import ./picture/view { View }
 import ./portrait { Portrait }
 import ./world { World }
 
@@ -244,9 +245,39 @@ test "the year brings night, frost, snow, flowers and a report on the winter" {
   expect tab.texts(css(".date")) == ["Summer"]
   expect tab.has_text(
     css(".report"),
-    "They left {lawn}% of the marsh as lawn: 0% of the ground near",
+    "They left {lawn}% of the marsh as lawn: 0% of the ground near your usual walks, and 37% of the rest.",
   )
   expect tab.has_text(css(".report"), "You never put them to flight.")
+}
+
+// A tap misses by a few thousandths of a pace, which over a winter is enough to move the lawns.
+fn where_tap_lands(at: Vec2) -> Vec2 {
+  (x, y) = on_screen(at)
+  view = View.of_marsh(vec2(960, 600), 60)
+  view.ground_at(view.camera.top_left + vec2(F32(x), F32(y)) * view.pixel)
+}
+
+test "the report tells a viewer who kept moving on that they had no usual walks" {
+  set_time_limit(30m)
+  tab = open_marsh()
+  var twin = twin_world(0)
+  tab.click("Hurry the winter")
+  places = [
+    vec2(1, 85), vec2(40, 85), vec2(80, 85), vec2(119, 85), vec2(119, 47), vec2(80, 47),
+    vec2(40, 47), vec2(1, 47), vec2(1, 9), vec2(40, 9), vec2(80, 9), vec2(119, 9),
+  ]
+  for at in places {
+    draw_route(tab, [at])
+    wait(42s / 5)
+    twin.walker.go_to(where_tap_lands(at))
+    for _ in 0..42 * 60 {
+      if twin.date.month != :april { twin.step() }
+    }
+  }
+
+  wait(8s)
+  expect tab.texts(css(".report p"))[0]
+    == "They left {percent_lawn(twin)}% of the marsh as lawn. You had no usual walks."
 }
 
 test "the telescope shows the goose that's pointed at, and moves on when it's clicked" {

@@ -38,7 +38,7 @@ fn april_notes(moves: [Move], winter: Int = 1) -> Notebook {
 // The figures for the two parts of the marsh may each be a point out.
 fn expect_lawn(notes: Notebook, whole: Int, near: Int, rest: Int) {
   expect notes.percent_lawn == whole
-  expect near - 1 <= notes.percent_lawn_near_walks <= near + 1
+  expect notes.percent_lawn_near_walks is some(percent) and near - 1 <= percent <= near + 1
   expect rest - 1 <= notes.percent_lawn_elsewhere <= rest + 1
 }
 
@@ -80,4 +80,19 @@ test "separate visits add up to a usual walk" {
 test "one winter's usual walks don't count in the next" {
   set_time_limit(4m)
   expect_lawn(april_notes([:tap(0, mid_marsh), :back_to_wall(545)], winter: 2), 35, 0, 38)
+}
+
+// A new place every 42 seconds, so that no ground has the walker near it for a minute.
+fn roaming() -> List<Move> {
+  places = [
+    vec2(1, 85), vec2(40, 85), vec2(80, 85), vec2(119, 85), vec2(119, 47), vec2(80, 47),
+    vec2(40, 47), vec2(1, 47), vec2(1, 9), vec2(40, 9), vec2(80, 9), vec2(119, 9),
+  ]
+  List.filled_by(places.size, k => Move.tap(k * 42, places[k]))
+}
+
+test "a viewer who keeps moving on has no usual walks" {
+  set_time_limit(2m)
+  notes = april_notes(roaming())
+  expect notes.percent_lawn == 37 and notes.percent_lawn_near_walks is none
 }
