@@ -22,14 +22,14 @@ fn make_moves(edit world: World, moves: [Move], tick: Int) {
 }
 
 // Takes notes twice a second, as the page does, until they reach that winter's April.
-fn april_notes(moves: [Move], winter: Int = 1) -> Notebook {
+fn april_notes(moves: [Move], winter: Int = 1, speed: Int = 1) -> Notebook {
   var world = World.opening(1), tick = 0
   var notes = Notebook.of(world)
   while notes.winter < winter or notes.month != :april {
     make_moves(edit world, moves, tick)
     world.step()
     tick += 1
-    if tick % 30 == 0 { notes.update(world) }
+    if tick % (30 * speed) == 0 { notes.update(world) }
   }
 
   notes
@@ -95,4 +95,15 @@ test "a viewer who keeps moving on has no usual walks" {
   set_time_limit(2m)
   notes = april_notes(roaming())
   expect notes.percent_lawn == 37 and notes.percent_lawn_near_walks is none
+}
+
+// The walker goes on to the last place early, and has a minute there just before March ends.
+fn roaming_but_for_the_last_minute() -> List<Move> {
+  roaming()[..11] + [Move.tap(437, vec2(119, 9))]
+}
+
+test "a minute that's made up at the very end of March counts, even in a hurry" {
+  set_time_limit(2m)
+  notes = april_notes(roaming_but_for_the_last_minute(), speed: each(1, 5))
+  expect notes.percent_lawn_near_walks is not none
 }
