@@ -107,3 +107,27 @@ test "a minute that's made up at the very end of March counts, even in a hurry" 
   notes = april_notes(roaming_but_for_the_last_minute(), speed: each(1, 5))
   expect notes.percent_lawn_near_walks is not none
 }
+
+fn reported(notes: Notebook) -> (Int, Int?, Int, Int) {
+  (notes.percent_lawn, notes.percent_lawn_near_walks, notes.percent_lawn_elsewhere, notes.flushes)
+}
+
+test "the report is of the last moment of March, whenever notes were taken before and after it" {
+  set_time_limit(4m)
+  moves = each(roaming_but_for_the_last_minute(), [Move.tap(425, mid_marsh)])
+  var world = World.opening(1), notebooks = List<Notebook>()
+  for tick in 0..505 * ticks_per_second {
+    make_moves(edit world, moves, tick)
+    world.step()
+    if world.date.month == :march and world.date.seconds_left() < 20 {
+      notebooks.push(Notebook.of(world))
+    }
+
+    if world.date.month != :april { continue }
+    for earlier in notebooks {
+      var notes = copy earlier
+      notes.update(world)
+      expect reported(notes) == reported(notebooks[notebooks.size - 1])
+    }
+  }
+}
