@@ -21,6 +21,7 @@ In April, a report says how much of the marsh is lawn near your usual walks, and
 
 - Ground is near your usual walks if you were within 15 paces of it for a minute or more, in all, during that winter. That's measured to the middle of each square pace.
 - Walking and standing count alike, by day or night. Separate visits add up, and October counts as much as March.
+- Time is the marsh's own, and the report is of the last moment of March, so hurrying the winter changes nothing.
 - A winter runs from the start of October, or from the page's opening, to the end of March. April, summer and earlier winters don't count.
 - If no grassy ground qualifies, there's nothing to compare, and the report says "You had no usual walks."
 

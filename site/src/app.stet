@@ -49,7 +49,7 @@ view FieldNotes(notes: Notebook) {
     <h1>"The Goose Lawn"</h1>
     <p class="date">
       <em>{notes.month.title}</em>
-      if notes.month.has_geese { " of winter {notes.winter} · {notes.percent_lawn}% lawn" }
+      if notes.month.has_geese { " of winter {notes.winter} · {notes.lawns.percent}% lawn" }
     </p>
     if notes.month.has_geese {
       <TimeBudget place="At the edge" tally={notes.edge}/>
@@ -69,10 +69,10 @@ view WinterReport(notes: Notebook) {
   <section class="card report" role="status">
     <h2>"The geese have gone north"</h2>
     <p>
-      "They left {notes.percent_lawn}% of the marsh as lawn"
-      if notes.percent_lawn_near_walks is some(percent) {
+      "They left {notes.lawns.percent}% of the marsh as lawn"
+      if notes.lawns.percent_near_walks is some(percent) {
         ": {percent}% of the ground near your usual walks, "
-        "and {notes.percent_lawn_elsewhere}% of the rest."
+        "and {notes.lawns.percent_elsewhere}% of the rest."
       } else {
         ". You had no usual walks."
       }

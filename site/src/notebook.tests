@@ -37,9 +37,9 @@ fn april_notes(moves: [Move], winter: Int = 1, speed: Int = 1) -> Notebook {
 
 // The figures for the two parts of the marsh may each be a point out.
 fn expect_lawn(notes: Notebook, whole: Int, near: Int, rest: Int) {
-  expect notes.percent_lawn == whole
-  expect notes.percent_lawn_near_walks is some(percent) and near - 1 <= percent <= near + 1
-  expect rest - 1 <= notes.percent_lawn_elsewhere <= rest + 1
+  expect notes.lawns.percent == whole
+  expect notes.lawns.percent_near_walks is some(percent) and near - 1 <= percent <= near + 1
+  expect rest - 1 <= notes.lawns.percent_elsewhere <= rest + 1
 }
 
 test "the sea wall is the usual walk of a viewer who touches nothing" {
@@ -94,7 +94,7 @@ fn roaming() -> List<Move> {
 test "a viewer who keeps moving on has no usual walks" {
   set_time_limit(2m)
   notes = april_notes(roaming())
-  expect notes.percent_lawn == 37 and notes.percent_lawn_near_walks is none
+  expect notes.lawns.percent == 37 and notes.lawns.percent_near_walks is none
 }
 
 // The walker goes on to the last place early, and has a minute there just before March ends.
@@ -105,12 +105,10 @@ fn roaming_but_for_the_last_minute() -> List<Move> {
 test "a minute that's made up at the very end of March counts, even in a hurry" {
   set_time_limit(2m)
   notes = april_notes(roaming_but_for_the_last_minute(), speed: each(1, 5))
-  expect notes.percent_lawn_near_walks is not none
+  expect notes.lawns.percent_near_walks is not none
 }
 
-fn reported(notes: Notebook) -> (Int, Int?, Int, Int) {
-  (notes.percent_lawn, notes.percent_lawn_near_walks, notes.percent_lawn_elsewhere, notes.flushes)
-}
+fn reported(notes: Notebook) -> (Lawns, Int) { (notes.lawns, notes.flushes) }
 
 test "the report is of the last moment of March, whenever notes were taken before and after it" {
   set_time_limit(4m)

@@ -6,11 +6,13 @@ import ./census { Census }
 import ./flock { Flock, Surroundings }
 import ./goose { Goose }
 import ./habits { Habits }
+import ./lawns { Lawns }
 import ./marsh { Marsh }
 import ./vigilance { tick_seconds, ticks_per_second }
 import ./walker { Walker }
 import ./walks { Walks }
 
+// `lawns_left` is how the lawns stood at the end of the latest March.
 pub type World {
   pub readonly marsh: Marsh,
   pub readonly flocks: [Flock; 2],
@@ -19,6 +21,7 @@ pub type World {
   pub readonly date: Date = Date {},
   pub readonly census: Census = Census.new(),
   pub readonly walks: Walks = Walks.new(),
+  pub readonly lawns_left: Lawns? = none,
   rng: Rng,
   tick: Size = 0,
 }
@@ -51,6 +54,7 @@ pub fn World.step(edit self) {
   @move_flocks()
   if @tick % census.ticks_per_count == 0 { @census.count(@flocks) }
   @walks.count(@walker.at, @date)
+  if @date.is_last_tick_of_winter() { @lawns_left = Lawns.of(@marsh, @walks) }
 }
 
 fn World.move_flocks(edit self) {

@@ -1,0 +1,20 @@
+// How much of the marsh is lawn: in all, near the viewer's usual walks, and elsewhere.
+import ./marsh { Marsh, Patch }
+import ./walks { Walks }
+
+// There's no `percent_near_walks` if no grass is near the viewer's usual walks.
+pub data Lawns { percent: Int, percent_near_walks: Int?, percent_elsewhere: Int }
+
+pub fn Lawns.of(marsh: Marsh, walks: Walks) -> Lawns {
+  near = marsh.grassy.filter(patch => walks.is_usual(patch))
+  elsewhere = marsh.grassy.filter(patch => not walks.is_usual(patch))
+  Lawns {
+    percent: percent_lawn(marsh, marsh.grassy),
+    percent_near_walks: if near.is_empty() { none } else { percent_lawn(marsh, near) },
+    percent_elsewhere: percent_lawn(marsh, elsewhere),
+  }
+}
+
+fn percent_lawn(marsh: Marsh, patches: [Patch]) -> Int {
+  100 * patches.count(patch => marsh.is_lawn(patch)) / max(patches.size, 1)
+}
