@@ -29,13 +29,15 @@ The geese's own memory of you fades, so the hatching may show other ground.
 
 ## Its rules
 
-These are **proved,** in grazing.stet and vigilance.stet:
+These are **proved,** in grazing.stet, vigilance.stet, walks.stet, lawns.stet and world.stet:
 
 - **A goose never eats while its head is up.** A bite takes nothing during a watch, or while the neck is raised at all.
 - **Every bite removes exactly the grass that the goose gains,** from one patch and no other. All the grass that has ever grown is either standing or was grazed.
 - **Roots are never eaten.** No patch ever has less than its roots.
 - **Tender regrowth feeds a goose better.** Grass that's 160 to 450 high, out of 1000, gives a larger bite than any that's 500 or more.
 - **A goose decides how long to watch from its own neighbors and its last fright.** With neighbors on fewer sides, a watch is longer. A new fright lengthens it, a worse or fresher one never gives a shorter watch, and a fright wears off in 30 seconds. Each watch is set at between half a second and nine, though a fright or a flight begins it afresh.
+- **Ground is near your usual walks just when you've been near it for a minute of this winter.** The count is blank when the page opens, and begins again with each winter. Every tick from October to March adds to all the patches within 15 paces of the walker, and no others. A patch is usual once it has a minute. There's a figure for your usual walks just when some grass is usual.
+- **Keeping that count changes nothing that a goose or the grass does.** Whatever the count holds, a step leaves the rest of the world the same.
 
 These are **only tested:**
 
@@ -43,7 +45,7 @@ These are **only tested:**
 - Geese at the edge watch more and eat less on average, and push their way to the middle.
 - Flocks return to their lawns, and ground that's walked stays rough.
 - What all the geese have eaten adds up to what the marsh has lost, however they're chased.
-- Walking, flying, the calendar and the figures on the page.
+- Walking, flying, the calendar, where each patch lies, and the figures on the page, including that hurrying doesn't change the report.
 - The picture. Page tests look in it for the geese and their necks, the walker, lawns, rough grass, the worn path, night and weather.
 
 ## The code

@@ -6,6 +6,9 @@ import ./walks { Walks }
 pub data Lawns { percent: Int, percent_near_walks: Int?, percent_elsewhere: Int }
 
 pub fn Lawns.of(marsh: Marsh, walks: Walks) -> Lawns {
+  claim (result.percent_near_walks is none)
+    == every patch in marsh.grassy { not walks.is_usual(patch) }
+
   near = marsh.grassy.filter(patch => walks.is_usual(patch))
   elsewhere = marsh.grassy.filter(patch => not walks.is_usual(patch))
   Lawns {

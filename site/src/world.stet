@@ -35,6 +35,8 @@ pub fn World.new(seed: Int) -> World {
 // The world as the viewer finds it. The geese have had a head start, so that there are lawns to
 // see.
 pub fn World.opening(seed: Int) -> World {
+  claim result.walks.is_blank()
+
   var world = World.new(seed)
   for _ in 0..27 * ticks_per_second { world.step() }
   World { ..world, walker: Walker.new(), walks: Walks.new(), date: Date {}, tick: 0 }
@@ -45,6 +47,8 @@ pub fn World.seconds(self) -> F32 { F32(@tick) * tick_seconds }
 pub fn World.geese(self) -> List<Goose> { @flocks.flat_map(flock => flock.geese) }
 
 pub fn World.step(edit self) {
+  claim @walks.follows(old @walks, @walker.at, @date)
+
   @tick += 1
   @date.step()
   @marsh.grow(@tick, is_summer: @date.month == :summer)
@@ -65,4 +69,19 @@ fn World.move_flocks(edit self) {
     around = Surroundings { walker: @walker, habits: @habits, sightings, rival, urge: @date.urge() }
     @flocks[index].step(edit @marsh, around, edit @rng)
   }
+}
+
+// Counting the walks changes nothing else. Two worlds that differ only in their counts still differ
+// only in those after a step.
+pub fn walks_are_only_observed(
+  take world: World,
+  walks: Walks,
+  lawns_left: Lawns?,
+) -> ProofOnly<Bool> {
+  claim result
+
+  var other = World { ..world, walks, lawns_left }
+  world.step()
+  other.step()
+  proof_only(identical(world, World { ..other, walks: world.walks, lawns_left: world.lawns_left }))
 }
