@@ -37,7 +37,7 @@ These are **proved,** in grazing.stet, vigilance.stet, walks.stet, lawns.stet an
 - **Tender regrowth feeds a goose better.** Grass that's 160 to 450 high, out of 1000, gives a larger bite than any that's 500 or more.
 - **A goose decides how long to watch from its own neighbors and its last fright.** With neighbors on fewer sides, a watch is longer. A new fright lengthens it, a worse or fresher one never gives a shorter watch, and a fright wears off in 30 seconds. Each watch is set at between half a second and nine, though a fright or a flight begins it afresh.
 - **Ground is near your usual walks just when you've been near it for a minute of this winter.** The count is blank when the page opens, and begins again with each winter. Every tick from October to March adds to all the patches within 15 paces of the walker, and no others. A patch is usual once it has a minute. There's a figure for your usual walks just when some grass is usual.
-- **Keeping that count changes nothing that a goose or the grass does.** Whatever the count holds, a step leaves the rest of the world the same.
+- **Keeping that count changes nothing that a goose or the grass does.** Whatever the count holds, a step comes out the same in everything but the count itself and the report's figures.
 
 These are **only tested:**
 

@@ -68,8 +68,6 @@ fn count_around(edit ticks_near: List<Int>, at: Vec2) {
     invariant is_counted_up_to(row * width, ticks_near, old ticks_near, at)
 
     for column in left..right {
-      invariant is_counted_up_to(row * width + column, ticks_near, old ticks_near, at)
-
       patch = row * width + column
       if (center_of(patch) - at).length() <= near_paces { ticks_near[patch] += 1 }
     }

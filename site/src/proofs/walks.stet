@@ -21,7 +21,7 @@ proof fn square_covers_circle(patch: Patch, at: Vec2) {
   if is_within_15_paces(patch, at) {
     sides_are_short(center_of(patch) - at)
     span_covers(u8(patch % width), at.x, width)
-    span_covers(u8(patch / width), at.y, depth)
+    span_covers(u8(patch / width), at.y, depth)  // The rows go as the columns do.
   }
 }
 
