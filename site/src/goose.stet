@@ -73,7 +73,7 @@ pub fn Goose.is_pushing(self) -> Bool { @push_left > 0 and not @is_watching() }
 pub fn Goose.keep_watch(edit self, sightings: [Sighting], walker: Walker, edit rng: Rng) {
   @clock += 1
   if @clock % ticks_per_look == 0 { @look_around(sightings, walker) }
-  @grazer.head.tick(@neighbors.cover, rng.between(2 * ticks_per_second, 6 * ticks_per_second))
+  @grazer.tick(@neighbors.cover, rng.between(2 * ticks_per_second, 6 * ticks_per_second))
 }
 
 fn Goose.look_around(edit self, sightings: [Sighting], walker: Walker) {
@@ -81,13 +81,13 @@ fn Goose.look_around(edit self, sightings: [Sighting], walker: Walker) {
   distance = @distance_to(walker)
   strength = max(@neighbors.call, alarm.from_walker(distance, @is_watching()))
   if alarm.is_startling(strength, @grazer.head.last_fright) {
-    @grazer.head.startle(@neighbors.cover, strength)
+    @grazer.startle(@neighbors.cover, strength)
   }
 
   @retreat = (@at - walker.at).normalize_or_zero() * smoothstep(22, 10, distance) * retreating_speed
 }
 
-pub fn Goose.take_fright(edit self) { @grazer.head.startle(@neighbors.cover, worst_fright) }
+pub fn Goose.take_fright(edit self) { @grazer.startle(@neighbors.cover, worst_fright) }
 
 pub fn Goose.distance_to(self, walker: Walker) -> F32 {
   alarm.seeming_distance((walker.at - @at).length(), walker.is_walking)
@@ -157,7 +157,7 @@ pub fn Goose.fly_to(edit self, station: Station) {
   }
 
   // Its head stays up all the way, so it has a look around before it eats again.
-  @grazer.head.look_up(@neighbors.cover)
+  @grazer.look_up(@neighbors.cover)
   @push_left = 0
 }
 

@@ -1,6 +1,6 @@
 // The grass, and what a bite takes from it. Other modules can only change a Sward or feed a Grazer
 // through these methods, so the rules here hold whatever they do.
-import ./vigilance { Head }
+import ./vigilance { Cover, Fear, Head }
 
 // Grass is counted in whole units. The first `roots` of a patch are underground.
 pub const roots = 200
@@ -51,10 +51,15 @@ pub fn Sward.grow(edit self, patch: Size, amount: Size) {
   @grown += growth
 }
 
-// The part of a goose that eats. Only a bite can add to `eaten`.
-pub type Grazer { pub head: Head, pub readonly eaten: Int = 0 }
+// The part of a goose that eats. Only a bite can add to `eaten`, and other modules can move its
+// head but can't swap it for another.
+pub type Grazer { pub readonly head: Head, pub readonly eaten: Int = 0 }
 
 pub fn Grazer.new(head: Head) -> Grazer { Grazer { head } }
+
+pub fn Grazer.tick(edit self, cover: Cover, graze_ticks: Size) { @head.tick(cover, graze_ticks) }
+pub fn Grazer.look_up(edit self, cover: Cover) { @head.look_up(cover) }
+pub fn Grazer.startle(edit self, cover: Cover, strength: Fear) { @head.startle(cover, strength) }
 
 pub fn Grazer.bite(edit self, edit sward: Sward, patch: Size) {
   require patch < sward.patches.size

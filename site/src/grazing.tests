@@ -20,10 +20,10 @@ test "a goose that bites one patch for ever leaves its roots, and it grows back"
 test "a startled goose gets nothing until its head is all the way down" {
   var sward = Sward.new(1), goose = Grazer.new(Head.new(1000))
   sward.grow(0, 300)
-  goose.head.startle(8, 10)
+  goose.startle(8, 10)
   for _ in 0..60 {
     goose.bite(edit sward, 0)
-    goose.head.tick(8, 240)
+    goose.tick(8, 240)
   }
 
   expect goose.eaten == 0
