@@ -13,6 +13,8 @@ import ./sites { Site, point_in_disc }
 import ./vigilance { ticks_per_second }
 import ./walker { Walker }
 
+part proofs/flock
+
 // A flock stays this long before it thinks of moving, and then only for a site that's this much
 // better.
 const shortest_stay = 28 * ticks_per_second
@@ -37,6 +39,8 @@ pub type Flock {
   flights: Size = 0,
   ticks: Size = 0,
 }
+  // A flock doesn't graze or rest until its last goose has landed.
+  claim @activity is :flying(_) or every goose in @geese { goose.footing == :standing }
 
 // What a flock can see and remember. `rival` is where the other flock is, or is going.
 pub data Surroundings {
@@ -70,7 +74,14 @@ pub fn Flock.destination(self) -> Vec2 {
   if @activity is :flying(flight) { flight.goal } else { @site().center }
 }
 
+pub spec fn Flock.only_ate_heads_down(self, before: Flock) -> Bool {
+  @geese.size == before.geese.size
+    and every number, goose in @geese { goose.only_ate_head_down(before.geese[number]) }
+}
+
 pub fn Flock.step(edit self, edit marsh: Marsh, around: Surroundings, edit rng: Rng) {
+  claim @only_ate_heads_down(old self)
+
   @ticks += 1
   for edit goose in @geese { goose.keep_watch(around.sightings, around.walker, edit rng) }
   if around.urge != @urge and @activity is not :flying(_) { @follow_urge(marsh, around) }
@@ -84,11 +95,17 @@ pub fn Flock.step(edit self, edit marsh: Marsh, around: Surroundings, edit rng: 
   }
 }
 
-fn Flock.begin(edit self, activity: Activity) { (@activity, @ticks) = (activity, 0) }
+fn Flock.begin(edit self, activity: Activity) {
+  proved require activity is :flying(_) or every goose in @geese { goose.footing == :standing }
+
+  (@activity, @ticks) = (activity, 0)
+}
 
 // ## On the ground
 
 fn Flock.graze(edit self, edit marsh: Marsh, habits: Habits, edit rng: Rng) {
+  claim is_each(@geese, old @geese, has_grazed)
+
   if @ticks % ticks_per_second == 1 { @steer(marsh, habits) }
   site = @site()
   company = Company { center: site.center, radius: site.radius, drift: @heading * @pace }
@@ -103,6 +120,8 @@ fn Flock.steer(edit self, marsh: Marsh, habits: Habits) {
 }
 
 fn Flock.think_of_leaving(edit self, marsh: Marsh, around: Surroundings) {
+  claim is_each(@geese, old @geese, may_have_been_flushed)
+
   is_flushed = @geese.count(goose => goose.distance_to(around.walker) < alarm.flight_distance) >= 3
   is_restless = @ticks >= shortest_stay and @ticks % (2 * ticks_per_second) == 0
   if not (is_flushed or is_restless) { return }
@@ -137,17 +156,21 @@ fn Flock.follow_urge(edit self, marsh: Marsh, around: Surroundings) {
 
 // The birds peel off one after another, beginning with those that are nearest to `first`.
 fn Flock.take_off(edit self, first: Vec2, heading: Vec2, goal: Vec2) {
+  claim @activity is :flying(_) and is_each(@geese, old @geese, has_taken_off)
+
   site = @site()
+  @flights += 1
+  @begin(:flying(Flight.new(site.center, heading, goal)))
+
   nearest = (first - site.center).length() - site.radius
   for edit goose in @geese {
     goose.footing = :leaving((((goose.at - first).length() - nearest) * 1.6).to_int_clamped(0, 50))
   }
-
-  @flights += 1
-  @begin(:flying(Flight.new(site.center, heading, goal)))
 }
 
 fn Flock.fly(edit self, take flight: Flight) {
+  claim is_each(@geese, old @geese, has_not_eaten_or_stirred)
+
   flight.step()
   count = @geese.size
 

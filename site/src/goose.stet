@@ -70,7 +70,20 @@ pub fn Goose.is_afloat(self) -> Bool { @altitude == 0 and terrain.dryness(@at) <
 // A goose can only push between its watches.
 pub fn Goose.is_pushing(self) -> Bool { @push_left > 0 and not @is_watching() }
 
+// Whether a goose that was `before` a tick ago has kept from eating with its head up. A flock may
+// be put to flight at the end of a tick, which begins a watch after that tick's bite.
+pub spec fn Goose.only_ate_head_down(self, before: Goose) -> Bool {
+  head = @grazer.head
+  is_just_flushed = @footing is :leaving(_) and head.last_fright.age == 0
+  head.has_moved_from(before.grazer.head)
+    and if @grazer.eaten != before.grazer.eaten {
+      before.footing == :standing and head.lift == 0 and (head.watch_left == 0 or is_just_flushed)
+    }
+}
+
 pub fn Goose.keep_watch(edit self, sightings: [Sighting], walker: Walker, edit rng: Rng) {
+  claim @grazer.eaten == old @grazer.eaten and @grazer.head.has_moved_from(old @grazer.head)
+
   @clock += 1
   if @clock % ticks_per_look == 0 { @look_around(sightings, walker) }
   @grazer.tick(@neighbors.cover, rng.between(2 * ticks_per_second, 6 * ticks_per_second))
@@ -100,6 +113,11 @@ pub fn Goose.sighting(self) -> Sighting? {
 }
 
 pub fn Goose.graze(edit self, edit marsh: Marsh, company: Company, edit rng: Rng) {
+  claim identical(@grazer.head, old @grazer.head)
+  claim if @is_watching() {
+    @grazer.eaten == old @grazer.eaten and identical(marsh, old marsh)
+  }
+
   if @clock % ticks_per_choice == 0 { @toward_food = @way_to_food(marsh, 2, edit rng) / 2 }
   @mind_the_edge(company, edit rng)
   @walk(@wanted_velocity(company) + @retreat)

@@ -73,13 +73,21 @@ pub fn Head.new(graze_ticks: Size) -> Head { Head { graze_left: graze_ticks } }
 // A head counts as up from the moment that it's about to rise until it's all the way down again.
 pub fn Head.is_up(self) -> Bool { @lift > 0 or @watch_left > 0 }
 
+// In a tick, a neck rises or falls by one notch, and it can't fall during a watch. So it can't be
+// dropped just for a bite.
+pub spec fn Head.has_moved_from(self, before: Head) -> Bool {
+  @lift == min(before.lift + 1, full_lift)
+    or (before.watch_left == 0 and @lift == max(before.lift - 1, 0))
+}
+
 // Lets one tick pass. If a watch begins, `graze_ticks` is how long the goose will graze after it.
 pub fn Head.tick(edit self, cover: Cover, graze_ticks: Size) {
   spec was = old self
   spec is_due = was.watch_left == 0 and was.graze_left == 0
   claim @watch_left
     == if is_due { watch_ticks(cover, @last_fright) } else { max(was.watch_left - 1, 0) }
-  claim if was.watch_left > 0 { @lift > 0 } else { @lift == max(was.lift - 1, 0) }
+  claim @lift
+    == if was.watch_left > 0 { min(was.lift + 1, full_lift) } else { max(was.lift - 1, 0) }
   claim if was.watch_left == 0 and not is_due { @graze_left == was.graze_left - 1 }
   claim @last_fright.strength == was.last_fright.strength
   claim @last_fright.age == min(was.last_fright.age + 1, fright_ticks)

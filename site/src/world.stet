@@ -47,6 +47,7 @@ pub fn World.seconds(self) -> F32 { F32(@tick) * tick_seconds }
 pub fn World.geese(self) -> List<Goose> { @flocks.flat_map(flock => flock.geese) }
 
 pub fn World.step(edit self) {
+  claim every index, flock in @flocks { flock.only_ate_heads_down(old @flocks[index]) }
   claim @walks.follows(old @walks, @walker.at, @date)
 
   @tick += 1
