@@ -52,6 +52,8 @@ pub data Surroundings {
 }
 
 pub fn Flock.new(count: Size, center: Vec2, edit rng: Rng) -> Flock {
+  claim result.eaten() == 0
+
   Flock {
     roost_x: center.x - 20,
     geese: List.filled_by(count, k => Goose.new(center + place_in_flock(k, count), edit rng)),
@@ -74,6 +76,8 @@ pub fn Flock.destination(self) -> Vec2 {
   if @activity is :flying(flight) { flight.goal } else { @site().center }
 }
 
+pub spec fn Flock.eaten(self) -> Int { @geese.sum(goose => goose.grazer.eaten) }
+
 pub spec fn Flock.only_ate_heads_down(self, before: Flock) -> Bool {
   @geese.size == before.geese.size
     and every number, goose in @geese { goose.only_ate_head_down(before.geese[number]) }
@@ -81,6 +85,7 @@ pub spec fn Flock.only_ate_heads_down(self, before: Flock) -> Bool {
 
 pub fn Flock.step(edit self, edit marsh: Marsh, around: Surroundings, edit rng: Rng) {
   claim @only_ate_heads_down(old self)
+  claim marsh.sward.has_lost(@eaten() - old @eaten(), old marsh.sward)
 
   @ticks += 1
   for edit goose in @geese { goose.keep_watch(around.sightings, around.walker, edit rng) }
@@ -105,6 +110,7 @@ fn Flock.begin(edit self, activity: Activity) {
 
 fn Flock.graze(edit self, edit marsh: Marsh, habits: Habits, edit rng: Rng) {
   claim is_each(@geese, old @geese, has_grazed)
+  claim marsh.sward.has_lost(@eaten() - old @eaten(), old marsh.sward)
 
   if @ticks % ticks_per_second == 1 { @steer(marsh, habits) }
   site = @site()

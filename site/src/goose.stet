@@ -113,6 +113,7 @@ pub fn Goose.sighting(self) -> Sighting? {
 }
 
 pub fn Goose.graze(edit self, edit marsh: Marsh, company: Company, edit rng: Rng) {
+  claim marsh.sward.has_lost(@grazer.eaten - old @grazer.eaten, old marsh.sward)
   claim identical(@grazer.head, old @grazer.head)
   claim if @is_watching() {
     @grazer.eaten == old @grazer.eaten and identical(marsh, old marsh)

@@ -51,6 +51,18 @@ pub fn Sward.grow(edit self, patch: Size, amount: Size) {
   @grown += growth
 }
 
+// No patch is taller than it was `before`, and between them they're `amount` shorter.
+pub spec fn Sward.has_lost(self, amount: Int, before: Sward) -> Bool {
+  @patches.sum() == before.patches.sum() - amount
+    and @grazed == before.grazed + amount
+    and @is_nowhere_taller_than(before)
+}
+
+pub spec fn Sward.is_nowhere_taller_than(self, other: Sward) -> Bool {
+  @patches.size == other.patches.size
+    and every patch, grass in @patches { grass <= other.patches[patch] }
+}
+
 // The part of a goose that eats. Only a bite can add to `eaten`, and other modules can move its
 // head but can't swap it for another.
 pub type Grazer { pub readonly head: Head, pub readonly eaten: Int = 0 }

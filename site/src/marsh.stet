@@ -22,6 +22,8 @@ pub fn center_of(patch: Patch) -> Vec2 { vec2(F32(patch % width), F32(patch / wi
 
 // A new marsh is uneven, but it's rough all over. Only geese make lawns.
 pub fn Marsh.new() -> Marsh {
+  claim result.sward.grazed == 0
+
   var sward = Sward.new(patch_count), grassy = List<Patch>()
   for patch in 0..patch_count {
     at = center_of(patch)
@@ -57,8 +59,17 @@ table growth_per_second(leaf: Leaf, is_summer: Bool) -> Size {
 
 // The patches take turns, so that each grows once a second and no tick has much to do.
 pub fn Marsh.grow(edit self, tick: Size, is_summer: Bool = false) {
+  claim (old @sward).is_nowhere_taller_than(@sward) and @sward.grazed == old @sward.grazed
+
   for index in tick % ticks_per_second..@grassy.size by ticks_per_second {
     patch = @grassy[index]
     @sward.grow(patch, growth_per_second(@sward.leaf(patch), is_summer))
   }
+}
+
+// The grass as it would be after that tick if there were no geese.
+pub spec fn Marsh.left_to_grow(self, tick: Size, is_summer: Bool) -> Sward {
+  var ungrazed = self
+  ungrazed.grow(tick, is_summer: is_summer)
+  ungrazed.sward
 }

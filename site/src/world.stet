@@ -25,6 +25,10 @@ pub type World {
   rng: Rng,
   tick: Size = 0,
 }
+  // All the grass that has ever been grazed is in some goose.
+  claim eaten_by(@flocks) == @marsh.sward.grazed
+
+spec fn eaten_by(flocks: [Flock]) -> Int { flocks.sum(flock => flock.eaten()) }
 
 pub fn World.new(seed: Int) -> World {
   var rng = random.new(seed)
@@ -50,6 +54,12 @@ pub fn World.step(edit self) {
   claim every index, flock in @flocks { flock.only_ate_heads_down(old @flocks[index]) }
   claim @walks.follows(old @walks, @walker.at, @date)
 
+  // The patches are shorter than they'd have been with no geese, by just what the geese gained.
+  claim @marsh.sward.has_lost(
+    eaten_by(@flocks) - eaten_by(old @flocks),
+    (old @marsh).left_to_grow(@tick, @date.month == :summer),
+  )
+
   @tick += 1
   @date.step()
   @marsh.grow(@tick, is_summer: @date.month == :summer)
@@ -63,6 +73,9 @@ pub fn World.step(edit self) {
 }
 
 fn World.move_flocks(edit self) {
+  claim every index, flock in @flocks { flock.only_ate_heads_down(old @flocks[index]) }
+  claim @marsh.sward.has_lost(eaten_by(@flocks) - eaten_by(old @flocks), old @marsh.sward)
+
   // Every goose sees the others as they were before any of them moved.
   sightings = @flocks.flat_map(flock => flock.geese.filter_map(goose => goose.sighting()))
   for index in 0..2 {

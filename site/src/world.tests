@@ -1,5 +1,6 @@
 import shading { Vec2 }
 import ./calendar { Month }
+import ./grazing { Grass }
 import ./vigilance { ticks_per_second }
 
 // The walker goes off to stand in a corner.
@@ -169,7 +170,6 @@ test "over a winter, the side that's walked stays rough and the other becomes la
   expect lawns.count(at => (at.x - F32(quiet_x)).abs() < 12) > 500
 }
 
-// The proofs cover each bite. This checks that the rest of the world doesn't get around them.
 test "however the geese are chased, none eats with its head up, and the grass all adds up" {
   set_time_limit(5m)
   var world = World.new(each(1, 2, 3))
@@ -190,6 +190,56 @@ test "however the geese are chased, none eats with its head up, and the grass al
   }
 
   expect world.flocks.sum(flock => flock.flushes) >= 3 and world.marsh.sward.grazed > 0
+}
+
+// The model of a tick's growth, in which each grassy patch has its turn once a second.
+fn grown_by_hand(before: Marsh, tick: Int, month: Month) -> List<Grass> {
+  var patches = copy before.sward.patches
+  for turn in tick % 60..before.grassy.size by 60 {
+    edit grass = patches[before.grassy[turn]]
+    if grass < 1000 {
+      grass += if month == :summer { 16 } else if grass < 480 { 2 } else { 1 }
+    }
+  }
+
+  patches
+}
+
+// This measures the patches themselves, and not the sward's count of what was grazed.
+fn step_and_weigh(edit world: World) -> Int {
+  before = copy world
+  world.step()
+  were = before.geese()
+  var gained = 0, lost = 0, eaters = List<Vec2>()
+  for number, goose in world.geese() {
+    gain = goose.grazer.eaten - were[number].grazer.eaten
+    gained += gain
+    if gain > 0 { eaters.push(goose.at) }
+  }
+
+  for patch, ungrazed in grown_by_hand(before.marsh, world.tick, world.date.month) {
+    loss = ungrazed - world.marsh.sward.patches[patch]
+    if loss == 0 { continue }
+    lost += loss
+
+    // A goose reaches 1.3 paces, and a patch's corner is 0.71 from its middle.
+    expect loss > 0 and eaters.any(at => (at - marsh.center_of(patch)).length() < 2.01)
+  }
+
+  expect lost == gained
+  gained
+}
+
+test "into a second winter, the marsh loses just what the geese gain, and only within their reach" {
+  set_time_limit(10m)
+  var world = World.new(4), rng = random.new(4), gained_by_winter = [0, 0]
+  for _ in 0..700 * ticks_per_second {
+    if rng.below(20 * ticks_per_second) == 0 { wander(edit world.walker, edit rng) }
+    gained = step_and_weigh(edit world)
+    gained_by_winter[world.date.winter - 1] += gained
+  }
+
+  expect gained_by_winter.all(gained => gained > 0)
 }
 
 test "the census agrees with a count that's made at every tick" {
