@@ -83,8 +83,14 @@ pub spec fn Flock.only_ate_heads_down(self, before: Flock) -> Bool {
     and every number, goose in @geese { goose.only_ate_head_down(before.geese[number]) }
 }
 
+pub spec fn Flock.has_kept_own_watches(self, before: Flock, sightings: [Sighting]) -> Bool {
+  @geese.size == before.geese.size
+    and every number, goose in @geese { goose.has_kept_own_watch(before.geese[number], sightings) }
+}
+
 pub fn Flock.step(edit self, edit marsh: Marsh, around: Surroundings, edit rng: Rng) {
   claim @only_ate_heads_down(old self)
+  claim @has_kept_own_watches(old self, around.sightings)
   claim marsh.sward.has_lost(@eaten() - old @eaten(), old marsh.sward)
 
   @ticks += 1
@@ -138,6 +144,7 @@ fn Flock.think_of_leaving(edit self, marsh: Marsh, around: Surroundings) {
   if is_flushed {
     @flushes += 1
     for edit goose in @geese { goose.take_fright() }
+    prove is_each(@geese, old @geese, has_taken_fright)
     @take_off(around.walker.at, here.center - around.walker.at, there.center)
   } else if there.appeal(marsh, around.habits)
       > here.appeal(marsh, around.habits) + worth_a_flight {
@@ -175,7 +182,7 @@ fn Flock.take_off(edit self, first: Vec2, heading: Vec2, goal: Vec2) {
 }
 
 fn Flock.fly(edit self, take flight: Flight) {
-  claim is_each(@geese, old @geese, has_not_eaten_or_stirred)
+  claim is_each(@geese, old @geese, may_have_flown)
 
   flight.step()
   count = @geese.size

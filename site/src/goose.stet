@@ -81,8 +81,19 @@ pub spec fn Goose.only_ate_head_down(self, before: Goose) -> Bool {
     }
 }
 
+// Whether a goose has kept watch by its own neighbors. It counts them ten times a second, from
+// where it is itself.
+pub spec fn Goose.has_kept_own_watch(self, before: Goose, sightings: [Sighting]) -> Bool {
+  is_looking = @clock % (ticks_per_second / 10) == 0
+  cover = if is_looking { neighbors.cover_at(before.at, sightings) } else { before.neighbors.cover }
+  @clock == before.clock + 1
+    and @neighbors.cover == cover
+    and @grazer.head.has_watched_with(@neighbors.cover, before.grazer.head)
+}
+
 pub fn Goose.keep_watch(edit self, sightings: [Sighting], walker: Walker, edit rng: Rng) {
   claim @grazer.eaten == old @grazer.eaten and @grazer.head.has_moved_from(old @grazer.head)
+  claim @has_kept_own_watch(old self, sightings)
 
   @clock += 1
   if @clock % ticks_per_look == 0 { @look_around(sightings, walker) }
@@ -108,6 +119,9 @@ pub fn Goose.distance_to(self, walker: Walker) -> F32 {
 
 // A goose overhead is nobody's neighbor.
 pub fn Goose.sighting(self) -> Sighting? {
+  claim if result is some(seen) { identical(seen.at, @at) }
+  claim (result is none) == (@footing == :airborne)
+
   if @footing == :airborne { return none }
   Sighting { at: @at, call: alarm.call_after(@grazer.head.last_fright) }
 }

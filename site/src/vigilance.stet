@@ -80,6 +80,22 @@ pub spec fn Head.has_moved_from(self, before: Head) -> Bool {
     or (before.watch_left == 0 and @lift == max(before.lift - 1, 0))
 }
 
+// In a tick, a watch runs down, or else a new one is set from the cover and the last fright. A
+// watch that's due isn't skipped, and a fright only gives way to a new one that's at least as bad.
+pub spec fn Head.has_watched_with(self, cover: Cover, before: Head) -> Bool {
+  (fright, was) = (@last_fright, before.last_fright)
+  is_set_now = @watch_left == watch_ticks(cover, fright)
+  is_due = before.watch_left == 0 and before.graze_left == 0
+  is_running_down = not is_due and @watch_left == max(before.watch_left - 1, 0)
+  is_same_fright = fright.strength == was.strength and fright.age == min(was.age + 1, fright_ticks)
+
+  // A fright from the start of the tick has aged by one, and its watch has run for as long.
+  is_new_fright = fright.age <= 1 and fright.strength >= was.fear()
+  is_set_at_fright = @watch_left + fright.age == watch_ticks(cover, Fright { ..fright, age: 0 })
+  (is_same_fright and (is_running_down or is_set_now))
+    or (is_new_fright and (is_set_at_fright or is_set_now))
+}
+
 // Lets one tick pass. If a watch begins, `graze_ticks` is how long the goose will graze after it.
 pub fn Head.tick(edit self, cover: Cover, graze_ticks: Size) {
   spec was = old self

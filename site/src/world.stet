@@ -8,6 +8,7 @@ import ./goose { Goose }
 import ./habits { Habits }
 import ./lawns { Lawns }
 import ./marsh { Marsh }
+import ./neighbors { Sighting }
 import ./vigilance { tick_seconds, ticks_per_second }
 import ./walker { Walker }
 import ./walks { Walks }
@@ -50,7 +51,16 @@ pub fn World.seconds(self) -> F32 { F32(@tick) * tick_seconds }
 
 pub fn World.geese(self) -> List<Goose> { @flocks.flat_map(flock => flock.geese) }
 
+// A goose's neighbors may be of either flock, but not overhead.
+spec fn geese_on_the_ground(flocks: [Flock]) -> [Sighting] {
+  flocks.flat_map(flock => flock.geese.filter_map(goose => goose.sighting()))
+}
+
 pub fn World.step(edit self) {
+  claim every index, flock in @flocks {
+    flock.has_kept_own_watches(old @flocks[index], geese_on_the_ground(old @flocks))
+  }
+
   claim every index, flock in @flocks { flock.only_ate_heads_down(old @flocks[index]) }
   claim @walks.follows(old @walks, @walker.at, @date)
 
@@ -73,6 +83,10 @@ pub fn World.step(edit self) {
 }
 
 fn World.move_flocks(edit self) {
+  claim every index, flock in @flocks {
+    flock.has_kept_own_watches(old @flocks[index], geese_on_the_ground(old @flocks))
+  }
+
   claim every index, flock in @flocks { flock.only_ate_heads_down(old @flocks[index]) }
   claim @marsh.sward.has_lost(eaten_by(@flocks) - eaten_by(old @flocks), old @marsh.sward)
 

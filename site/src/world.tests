@@ -242,6 +242,38 @@ test "into a second winter, the marsh loses just what the geese gain, and only w
   expect gained_by_winter.all(gained => gained > 0)
 }
 
+// The model of cover. It has no angles, and puts each neighbor on the side that points most its
+// way.
+fn cover_by_hand(at: Vec2, geese: [Goose]) -> Int {
+  sides = [(1, 0), (1, 1), (0, 1), (-1, 1), (-1, 0), (-1, -1), (0, -1), (1, -1)]
+  var covered = Set<(Int, Int)?>()
+  for other in geese {
+    way = other.at - at
+    if other.footing == :airborne or not (0 < way.length() < 6.2) { continue }
+    covered.add(sides.max_by(((x, y)) => way.dot(vec2(F32(x), F32(y)).normalize_or_zero())))
+  }
+
+  covered.size
+}
+
+test "when two flocks mingle and fly off, each goose counts the grounded geese of both" {
+  var world = World.new(1), were_some_up = false
+  world.flocks[1] = Flock.new(50, vec2(64, 46), edit world.rng)
+  world.walker.go_to(vec2(52, 42))
+  for _ in 0..12 * ticks_per_second {
+    before = world.geese()
+    world.step()
+    for number, goose in world.geese() {
+      if goose.clock % 6 != 0 { continue }
+      expect goose.neighbors.cover == cover_by_hand(before[number].at, before)
+    }
+
+    if 0 < before.count(goose => goose.footing == :airborne) < 50 { were_some_up = true }
+  }
+
+  expect were_some_up
+}
+
 test "the census agrees with a count that's made at every tick" {
   set_time_limit(2m)
   var world = quiet_world(1)

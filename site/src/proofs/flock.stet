@@ -7,6 +7,7 @@ spec fn is_each(after: [Goose], before: [Goose], stage: fn(Goose, Goose) -> Bool
 
 spec fn has_grazed(goose: Goose, before: Goose) -> Bool {
   identical(goose.grazer.head, before.grazer.head)
+    and has_not_looked(goose, before)
     and if goose.is_watching() { goose.grazer.eaten == before.grazer.eaten }
 }
 
@@ -14,11 +15,32 @@ spec fn has_taken_off(goose: Goose, before: Goose) -> Bool {
   goose.footing is :leaving(_) and identical(goose, Goose { ..before, footing: goose.footing })
 }
 
-spec fn may_have_been_flushed(goose: Goose, before: Goose) -> Bool {
-  is_flushed = goose.footing is :leaving(_) and goose.grazer.head.last_fright.age == 0
-  identical(goose.grazer, before.grazer) or (is_flushed and has_not_eaten_or_stirred(goose, before))
+spec fn has_taken_fright(goose: Goose, before: Goose) -> Bool {
+  fright = goose.grazer.head.last_fright
+  has_not_looked(goose, before)
+    and has_begun_a_watch(goose, before)
+    and fright.strength == vigilance.worst_fright
+    and fright.age == 0
 }
 
-spec fn has_not_eaten_or_stirred(goose: Goose, before: Goose) -> Bool {
-  goose.grazer.eaten == before.grazer.eaten and goose.grazer.head.lift == before.grazer.head.lift
+spec fn may_have_been_flushed(goose: Goose, before: Goose) -> Bool {
+  is_unmoved = has_not_looked(goose, before) and identical(goose.grazer, before.grazer)
+  is_unmoved or (goose.footing is :leaving(_) and has_taken_fright(goose, before))
+}
+
+spec fn may_have_flown(goose: Goose, before: Goose) -> Bool {
+  has_flown = has_begun_a_watch(goose, before)
+    and goose.grazer.head.last_fright == before.grazer.head.last_fright
+  has_not_looked(goose, before) and (identical(goose.grazer, before.grazer) or has_flown)
+}
+
+spec fn has_begun_a_watch(goose: Goose, before: Goose) -> Bool {
+  head = goose.grazer.head
+  goose.grazer.eaten == before.grazer.eaten
+    and head.lift == before.grazer.head.lift
+    and head.watch_left == vigilance.watch_ticks(goose.neighbors.cover, head.last_fright)
+}
+
+spec fn has_not_looked(goose: Goose, before: Goose) -> Bool {
+  goose.clock == before.clock and goose.neighbors.cover == before.neighbors.cover
 }
