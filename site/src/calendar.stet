@@ -12,13 +12,36 @@ pub table Month | title: Str | seconds: Size | has_geese: Bool {
   summer        | "Summer"   | 32            | false
 }
 
+claim every month: Month { month.has_geese == (month is not :april | :summer) }
+
 // What the time of day and year tells a flock to do.
 pub type Urge = feed | roost | migrate
 
 // `winter` counts from 1, and `ticks` from the start of the month.
 pub data Date { winter: Int = 1, month: Month = :october, ticks: Size = 20 * ticks_per_second }
+  where ticks < month.seconds * ticks_per_second
+
+spec fn month_after(month: Month) -> Month {
+  match month {
+    :october => :november
+    :november => :december
+    :december => :january
+    :january => :february
+    :february => :march
+    :march => :april
+    :april => :summer
+    :summer => :october
+  }
+}
 
 pub fn Date.step(edit self) {
+  spec was = old self
+  spec is_month_over = was.ticks + 1 == was.month.seconds * ticks_per_second
+  claim if is_month_over { @month == month_after(was.month) and @ticks == 0 }
+  claim if not is_month_over { @month == was.month and @ticks == was.ticks + 1 }
+  claim @winter == was.winter + if is_month_over and @month == :october { 1 } else { 0 }
+  claim was.is_last_tick_of_winter() == (was.month == :march and @month == :april)
+
   @ticks += 1
   if @ticks < @month.seconds * ticks_per_second { return }
   if @month == :summer { @winter += 1 }

@@ -15,3 +15,14 @@ test "summer is followed by the next winter" {
   for _ in 0..32 * 60 { date.step() }
   expect date == Date { winter: 2, month: :october, ticks: 0 }
 }
+
+test "a year takes just under ten minutes, and its winter ends once, after 520 seconds" {
+  var date = Date { ticks: 0 }, ticks = 0, endings = List<Int>()
+  while date.winter == 1 {
+    ticks += 1
+    if date.is_last_tick_of_winter() { endings.push(ticks) }
+    date.step()
+  }
+
+  expect ticks == 597 * 60 and endings == [520 * 60]
+}

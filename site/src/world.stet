@@ -1,7 +1,7 @@
 // Everything that lives and changes. It knows nothing of the page or the GPU.
 import random { Rng }
 import shading { vec2 }
-import ./calendar { Date }
+import ./calendar { Date, Urge }
 import ./census { Census }
 import ./flock { Flock, Surroundings }
 import ./goose { Goose }
@@ -70,32 +70,46 @@ pub fn World.step(edit self) {
     (old @marsh).left_to_grow(@tick, @date.month == :summer),
   )
 
+  // The lawns are measured as they stood on the last tick of March, and kept for a year.
+  claim if old @date.month == :march and @date.month == :april {
+    @lawns_left == Lawns.of(old @marsh, old @walks)
+  } else {
+    @lawns_left == old @lawns_left
+  }
+
+  if @date.is_last_tick_of_winter() { @lawns_left = Lawns.of(@marsh, @walks) }
   @tick += 1
   @date.step()
   @marsh.grow(@tick, is_summer: @date.month == :summer)
   @walker.step()
   @habits.step(@walker, @tick)
   if @date.month == :summer { @habits.heal(@tick) }
-  @move_flocks()
+  move_flocks(edit @flocks, edit @marsh, @walker, @habits, @date.urge(), edit @rng)
   if @tick % census.ticks_per_count == 0 { @census.count(@flocks) }
   @walks.count(@walker.at, @date)
-  if @date.is_last_tick_of_winter() { @lawns_left = Lawns.of(@marsh, @walks) }
 }
 
-fn World.move_flocks(edit self) {
-  claim every index, flock in @flocks {
-    flock.has_kept_own_watches(old @flocks[index], geese_on_the_ground(old @flocks))
+fn move_flocks(
+  edit flocks: [Flock; 2],
+  edit marsh: Marsh,
+  walker: Walker,
+  habits: Habits,
+  urge: Urge,
+  edit rng: Rng,
+) {
+  claim every index, flock in flocks {
+    flock.has_kept_own_watches(old flocks[index], geese_on_the_ground(old flocks))
   }
 
-  claim every index, flock in @flocks { flock.only_ate_heads_down(old @flocks[index]) }
-  claim @marsh.sward.has_lost(eaten_by(@flocks) - eaten_by(old @flocks), old @marsh.sward)
+  claim every index, flock in flocks { flock.only_ate_heads_down(old flocks[index]) }
+  claim marsh.sward.has_lost(eaten_by(flocks) - eaten_by(old flocks), old marsh.sward)
 
   // Every goose sees the others as they were before any of them moved.
-  sightings = @flocks.flat_map(flock => flock.geese.filter_map(goose => goose.sighting()))
+  sightings = flocks.flat_map(flock => flock.geese.filter_map(goose => goose.sighting()))
   for index in 0..2 {
-    rival = @flocks[1 - index].destination()
-    around = Surroundings { walker: @walker, habits: @habits, sightings, rival, urge: @date.urge() }
-    @flocks[index].step(edit @marsh, around, edit @rng)
+    rival = flocks[1 - index].destination()
+    around = Surroundings { walker, habits, sightings, rival, urge }
+    flocks[index].step(edit marsh, around, edit rng)
   }
 }
 
