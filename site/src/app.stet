@@ -4,6 +4,7 @@ import widgets/tooltips { Tooltips }
 import ./census { Tally }
 import ./notebook { Notebook }
 import ./play
+import ./report
 
 view Page() {
   <main on.keydown={play.press_key(event.key)}>
@@ -68,22 +69,8 @@ view TimeBudget(place: Str, tally: Tally) {
 view WinterReport(notes: Notebook) {
   <section class="card report" role="status">
     <h2>"The geese have gone north"</h2>
-    <p>
-      "They left {notes.lawns.percent}% of the marsh as lawn"
-      if notes.lawns.percent_near_walks is some(percent) {
-        ": {percent}% of the ground near your usual walks, "
-        "and {notes.lawns.percent_elsewhere}% of the rest."
-      } else {
-        ". You had no usual walks."
-      }
-    </p>
-    <p>
-      match notes.flushes {
-        0 => "You never put them to flight."
-        1 => "You put them to flight once."
-        else => "You put them to flight {notes.flushes} times."
-      }
-    </p>
+    <p>{report.on_lawns(notes.lawns)}</p>
+    <p>{report.on_flushes(notes.flushes)}</p>
     <p><em>"They'll be back in October."</em></p>
   </section>
 }

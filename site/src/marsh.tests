@@ -16,3 +16,13 @@ test "grass grows on the land, and not in a pool" {
   expect marsh.leaf_at(land) == before + 10
   expect marsh.leaf_at(pool) == 0
 }
+
+test "grass is lawn until it's taller than 550" {
+  var marsh = Marsh.new()
+  bare = patch_at(vec2(66, 61))
+  marsh.sward.grow(bare, 550)
+  expect marsh.is_lawn(bare)
+
+  marsh.sward.grow(bare, 1)
+  expect not marsh.is_lawn(bare)
+}

@@ -2,6 +2,7 @@
 import ./calendar { Month }
 import ./census { Tally }
 import ./lawns { Lawns }
+import ./walker { Walker }
 import ./world { World }
 
 pub data Notebook {
@@ -33,4 +34,36 @@ pub fn Notebook.update(edit self, world: World) {
     @month = world.date.month
     @lawns = world.lawns_left else panic("March never ended")
   }
+}
+
+// From the last tick of March until the geese return, every note has that tick's lawns. Each of the
+// `ticks` says where the viewer has sent the walker, and whether the page takes a note.
+pub fn report_is_of_the_end_of_march(
+  take world: World,
+  earlier: Notebook,
+  ticks: [(Walker, Bool)],
+) -> Bool {
+  require world.date.is_last_tick_of_winter()
+  claim result
+
+  end_of_march = Lawns.of(world.marsh, world.walks)
+  var notes = copy earlier
+  for passed, (walker, is_noted) in ticks {
+    invariant if passed == 0 {
+      identical(world, old world)
+    } else {
+      not world.date.month.has_geese and world.lawns_left == end_of_march
+    }
+
+    world.walker = walker
+    world.step()
+    if world.date.month == :october { break }
+    if world.lawns_left is none { return false }
+    if is_noted {
+      notes.update(world)
+      if notes.lawns != end_of_march or notes.month.has_geese { return false }
+    }
+  }
+
+  true
 }
