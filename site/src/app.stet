@@ -2,9 +2,20 @@
 import browser
 import widgets/tooltips { Tooltips }
 import ./census { Tally }
+import ./grazing { Grazer, Sward }
 import ./notebook { Notebook }
 import ./play
 import ./report
+import ./vigilance { Head }
+import ./walks { Walks }
+import ./world { World }
+
+// A step of the world is proved to keep the rules, and nothing on the page goes around it.
+claim never uses Grazer.bite except [World.step]
+claim never uses Head.tick except [World.step]
+claim never uses Head.look_up except [World.step]
+claim never uses Sward.grow except [World.step, World.new]
+claim never uses Walks.count except [World.step]
 
 view Page() {
   <main on.keydown={play.press_key(event.key)}>
