@@ -28,3 +28,30 @@ test "a goose gets a bite unless it's watching, pushing or afloat" {
     goose.grazer.tick(0, 100)
   }
 }
+
+// The fright that a goose gets in a tenth of a second, from the walker and from a neighbor's call.
+fn fright_from(paces: F32, is_walking: Bool, is_watching: Bool, call: vigilance.Fear) -> Int {
+  var walker = Walker.new(), rng = random.new(1)
+  if is_walking { walker.step() }
+  var goose = hungry_goose(walker.at - vec2(0, paces))
+  if is_watching { goose.grazer.look_up(0) }
+  neighbor = Sighting { at: goose.at + vec2(2, 0), call }
+  for _ in 0..6 { goose.keep_watch([neighbor], walker, edit rng) }
+  goose.grazer.head.last_fright.strength
+}
+
+test fright_from {
+  // A goose sees farther with its head up.
+  20, true, true, 0   => 64
+  20, true, false, 0  => 0
+  10, true, false, 0  => 94
+
+  // Standing still worries it less.
+  20, false, true, 0  => 0
+  10, false, true, 0  => 76
+
+  // It heeds the worse of what it sees and what it hears.
+  60, true, false, 50 => 50
+  20, true, true, 50  => 64
+  20, true, true, 80  => 80
+}
