@@ -278,6 +278,8 @@ test "the report tells a viewer who kept moving on that they had no usual walks"
   wait(8s)
   expect tab.texts(css(".report p"))[0]
     == "They left {percent_lawn(twin)}% of the marsh as lawn. You had no usual walks."
+  expect twin.flocks.sum(flock => flock.flushes) == 1
+  expect tab.texts(css(".report p"))[1] == "You put them to flight once."
 }
 
 test "the telescope shows the goose that's pointed at, and moves on when it's clicked" {

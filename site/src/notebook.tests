@@ -1,4 +1,5 @@
 import shading { Vec2, vec2 }
+import ./flock { Flock }
 import ./vigilance { ticks_per_second }
 
 // What the viewer does, and how many of the marsh's seconds after the page opened.
@@ -128,4 +129,33 @@ test "the report is of the last moment of March, whenever notes were taken befor
       expect reported(notes) == reported(notebooks[notebooks.size - 1])
     }
   }
+}
+
+// Only being put to flight gives every goose a fright at the very end of a tick.
+fn is_just_flushed(flock: Flock) -> Bool {
+  flock.geese.all(goose => goose.grazer.head.last_fright.age == 0)
+}
+
+test "each report counts that winter's flights of both flocks, even in a hurry" {
+  set_time_limit(6m)
+  speed = each(1, 5)
+  var world = World.opening(1), flights = [[0, 0], [0, 0]]
+  var notes = Notebook.of(world)
+  for tick in 1..1170 * ticks_per_second {
+    if tick % 300 == 0 {
+      world.walker.go_to(world.flocks[tick / 1800 % 2].destination())
+    }
+
+    world.step()
+    edit this_winter = flights[world.date.winter - 1]
+    for index, flock in world.flocks {
+      if is_just_flushed(flock) { this_winter[index] += 1 }
+    }
+
+    if tick % (30 * speed) == 0 { notes.update(world) }
+    if not notes.month.has_geese { expect notes.flushes == flights[notes.winter - 1].sum() }
+  }
+
+  expect notes.winter == 2 and notes.month == :summer
+  expect flights.all(winter => winter.all(count => count > 0))
 }

@@ -21,3 +21,14 @@ test "a portrait gives a goose's reasons for the length of its watch" {
   expect shaken.doing == "keeping watch" and shaken.fright == "Frightened 3 s ago"
   expect shaken.watch == "So it watches for 5.3 s"
 }
+
+test "a portrait says what a goose is doing" {
+  var rng = random.new(1), marsh = Marsh.new()
+  var goose = Goose.new(vec2(60, 40), edit rng)
+  expect doing(Goose { ..goose, footing: :airborne }, marsh) == "flying"
+  expect doing(Goose { ..goose, push_left: 1 }, marsh) == "pushing inward"
+  expect doing(Goose { ..goose, at: vec2(66, 61) }, marsh) == "afloat"
+
+  for _ in 0..25 { goose.grazer.bite(edit marsh.sward, patch_at(goose.at)) }
+  expect doing(goose, marsh) == "cropping the lawn"
+}

@@ -156,6 +156,18 @@ test "the geese sleep on the water, leave in April, and come back to a marsh tha
   expect world.flocks.all(flock => flock.activity == :grazing)
 }
 
+test "a path that's given up lasts the winter, and heals over the summer" {
+  set_time_limit(5m)
+  var world = World.new(1)
+  world.walker.go_to(vec2(40, 60))
+  trodden = marsh.patch_at(vec2(40, 72))
+  run_until(edit world, :summer)
+  expect world.habits.wear[trodden] > 0.3
+
+  run_until(edit world, :october)
+  expect world.habits.wear[trodden] == 0
+}
+
 test "over a winter, the side that's walked stays rough and the other becomes lawn" {
   set_time_limit(5m)
   (walked_x, quiet_x) = each((28, 92), (92, 28))
