@@ -6,6 +6,7 @@ import ./alarm
 import ./calendar { Urge }
 import ./flight { Flight }
 import ./goose { Company, Goose }
+import ./grazing
 import ./habits { Habits }
 import ./marsh { Marsh }
 import ./neighbors { Sighting }

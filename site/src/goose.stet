@@ -70,15 +70,16 @@ pub fn Goose.is_afloat(self) -> Bool { @altitude == 0 and terrain.dryness(@at) <
 // A goose can only push between its watches.
 pub fn Goose.is_pushing(self) -> Bool { @push_left > 0 and not @is_watching() }
 
-// Whether a goose that was `before` a tick ago has kept from eating with its head up. A flock may
-// be put to flight at the end of a tick, which begins a watch after that tick's bite.
+// Whether a goose that was `before` a tick ago has had one bite at most, on the ground and with its
+// head down. A flock may be put to flight at the end of a tick, which begins a watch after the
+// bite.
 pub spec fn Goose.only_ate_head_down(self, before: Goose) -> Bool {
-  head = @grazer.head
+  (head, gain) = (@grazer.head, @grazer.eaten - before.grazer.eaten)
   is_just_flushed = @footing is :leaving(_) and head.last_fright.age == 0
+  is_head_down = head.lift == 0 and (head.watch_left == 0 or is_just_flushed)
   head.has_moved_from(before.grazer.head)
-    and if @grazer.eaten != before.grazer.eaten {
-      before.footing == :standing and head.lift == 0 and (head.watch_left == 0 or is_just_flushed)
-    }
+    and 0 <= gain <= grazing.best_bite
+    and if gain > 0 { is_head_down and before.footing == :standing }
 }
 
 // Whether a goose has kept watch by its own neighbors. It counts them ten times a second, from
@@ -127,6 +128,7 @@ pub fn Goose.sighting(self) -> Sighting? {
 }
 
 pub fn Goose.graze(edit self, edit marsh: Marsh, company: Company, edit rng: Rng) {
+  claim 0 <= @grazer.eaten - old @grazer.eaten <= grazing.best_bite
   claim marsh.sward.has_lost(@grazer.eaten - old @grazer.eaten, old marsh.sward)
   claim identical(@grazer.head, old @grazer.head)
   claim if @is_watching() {

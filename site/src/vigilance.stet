@@ -80,13 +80,17 @@ pub spec fn Head.has_moved_from(self, before: Head) -> Bool {
     or (before.watch_left == 0 and @lift == max(before.lift - 1, 0))
 }
 
-// In a tick, a watch runs down, or else a new one is set from the cover and the last fright. A
-// watch that's due isn't skipped, and a fright only gives way to a new one that's at least as bad.
+// In a tick, a watch or the wait for the next runs down, or else a new watch is set from the cover
+// and the last fright. A fright only gives way to one that's as bad as what's left of it.
 pub spec fn Head.has_watched_with(self, cover: Cover, before: Head) -> Bool {
   (fright, was) = (@last_fright, before.last_fright)
   is_set_now = @watch_left == watch_ticks(cover, fright)
-  is_due = before.watch_left == 0 and before.graze_left == 0
-  is_running_down = not is_due and @watch_left == max(before.watch_left - 1, 0)
+  is_running_down = if before.watch_left > 0 {
+    @watch_left == before.watch_left - 1
+  } else {
+    @watch_left == 0 and @graze_left == before.graze_left - 1
+  }
+
   is_same_fright = fright.strength == was.strength and fright.age == min(was.age + 1, fright_ticks)
 
   // A fright from the start of the tick has aged by one, and its watch has run for as long.

@@ -8,6 +8,7 @@ spec fn is_each(after: [Goose], before: [Goose], stage: fn(Goose, Goose) -> Bool
 spec fn has_grazed(goose: Goose, before: Goose) -> Bool {
   identical(goose.grazer.head, before.grazer.head)
     and has_not_looked(goose, before)
+    and 0 <= goose.grazer.eaten - before.grazer.eaten <= grazing.best_bite
     and if goose.is_watching() { goose.grazer.eaten == before.grazer.eaten }
 }
 
