@@ -29,23 +29,27 @@ The geese's own memory of you fades, so the hatching may show other ground.
 
 ## Its rules
 
-These are **proved,** in grazing.stet, vigilance.stet, walks.stet, lawns.stet and world.stet:
+These are **proved,** for every goose at every step of the world. Start with the claims on `World.step`, in world.stet. The compiler also checks that the running page can't take a bite, move a head, grow grass or count a walk outside that step.
 
-- **A goose never eats while its head is up.** A bite takes nothing during a watch, or while the neck is raised at all.
-- **Every bite removes exactly the grass that the goose gains,** from one patch and no other. All the grass that has ever grown is either standing or was grazed.
+- **A goose never eats while its head is up.** It gains one bite in a tick at most, and only on the ground, between watches, with its neck all the way down. A neck moves one notch at a tick, and can't fall during a watch, so it can't be dropped just for a bite. A goose that's put to flight may have bitten earlier in that tick. That the geese eat at all is only tested.
+- **Every bite removes exactly the grass that the goose gains,** from one patch and no other. After each step, the patches are shorter than they'd have been with no geese by just what all the geese gained, and none is taller. Growing never shortens a patch. All the grass that has ever grown is either standing or was eaten by one of the geese. How fast it grows, and that a goose only bites what it can reach, are only tested.
 - **Roots are never eaten.** No patch ever has less than its roots.
 - **Tender regrowth feeds a goose better.** Grass that's 160 to 450 high, out of 1000, gives a larger bite than any that's 500 or more.
-- **A goose decides how long to watch from its own neighbors and its last fright.** With neighbors on fewer sides, a watch is longer. A new fright lengthens it, a worse or fresher one never gives a shorter watch, and a fright wears off in 30 seconds. Each watch is set at between half a second and nine, though a fright or a flight begins it afresh.
-- **Ground is near your usual walks just when you've been near it for a minute of this winter.** The count is blank when the page opens, and begins again with each winter. Every tick from October to March adds to all the patches within 15 paces of the walker, and no others. A patch is usual once it has a minute. There's a figure for your usual walks just when some grass is usual.
+- **A goose decides how long to watch from its own neighbors and its last fright.** Ten times a second, it counts the sides of its own place that have a goose nearby, of either flock and not overhead. Every watch is set from its latest count and its own last fright, and none that's due is skipped. How near is nearby, which side a neighbor is on, and when a fright or a flight begins a watch afresh are only tested.
+- **The edge and the frightened watch longer.** With neighbors on fewer sides, a watch is longer. A new fright lengthens it, a worse or fresher one never gives a shorter watch, and a fright wears off in 30 seconds. Each watch is set at between half a second and nine.
+- **Ground is near your usual walks just when you've been near it for a minute of this winter.** The count is blank when the page opens, and begins again with each winter. Every tick from October to March adds to all the patches within 15 paces of the walker, and no others. A patch is usual once it has a minute. Where each patch lies is only tested.
 - **Keeping that count changes nothing that a goose or the grass does.** Whatever the count holds, a step comes out the same in everything but the count itself and the report's figures.
+- **The report's lawns are those of the last tick of March.** The months come in order, and every note that's taken in April or summer has that tick's figures, wherever you walk and however seldom notes are taken. Each figure is the share of its own ground that's lawn, rounded down, and has its right place in the sentence. That says "You had no usual walks." just when no grass is usual. Which ground is grassy, how short a lawn is, and that the page takes notes and shows the sentence are only tested.
 
-These are **only tested:**
+No proof says that a step can't panic. Indexes and the ranges of numbers are **checked at run time** wherever they aren't proved.
 
-- Counting a goose's neighbors, judging how frightening the walker is, and passing the alarm on in a wave.
+These are **only tested** too:
+
+- Judging how frightening the walker is, passing the alarm on in a wave, and when a flock takes off.
 - Geese at the edge watch more and eat less on average, and push their way to the middle.
-- Flocks return to their lawns, and ground that's walked stays rough.
-- What all the geese have eaten adds up to what the marsh has lost, however they're chased.
-- Walking, flying, the calendar, where each patch lies, and the figures on the page, including that hurrying doesn't change the report.
+- Flocks return to their lawns, ground that's walked stays rough, and a worn path heals in summer.
+- Walking, flying, the length of the year, and when the geese roost and migrate.
+- The report's count of the times that you put them to flight, the figures for the edge and the middle, and what the telescope says.
 - The picture. Page tests look in it for the geese and their necks, the walker, lawns, rough grass, the worn path, night and weather.
 
 ## The code
