@@ -32,3 +32,14 @@ test "a portrait says what a goose is doing" {
   for _ in 0..25 { goose.grazer.bite(edit marsh.sward, patch_at(goose.at)) }
   expect doing(goose, marsh) == "cropping the lawn"
 }
+
+test "a goose that looked up alone is still said to watch long once the others have joined it" {
+  var rng = random.new(1)
+  var goose = Goose.new(vec2(60, 40), edit rng)
+  goose.grazer.look_up(0)
+  goose.neighbors.cover = 8
+  for _ in 0..4 * ticks_per_second { goose.grazer.tick(8, 100) }
+  seen = Portrait.of(goose, 6, Marsh.new())
+  expect seen.doing == "keeping watch" and seen.watch == "So it watches for 5.3 s"
+  expect seen.neighbors == "Had neighbors on 0 of 8 sides"
+}
