@@ -1,5 +1,6 @@
 import random
 import shading { vec2 }
+import ./vigilance { Cover }
 
 test "a portrait gives a goose's reasons for the length of its watch" {
   var rng = random.new(1)
@@ -42,4 +43,46 @@ test "a goose that looked up alone is still said to watch long once the others h
   seen = Portrait.of(goose, 6, Marsh.new())
   expect seen.doing == "keeping watch" and seen.watch == "So it watches for 5.3 s"
   expect seen.neighbors == "Had neighbors on 0 of 8 sides"
+}
+
+type Happening = pass(ticks: u8) | neighbors_move(Cover) | fright
+type Happenings = List<Happening> where it.size <= 20
+
+fn ticks_until_neck_falls(take goose: Goose) -> Int {
+  var ticks = 0
+  while goose.grazer.head.watch_left > 0 {
+    goose.grazer.tick(goose.neighbors.cover, 100)
+    ticks += 1
+  }
+
+  ticks
+}
+
+test "whatever happens during a watch, the telescope agrees with a stopwatch" (
+  happenings: Happenings,
+) {
+  marsh = Marsh.new()
+  var rng = random.new(1)
+  var goose = Goose.new(vec2(60, 40), edit rng), stopwatch = 0, cover_at_start = 0
+  for happening in happenings {
+    match happening {
+      :pass(ticks) => for _ in 0..ticks {
+        was_watching = goose.grazer.head.watch_left > 0
+        goose.grazer.tick(goose.neighbors.cover, 100)
+        stopwatch += 1
+        if not was_watching { (stopwatch, cover_at_start) = (0, goose.neighbors.cover) }
+      }
+      :neighbors_move(cover) => goose.neighbors.cover = cover
+      :fright => {
+        goose.take_fright()
+        (stopwatch, cover_at_start) = (0, goose.neighbors.cover)
+      }
+    }
+
+    if goose.grazer.head.watch_left == 0 { continue }
+    seconds = F64(stopwatch + ticks_until_neck_falls(goose)) / 60
+    seen = Portrait.of(goose, 6, marsh)
+    expect seen.watch == "So it watches for {seconds.to_fixed(1)} s"
+    expect seen.neighbors.ends_with(" on {cover_at_start} of 8 sides")
+  }
 }
