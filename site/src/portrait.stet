@@ -1,7 +1,7 @@
 // What the viewer can tell about one goose through the telescope.
 import ./goose { Goose }
 import ./marsh { Marsh, patch_at }
-import ./vigilance { ticks_per_second, watch_ticks }
+import ./vigilance { Watch, ticks_per_second, watch_ticks }
 
 pub data Portrait {
   ring: Text,
@@ -14,13 +14,14 @@ pub data Portrait {
 }
 
 pub fn Portrait.of(goose: Goose, number: Size, marsh: Marsh) -> Portrait {
-  (cover, fright) = (goose.neighbors.cover, goose.grazer.head.last_fright)
-  watch_seconds = F64(watch_ticks(cover, fright)) / ticks_per_second
+  (watch, fright) = (watch_of(goose), goose.grazer.head.last_fright)
+  watch_seconds = F64(watch.ticks) / ticks_per_second
+  opening = if watch.cover == goose.neighbors.cover { "Neighbors" } else { "Had neighbors" }
   Portrait {
     ring: "Goose {number + 1}",
     doing: doing(goose, marsh),
     is_flying: goose.footing == :airborne,
-    neighbors: "Neighbors on {cover} of {vigilance.side_count} sides",
+    neighbors: "{opening} on {watch.cover} of {vigilance.side_count} sides",
     fright: if fright.fear() == 0 {
       "No recent fright"
     } else {
@@ -28,6 +29,16 @@ pub fn Portrait.of(goose: Goose, number: Size, marsh: Marsh) -> Portrait {
     },
     watch: "So it watches for {watch_seconds.to_fixed(1)} s",
     eaten: "{goose.grazer.eaten.with_commas()} blades eaten",
+  }
+}
+
+// The watch that a goose is keeping, or else the one that it would keep if it looked up now.
+fn watch_of(goose: Goose) -> Watch {
+  (head, cover) = (goose.grazer.head, goose.neighbors.cover)
+  if head.is_up() {
+    head.last_watch
+  } else {
+    Watch { cover, ticks: watch_ticks(cover, head.last_fright) }
   }
 }
 

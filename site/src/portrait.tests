@@ -20,7 +20,7 @@ test "a portrait gives a goose's reasons for the length of its watch" {
   for _ in 0..180 { goose.grazer.tick(5, 100) }
   shaken = Portrait.of(goose, 6, Marsh.new())
   expect shaken.doing == "keeping watch" and shaken.fright == "Frightened 3 s ago"
-  expect shaken.watch == "So it watches for 5.3 s"
+  expect shaken.watch == "So it watches for 5.6 s"
 }
 
 test "a portrait says what a goose is doing" {

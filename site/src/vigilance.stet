@@ -59,6 +59,9 @@ pub proof fn a_fright_counts_until_it_wears_off(cover: Cover, fright: Fright) {
   claim if fright.age >= 30 * ticks_per_second { watch_ticks(cover, fright) == calm }
 }
 
+// What a goose decided as it began a watch: how long it would last, and the cover that it had then.
+pub data Watch { cover: Cover = 0, ticks: Size = 0 }
+
 // A goose watches until `watch_left` runs out, and then grazes until `graze_left` does. `lift` is
 // both what the picture shows and what decides whether the goose can bite.
 pub type Head {
@@ -66,7 +69,9 @@ pub type Head {
   pub readonly watch_left: Size = 0,
   pub readonly graze_left: Size,
   pub readonly last_fright: Fright = Fright {},
+  pub readonly last_watch: Watch = Watch {},
 }
+  claim @watch_left <= @last_watch.ticks
 
 pub fn Head.new(graze_ticks: Size) -> Head { Head { graze_left: graze_ticks } }
 
@@ -130,9 +135,11 @@ pub fn Head.tick(edit self, cover: Cover, graze_ticks: Size) {
 
 // Begins a new watch at once.
 pub fn Head.look_up(edit self, cover: Cover) {
-  claim identical(self, Head { ..old self, watch_left: watch_ticks(cover, old @last_fright) })
+  spec watch = Watch { cover, ticks: watch_ticks(cover, old @last_fright) }
+  claim identical(self, Head { ..old self, watch_left: watch.ticks, last_watch: watch })
 
-  @watch_left = watch_ticks(cover, @last_fright)
+  @last_watch = Watch { cover, ticks: watch_ticks(cover, @last_fright) }
+  @watch_left = @last_watch.ticks
 }
 
 pub fn Head.startle(edit self, cover: Cover, strength: Fear) {
