@@ -1,5 +1,6 @@
 import random
 import shading { vec2 }
+import ./terrain
 import ./vigilance { Cover }
 
 test "a portrait gives a goose's reasons for the length of its watch" {
@@ -85,4 +86,11 @@ test "whatever happens during a watch, the telescope agrees with a stopwatch" (
     expect seen.watch == "So it watches for {seconds.to_fixed(1)} s"
     expect seen.neighbors.ends_with(" on {cover_at_start} of 8 sides")
   }
+}
+
+test "a goose on the bare mud around a pool isn't said to be cropping a lawn" {
+  var rng = random.new(1)
+  goose = Goose.new(vec2(69.5, 62.5), edit rng)
+  expect 0 < terrain.dryness(goose.at) < terrain.mud_width
+  expect doing(goose, Marsh.new()) == "on the mud"
 }
