@@ -1,7 +1,9 @@
 import random
-import shading { vec2 }
+import shading { Vec2, vec2 }
+import ./marsh { center_of, patch_count }
 import ./terrain
 import ./vigilance { Cover }
+import ./world { World }
 
 test "a portrait gives a goose's reasons for the length of its watch" {
   var rng = random.new(1)
@@ -93,4 +95,26 @@ test "a goose on the bare mud around a pool isn't said to be cropping a lawn" {
   goose = Goose.new(vec2(69.5, 62.5), edit rng)
   expect 0 < terrain.dryness(goose.at) < terrain.mud_width
   expect doing(goose, Marsh.new()) == "on the mud"
+}
+
+// The model goes by the lie of the land and the height of the grass.
+fn caption_by_hand(at: Vec2, marsh: Marsh) -> Str {
+  if terrain.dryness(at) < 0 { return "afloat" }
+  if not terrain.is_grassy(at) { return "on the mud" }
+  if marsh.leaf_at(at) <= 550 { "cropping the lawn" } else { "tugging at tall grass" }
+}
+
+test "all over a grazed marsh, a goose's caption fits the ground, whatever its neighbors" {
+  set_time_limit(2m)
+  marsh = World.opening(1).marsh
+  var rng = random.new(1), captions = Set<Text>()
+  for patch in 0..patch_count {
+    var goose = Goose.new(center_of(patch), edit rng)
+    goose.neighbors.cover = rng.below(9)
+    caption = Portrait.of(goose, 6, marsh).doing
+    expect caption == caption_by_hand(goose.at, marsh)
+    captions.add(caption)
+  }
+
+  expect captions.size == 4
 }
