@@ -47,5 +47,7 @@ fn doing(goose: Goose, marsh: Marsh) -> Text {
   if goose.is_watching() { return "keeping watch" }
   if goose.is_pushing() { return "pushing inward" }
   if goose.is_afloat() { return "afloat" }
-  if marsh.is_lawn(patch_at(goose.at)) { "cropping the lawn" } else { "tugging at tall grass" }
+  patch = patch_at(goose.at)
+  if not marsh.grassy.has(patch) { return "on the mud" }
+  if marsh.is_lawn(patch) { "cropping the lawn" } else { "tugging at tall grass" }
 }
