@@ -169,6 +169,19 @@ test "a route that's dragged out is dotted on the marsh, and the walker comes ba
   expect grain_at(tab, vec2(27, 74.6)) < grain_at(tab, vec2(27, 70))
 }
 
+test "a second finger doesn't spoil the route that the first is drawing" {
+  set_time_limit(12m)
+  tab = open_marsh()
+  (start, end, stray) = (vec2(45, 75), vec2(21, 75), vec2(80, 72))
+  tab.finger_down(css("#marsh"), on_screen(start).0, on_screen(start).1)
+  tab.finger_down(css("#marsh"), on_screen(stray).0, on_screen(stray).1, finger: 2)
+  tab.finger_up(finger: 2)
+  tab.finger_move(css("#marsh"), on_screen(end).0, on_screen(end).1)
+  tab.finger_up()
+  let_pass(tab, 200ms)
+  expect [start, end, stray].map(at => is_white(color_of(tab, at))) == [true, true, false]
+}
+
 test "a ring of light spreads from each goose that raises the alarm" {
   set_time_limit(12m)
   var world = twin_world(0), frames = 0
