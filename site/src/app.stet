@@ -6,7 +6,9 @@ import ./grazing { Grazer, Sward }
 import ./notebook { Notebook }
 import ./play
 import ./report
+import ./steering { Steering }
 import ./vigilance { Head }
+import ./walker { Walker }
 import ./walks { Walks }
 import ./world { World }
 
@@ -17,6 +19,9 @@ claim never uses Head.look_up except [World.step]
 claim never uses Sward.grow except [World.step, World.new]
 claim never uses Walks.count except [World.step]
 
+// Nor does a pointer go around the steering.
+claim never uses Walker.extend_route except [Steering.move]
+
 view Page() {
   <main on.keydown={play.press_key(event.key)}>
     <canvas
@@ -26,8 +31,8 @@ view Page() {
       on.mount={play.show_on(element)}
       on.pointerdown={play.press(event)}
       on.pointermove={play.move(event)}
-      on.pointerup={play.release()}
-      on.pointercancel={play.release()}
+      on.pointerup={play.release(event)}
+      on.pointercancel={play.release(event)}
     ></canvas>
     if play.has_gpu == true {
       <FieldNotes notes={play.notes}/>

@@ -9,6 +9,7 @@ import ./picture/marks { Marks }
 import ./picture/scene
 import ./picture/view { View }
 import ./portrait { Portrait }
+import ./steering { Steering }
 import ./vigilance { ticks_per_second }
 import ./world { World }
 
@@ -24,7 +25,7 @@ pub var shows_unease = false
 
 // A narrow window follows the walker, except while a route is being drawn on it.
 var focus_x: F32 = 50
-var is_pressed = false
+var steering = Steering.new()
 
 // The telescope is trained on the goose whose number is `watched`. There's no portrait of a goose
 // that's out of sight.
@@ -74,7 +75,7 @@ task animate {
       ticks_due -= 1
     }
 
-    if not @is_pressed {
+    if @steering.drawing is none {
       @focus_x = mix(@focus_x, wanted_focus_x(), F32(seconds * speed).clamp(0, 1))
     }
 
@@ -118,13 +119,13 @@ fn ground_under(event: PointerEvent) -> Vec2 {
 pub fn press(event: PointerEvent) {
   // Another button may open a menu, which would swallow its release.
   if event.button != 0 { return }
-  @is_pressed = true
-  @world.walker.begin_route(ground_under(event))
+  @steering.press(edit @world.walker, event.id, ground_under(event))
 }
 
 pub fn move(event: PointerEvent) {
   at = ground_under(event)
-  if @is_pressed { @world.walker.extend_route(at) } else { watch_goose_at(at) }
+  @steering.move(edit @world.walker, event.id, at)
+  if @steering.drawing is none { watch_goose_at(at) }
 }
 
 // A goose's body is drawn over the ground a little way behind its feet.
@@ -139,10 +140,7 @@ fn watch_goose_at(at: Vec2) {
 // The stride has no factor in common with the number of geese, so each one gets its turn.
 pub fn watch_another() { @watched = (@watched + 53) % @world.geese().size }
 
-pub fn release() {
-  @is_pressed = false
-  @world.walker.end_route()
-}
+pub fn release(event: PointerEvent) { @steering.release(edit @world.walker, event.id) }
 
 table way_for(key: Str) -> Vec2? {
   "ArrowLeft"  => vec2(-1, 0)
