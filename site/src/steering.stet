@@ -7,8 +7,11 @@ pub type Steering { pub readonly drawing: Int? = none }
 
 pub fn Steering.new() -> Steering { Steering {} }
 
-// While one pointer is drawing a route, no other can restart it, add to it or end it.
-spec fn Steering.is_held_by_another(self, pointer: Int) -> Bool {
+// While one pointer is drawing a route, no other can restart it, add to it or end it. The same one
+// may press again, so a mouse whose release was lost isn't locked out.
+fn Steering.is_held_by_another(self, pointer: Int) -> Bool {
+  claim result == (@drawing is not none and @drawing != pointer)
+
   @drawing is some(other) and other != pointer
 }
 
@@ -19,6 +22,7 @@ pub fn Steering.press(edit self, edit walker: Walker, pointer: Int, at: Vec2) {
     @drawing == pointer and walker.route.size == 1
   }
 
+  if @is_held_by_another(pointer) { return }
   @drawing = pointer
   walker.begin_route(at)
 }
@@ -26,7 +30,7 @@ pub fn Steering.press(edit self, edit walker: Walker, pointer: Int, at: Vec2) {
 pub fn Steering.move(self, edit walker: Walker, pointer: Int, at: Vec2) {
   claim if @drawing != pointer { identical(walker, old walker) }
 
-  if @drawing is not none { walker.extend_route(at) }
+  if @drawing == pointer { walker.extend_route(at) }
 }
 
 pub fn Steering.release(edit self, edit walker: Walker, pointer: Int) {
@@ -36,6 +40,7 @@ pub fn Steering.release(edit self, edit walker: Walker, pointer: Int) {
     @drawing is none
   }
 
+  if @is_held_by_another(pointer) { return }
   @drawing = none
   walker.end_route()
 }
