@@ -182,6 +182,18 @@ test "a second finger doesn't spoil the route that the first is drawing" {
   expect [start, end, stray].map(at => is_white(color_of(tab, at))) == [true, true, false]
 }
 
+test "an arrow key that's part of one of the browser's shortcuts leaves the route alone" {
+  set_time_limit(12m)
+  tab = open_marsh()
+  draw_route(tab, [vec2(31, 75), vec2(21, 75)])
+  for modifier in ["alt", "ctrl", "meta", "ctrl+shift"] {
+    for arrow in ["right", "up", "down"] { tab.press("{modifier}+{arrow}") }
+  }
+
+  let_pass(tab, 200ms)
+  expect is_white(color_of(tab, vec2(31, 75))) and is_white(color_of(tab, vec2(21, 75)))
+}
+
 test "a ring of light spreads from each goose that raises the alarm" {
   set_time_limit(12m)
   var world = twin_world(0), frames = 0
