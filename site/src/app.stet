@@ -23,7 +23,7 @@ claim never uses Walks.count except [World.step]
 claim never uses Walker.extend_route except [Steering.move]
 
 view Page() {
-  <main on.keydown={play.press_key(event.key)}>
+  <main on.keydown={play.press_key(event)}>
     <canvas
       id="marsh"
       role="img"

@@ -150,6 +150,8 @@ table way_for(key: Str) -> Vec2? {
   else         => none
 }
 
-pub fn press_key(key: Str) {
-  if way_for(key) is some(way) { @world.walker.go_to(@world.walker.at + way * 4) }
+pub fn press_key(event: KeyEvent) {
+  // These are the browser's shortcuts.
+  if event.alt or event.ctrl or event.meta { return }
+  if way_for(event.key) is some(way) { @world.walker.go_to(@world.walker.at + way * 4) }
 }
