@@ -182,6 +182,15 @@ test "a second finger doesn't spoil the route that the first is drawing" {
   expect [start, end, stray].map(at => is_white(color_of(tab, at))) == [true, true, false]
 }
 
+test "Shift and the arrow keys draw a route, and the walker comes back along it" {
+  set_time_limit(12m)
+  tab = open_marsh()
+  for arrow in ["up", "up", "up", "left", "left", "left"] { tab.press("shift+{arrow}") }
+  let_pass(tab, 6s)
+  expect is_white(color_of(tab, vec2(30, 73))) and is_white(color_of(tab, vec2(42, 77)))
+  expect shows_walker(tab, vec2(36, 73))
+}
+
 test "an arrow key that's part of one of the browser's shortcuts leaves the route alone" {
   set_time_limit(12m)
   tab = open_marsh()
