@@ -44,6 +44,10 @@ em { font-weight: normal; color: #ffdf9a; }
   #eyepiece { width: 96px; height: 96px; }
 }
 
+@media (hover: none) {
+  .keys { display: none; }
+}
+
 /* A phone has room for the cards one above the other, in its tall sky. */
 @media (max-width: 600px) {
   .notes { right: 12px; width: auto; }

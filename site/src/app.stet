@@ -19,15 +19,15 @@ claim never uses Head.look_up except [World.step]
 claim never uses Sward.grow except [World.step, World.new]
 claim never uses Walks.count except [World.step]
 
-// Nor does a pointer go around the steering.
-claim never uses Walker.extend_route except [Steering.move]
+// Nor does anything add to a route behind the steering's back.
+claim never uses Walker.add_to_route except [Steering.move, Steering.draw_by_key]
 
 view Page() {
   <main on.keydown={play.press_key(event)}>
     <canvas
       id="marsh"
       role="img"
-      aria-label="Geese grazing a salt marsh in winter. Tap or use the arrow keys to walk, or drag to draw a route."
+      aria-label="Geese grazing a salt marsh in winter. Tap or use the arrow keys to walk. Drag, or hold Shift with the arrows, to draw a route."
       on.mount={play.show_on(element)}
       on.pointerdown={play.press(event)}
       on.pointermove={play.move(event)}
@@ -50,7 +50,9 @@ view Page() {
 view Controls() {
   <footer class="controls">
     <p class="card">
-      "Tap to walk. Drag to make a habit of a route. The geese will mow around it."
+      "Tap" <span class="keys">" or use arrows"</span> " to walk. Drag"
+      <span class="keys">" or add Shift"</span>
+      " to make a habit of a route. The geese will mow around it."
     </p>
     <button class="card" aria-pressed={play.shows_unease} on.click={play.toggle_unease()}>
       "Where they fear you"

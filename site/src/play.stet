@@ -153,5 +153,10 @@ table way_for(key: Str) -> Vec2? {
 pub fn press_key(event: KeyEvent) {
   // These are the browser's shortcuts.
   if event.alt or event.ctrl or event.meta { return }
-  if way_for(event.key) is some(way) { @world.walker.go_to(@world.walker.at + way * 4) }
+  way = way_for(event.key) else return
+  if event.shift {
+    @steering.draw_by_key(edit @world.walker, way, event.repeat)
+  } else {
+    @steering.walk_by_key(edit @world.walker, way)
+  }
 }

@@ -1,9 +1,14 @@
 // How the viewer steers the walker. It knows nothing of the page.
 import shading { Vec2 }
-import ./walker { Walker }
+import ./walker { Walker, within_bounds }
+
+// A key that's held repeats some 30 times a second, so each repeat draws only a little.
+const paces_per_key = 4
+const paces_per_repeat = 1
 
 // `drawing` is the number of the pointer that's drawing a route: a finger, a pen or the mouse.
-pub type Steering { pub readonly drawing: Int? = none }
+// `drawn_to` is where the keys have got to, if it's they that drew the walker's route.
+pub type Steering { pub readonly drawing: Int? = none, drawn_to: Vec2? = none }
 
 pub fn Steering.new() -> Steering { Steering {} }
 
@@ -23,7 +28,7 @@ pub fn Steering.press(edit self, edit walker: Walker, pointer: Int, at: Vec2) {
   }
 
   if @is_held_by_another(pointer) { return }
-  @drawing = pointer
+  (@drawing, @drawn_to) = (pointer, none)
   walker.begin_route(at)
 }
 
@@ -43,4 +48,18 @@ pub fn Steering.release(edit self, edit walker: Walker, pointer: Int) {
   if @is_held_by_another(pointer) { return }
   @drawing = none
   walker.end_route()
+}
+
+pub fn Steering.walk_by_key(edit self, edit walker: Walker, way: Vec2) {
+  @drawn_to = none
+  walker.go_to(walker.at + way * paces_per_key)
+}
+
+// The route begins where the walker is, and is paced as it grows, so no key has to end it.
+pub fn Steering.draw_by_key(edit self, edit walker: Walker, way: Vec2, is_repeat: Bool) {
+  if @drawn_to is none { walker.go_to(walker.at) }
+  paces: F32 = if is_repeat { paces_per_repeat } else { paces_per_key }
+  place = within_bounds((@drawn_to else walker.at) + way * paces)
+  @drawn_to = place
+  walker.add_to_route(place)
 }

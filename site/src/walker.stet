@@ -25,7 +25,7 @@ pub fn Walker.new() -> Walker {
   Walker { at: vec2(40, footpath_y), route: [vec2(105, footpath_y), vec2(15, footpath_y)] }
 }
 
-fn within_bounds(at: Vec2) -> Vec2 {
+pub fn within_bounds(at: Vec2) -> Vec2 {
   vec2(clamp(at.x, 1, terrain.width - 1), clamp(at.y, 4, footpath_y))
 }
 
@@ -36,10 +36,13 @@ pub fn Walker.begin_route(edit self, at: Vec2) {
 
 // Does nothing unless a route has been begun, and hasn't been ended.
 pub fn Walker.extend_route(edit self, at: Vec2) {
+  if @is_route_open { @add_to_route(at) }
+}
+
+// A place that's too close to the last one is left out.
+pub fn Walker.add_to_route(edit self, at: Vec2) {
   place = within_bounds(at)
-  if @is_route_open and (place - @route[@route.size - 1]).length() >= route_spacing {
-    @route.push(place)
-  }
+  if (place - @route[@route.size - 1]).length() >= route_spacing { @route.push(place) }
 }
 
 pub fn Walker.end_route(edit self) { @is_route_open = false }

@@ -1,0 +1,47 @@
+import shading { vec2 }
+
+const up = vec2(0, -1)
+const left = vec2(-1, 0)
+
+test "keys draw a route from where the walker is, and a held key draws it slowly" {
+  var steering = Steering.new(), walker = Walker.new()
+  steering.draw_by_key(edit walker, up, false)
+  for _ in 0..6 { steering.draw_by_key(edit walker, left, true) }
+  expect walker.route == [vec2(40, 85), vec2(40, 81), vec2(37, 81), vec2(34, 81)]
+}
+
+test "a route that's drawn into the edge of the marsh turns back from there" {
+  var steering = Steering.new(), walker = Walker.new()
+  for _ in 0..50 { steering.draw_by_key(edit walker, left, false) }
+  steering.draw_by_key(edit walker, -left, false)
+  expect walker.route.size == 12 and walker.route[10..] == [vec2(1, 85), vec2(5, 85)]
+}
+
+test "after a walk or a tap, the keys begin a new route" {
+  var steering = Steering.new(), walker = Walker.new()
+  steering.draw_by_key(edit walker, up, false)
+  if each(true, false) {
+    steering.walk_by_key(edit walker, left)
+  } else {
+    steering.press(edit walker, 1, vec2(36, 85))
+    steering.release(edit walker, 1)
+  }
+
+  expect walker.route == [vec2(36, 85)]
+  steering.draw_by_key(edit walker, left, false)
+  expect walker.route == [vec2(40, 85), vec2(36, 85)]
+}
+
+test "a drag is drawn in full and then paced, though another finger comes and goes" {
+  var steering = Steering.new(), walker = Walker.new()
+  steering.press(edit walker, 1, vec2(40, 80))
+  steering.press(edit walker, 2, vec2(90, 20))
+  steering.move(edit walker, 2, vec2(90, 30))
+  steering.release(edit walker, 2)
+  steering.move(edit walker, 1, vec2(40, 75))
+  steering.release(edit walker, 1)
+  expect walker.route == [vec2(40, 80), vec2(40, 75)]
+
+  for _ in 0..3 * 60 { walker.step() }
+  expect (walker.at - vec2(40, 80)).length() < 0.5
+}
