@@ -101,8 +101,12 @@ pub spec fn Head.has_watched_with(self, cover: Cover, before: Head) -> Bool {
   // A fright from the start of the tick has aged by one, and its watch has run for as long.
   is_new_fright = fright.age <= 1 and fright.strength >= was.fear()
   is_set_at_fright = @watch_left + fright.age == watch_ticks(cover, Fright { ..fright, age: 0 })
-  (is_same_fright and (is_running_down or is_set_now))
+  is_watch_right = (is_same_fright and (is_running_down or is_set_now))
     or (is_new_fright and (is_set_at_fright or is_set_now))
+
+  // The next watch can't be put off for good by a long wait.
+  is_wait_short = @graze_left <= max(before.graze_left, 6 * ticks_per_second)
+  is_watch_right and is_wait_short
 }
 
 // Lets one tick pass. If a watch begins, `graze_ticks` is how long the goose will graze after it.

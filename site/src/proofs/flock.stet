@@ -39,6 +39,7 @@ spec fn has_begun_a_watch(goose: Goose, before: Goose) -> Bool {
   head = goose.grazer.head
   goose.grazer.eaten == before.grazer.eaten
     and head.lift == before.grazer.head.lift
+    and head.graze_left == before.grazer.head.graze_left
     and head.watch_left == vigilance.watch_ticks(goose.neighbors.cover, head.last_fright)
 }
 
