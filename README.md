@@ -4,9 +4,9 @@ Two flocks of barnacle geese spend the winter on a salt marsh. Short regrowth fe
 
 Each month passes as one day, and a year takes ten minutes. The geese roost on the estuary at night and fly north in April. The lawns grow over in summer, and then another winter begins.
 
-- **Tap** to walk somewhere and stand there, or use the arrow keys. Go too close, and a flock takes off. Standing still worries them less.
+- **Tap** to walk somewhere and stand there, or use the arrow keys. Go too close, and a grazing flock takes off. Standing still worries them less.
 - **Drag** to draw a route, or hold Shift with the arrow keys. You'll pace it until you choose another.
-- **Point at a goose,** or click the telescope, to follow one bird and see why it watches as long as it does.
+- **Point at a goose,** or click the telescope, to follow one bird and see why it watches as long as it does. During a watch, you see how long it decided on, and the neighbors that it had then.
 - **Where they fear you** hatches the ground that the geese mistrust. **Hurry the winter** runs it five times as fast.
 
 It's written in Stet, and needs a browser that has WebGPU.
@@ -14,6 +14,17 @@ It's written in Stet, and needs a browser that has WebGPU.
     stet run      # serves it at http://127.0.0.1:8080
     stet prove    # proves the claims
     stet test     # runs the tests, which takes a few minutes, since some draw the page in software
+
+## Open questions
+
+The spec doesn't settle these. A change to the first three would move the report's figures for the winters that the owner gave as cases, which are in notebook.tests.
+
+1. **Should a fright ever end a watch early?** Today it begins a new watch, which replaces the one under way. A goose that landed alone and has since been surrounded can then lower its head up to five seconds sooner for being frightened. That's one fright in ten in an untouched winter. It could keep the longer of the two instead.
+2. **May a goose bite in the tick when it's put to flight?** Today it may, since a flock grazes first and then decides to leave. Its neck is all the way down for that bite. The flock could decide first.
+3. **Should a goose count its neighbors afresh for each watch?** Today its count may be five ticks old, and differs from a fresh one for about one watch in a hundred.
+4. **Should the geese fear walks that they never saw?** Today they do, even those of April and summer. Stand in one place while they're in the north, and they shun it in October. Their fear could grow only while they're here.
+5. **Should a roosting flock take off for the walker?** Today it's frightened and stays afloat, if you wade close enough.
+6. **Should the winter outlast a reload?** Today nothing is saved, so the marsh and your route begin again.
 
 ## Your usual walks
 
@@ -36,10 +47,12 @@ These are **proved,** for every goose at every step of the world. Start with the
 - **Roots are never eaten.** No patch ever has less than its roots.
 - **Tender regrowth feeds a goose better.** Grass that's 160 to 450 high, out of 1000, gives a larger bite than any that's 500 or more.
 - **A goose decides how long to watch from its own neighbors and its last fright.** Ten times a second, it counts the sides of its own place that have a goose nearby, of either flock and not overhead. Every watch is set from its latest count and its own last fright, and none that's due is skipped. After a watch, the wait for the next is six seconds at most. How near is nearby, which side a neighbor is on, and when a fright or a flight begins a watch afresh are only tested.
-- **The edge and the frightened watch longer.** With neighbors on fewer sides, a watch is longer. A new fright lengthens it, a worse or fresher one never gives a shorter watch, and a fright wears off in 30 seconds. Each watch is set at between half a second and nine.
+- **The edge and the frightened watch longer.** With the same fright and neighbors on fewer sides, a watch is set longer. With the same neighbors, a new fright sets it longer than none, and a worse or fresher one never sets it shorter. A fright wears off in 30 seconds. Each watch is set at between half a second and nine. Nothing says that a watch runs its full length, since a new one may replace it.
 - **Ground is near your usual walks just when you've been near it for a minute of this winter.** The count is blank when the page opens, and begins again with each winter. Every tick from October to March adds to all the patches within 15 paces of the walker, and no others. A patch is usual once it has a minute. Where each patch lies is only tested.
 - **Keeping that count changes nothing that a goose or the grass does.** Whatever the count holds, a step comes out the same in everything but the count itself and the report's figures.
 - **The report's lawns are those of the last tick of March.** The months come in order, and every note that's taken in April or summer has that tick's figures, wherever you walk and however seldom notes are taken. Each figure is the share of its own ground that's lawn, rounded down, and has its right place in the sentence. That says "You had no usual walks." just when no grass is usual. Which ground is grassy, how short a lawn is, and that the page takes notes and shows the sentence are only tested.
+
+It's also proved that **while one finger or pointer is drawing a route, no other can restart it, add to it or end it.** That's in steering.stet. That the page passes on the right pointer is only tested.
 
 No proof says that a step can't panic. Indexes and the ranges of numbers are **checked at run time** wherever they aren't proved.
 
@@ -48,12 +61,12 @@ These are **only tested** too:
 - Judging how frightening the walker is, passing the alarm on in a wave, and when a flock takes off.
 - Geese at the edge watch more and eat less on average, and push their way to the middle.
 - Flocks return to their lawns, ground that's walked stays rough, and a worn path heals in summer.
-- Walking, flying, the length of the year, and when the geese roost and migrate.
+- Walking, steering by the keys, flying, the length of the year, and when the geese roost and migrate.
 - The report's count of the times that you put them to flight, the figures for the edge and the middle, and what the telescope says.
 - The picture. Page tests look in it for the geese and their necks, the walker, lawns, rough grass, the worn path, night and weather.
 
 ## The code
 
-It's all in site/src. Start with world.stet, which steps the marsh, the walker and the flocks on the CPU. picture/scene.stet draws them, with no images, since every shape is cut out by a shader. play.stet joins the two and takes the input, and app.stet is the page.
+It's all in site/src. Start with world.stet, which steps the marsh, the walker and the flocks on the CPU. picture/scene.stet draws them, with no images, since every shape is cut out by a shader. play.stet joins the two and hands the input to steering.stet, and app.stet is the page.
 
 Of Stet's page parts, it uses tooltips. It leaves out the standard look, which is for documents and forms, and shortcuts, since the arrow keys steer the walker and there are no commands to list.
