@@ -61,6 +61,46 @@ fn ticks_until_neck_falls(take goose: Goose) -> Int {
   ticks
 }
 
+// A calm goose looks up alone. That many seconds later it's surrounded, and takes a mild fright.
+fn goose_frightened_after(seconds: Int) -> Goose {
+  var rng = random.new(1)
+  var goose = Goose.new(vec2(60, 40), edit rng)
+  goose.grazer.look_up(0)
+  for _ in 0..seconds * ticks_per_second { goose.grazer.tick(0, 100) }
+  goose.neighbors.cover = 8
+  goose.grazer.startle(8, 37)
+  goose
+}
+
+test "a fright early in a long watch leaves the goose to finish it, and the telescope shows that one" {
+  goose = goose_frightened_after(1)
+  expect 60 + ticks_until_neck_falls(goose) == 318  // That's 5.3 seconds.
+
+  seen = Portrait.of(goose, 6, Marsh.new())
+  expect [seen.neighbors, seen.fright, seen.watch]
+    == ["Had neighbors on 0 of 8 sides", "Frightened 0 s ago", "So it watches for 5.3 s"]
+}
+
+test "a fright late in a long watch begins a new one, and the telescope shows that" {
+  goose = goose_frightened_after(4)
+  expect 240 + ticks_until_neck_falls(goose) == 344  // That's 5.7 seconds.
+
+  seen = Portrait.of(goose, 6, Marsh.new())
+  expect [seen.neighbors, seen.fright, seen.watch]
+    == ["Neighbors on 8 of 8 sides", "Frightened 0 s ago", "So it watches for 1.7 s"]
+}
+
+test "a fright that begins no watch is still passed on, and lengthens the next" {
+  var goose = goose_frightened_after(1)
+  for _ in 0..15 { goose.grazer.tick(8, 100) }
+  expect goose.sighting()?.call == 34
+
+  // Five seconds on, 30 is left of the fright of 37.
+  for _ in 15..5 * ticks_per_second { goose.grazer.tick(8, 100) }
+  goose.grazer.look_up(8)
+  expect ticks_until_neck_falls(goose) == 30 + 2 * 30
+}
+
 test "whatever happens during a watch, the telescope agrees with a stopwatch" (
   happenings: Happenings,
 ) {
