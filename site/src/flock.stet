@@ -89,9 +89,15 @@ pub spec fn Flock.has_kept_own_watches(self, before: Flock, sightings: [Sighting
     and every number, goose in @geese { goose.has_kept_own_watch(before.geese[number], sightings) }
 }
 
+pub spec fn Flock.has_cut_no_watch_short(self, before: Flock) -> Bool {
+  @geese.size == before.geese.size
+    and every number, goose in @geese { goose.has_cut_no_watch_short(before.geese[number]) }
+}
+
 pub fn Flock.step(edit self, edit marsh: Marsh, around: Surroundings, edit rng: Rng) {
   claim @only_ate_heads_down(old self)
   claim @has_kept_own_watches(old self, around.sightings)
+  claim @has_cut_no_watch_short(old self)
   claim marsh.sward.has_lost(@eaten() - old @eaten(), old marsh.sward)
 
   @ticks += 1

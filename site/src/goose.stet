@@ -92,9 +92,17 @@ pub spec fn Goose.has_kept_own_watch(self, before: Goose, sightings: [Sighting])
     and @grazer.head.has_watched_with(@neighbors.cover, before.grazer.head)
 }
 
+// Whether a goose that has stayed on the ground will watch at least as long as it meant to a tick
+// ago.
+pub spec fn Goose.has_cut_no_watch_short(self, before: Goose) -> Bool {
+  has_flown = before.footing != :standing or @footing != :standing
+  has_flown or @grazer.head.watch_left >= before.grazer.head.watch_left - 1
+}
+
 pub fn Goose.keep_watch(edit self, sightings: [Sighting], walker: Walker, edit rng: Rng) {
   claim @grazer.eaten == old @grazer.eaten and @grazer.head.has_moved_from(old @grazer.head)
   claim @has_kept_own_watch(old self, sightings)
+  claim @footing == old @footing and @has_cut_no_watch_short(old self)
 
   @clock += 1
   if @clock % ticks_per_look == 0 { @look_around(sightings, walker) }

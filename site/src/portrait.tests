@@ -2,7 +2,7 @@ import random
 import shading { Vec2, vec2 }
 import ./marsh { center_of, patch_count }
 import ./terrain
-import ./vigilance { Cover }
+import ./vigilance { Cover, Fear }
 import ./world { World }
 
 test "a portrait gives a goose's reasons for the length of its watch" {
@@ -48,7 +48,7 @@ test "a goose that looked up alone is still said to watch long once the others h
   expect seen.neighbors == "Had neighbors on 0 of 8 sides"
 }
 
-type Happening = pass(ticks: u8) | neighbors_move(Cover) | fright
+type Happening = pass(ticks: u8) | neighbors_move(Cover) | fright(Fear)
 type Happenings = List<Happening> where it.size <= 20
 
 fn ticks_until_neck_falls(take goose: Goose) -> Int {
@@ -116,9 +116,12 @@ test "whatever happens during a watch, the telescope agrees with a stopwatch" (
         if not was_watching { (stopwatch, cover_at_start) = (0, goose.neighbors.cover) }
       }
       :neighbors_move(cover) => goose.neighbors.cover = cover
-      :fright => {
-        goose.take_fright()
-        (stopwatch, cover_at_start) = (0, goose.neighbors.cover)
+      :fright(strength) => {
+        under_way = ticks_until_neck_falls(goose)
+        goose.grazer.startle(goose.neighbors.cover, strength)
+        afresh = watch_ticks(goose.neighbors.cover, goose.grazer.head.last_fright)
+        expect ticks_until_neck_falls(goose) == max(under_way, afresh)
+        if afresh >= under_way { (stopwatch, cover_at_start) = (0, goose.neighbors.cover) }
       }
     }
 

@@ -61,6 +61,7 @@ pub fn World.step(edit self) {
     flock.has_kept_own_watches(old @flocks[index], geese_on_the_ground(old @flocks))
   }
 
+  claim every index, flock in @flocks { flock.has_cut_no_watch_short(old @flocks[index]) }
   claim every index, flock in @flocks { flock.only_ate_heads_down(old @flocks[index]) }
   claim @walks.follows(old @walks, @walker.at, @date)
 
@@ -101,6 +102,7 @@ fn move_flocks(
     flock.has_kept_own_watches(old flocks[index], geese_on_the_ground(old flocks))
   }
 
+  claim every index, flock in flocks { flock.has_cut_no_watch_short(old flocks[index]) }
   claim every index, flock in flocks { flock.only_ate_heads_down(old flocks[index]) }
   claim marsh.sward.has_lost(eaten_by(flocks) - eaten_by(old flocks), old marsh.sward)
 

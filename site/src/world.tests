@@ -204,6 +204,27 @@ test "however the geese are chased, none eats with its head up, and the grass al
   expect world.flocks.sum(flock => flock.flushes) >= 3 and world.marsh.sward.grazed > 0
 }
 
+test "in a quiet winter or a harried one, no goose that stays on the ground has a watch cut short" {
+  set_time_limit(5m)
+  is_chased = each(false, true)
+
+  // For each goose, this is the tick that it has decided to watch until, since it last landed.
+  var world = World.opening(1), watches_until = List.filled(140, 0)
+  for tick in 0..500 * ticks_per_second {
+    if is_chased and tick % ticks_per_second == 0 {
+      world.walker.go_to(world.flocks[0].site().center)
+    }
+
+    world.step()
+    for number, goose in world.geese() {
+      ends_at = tick + goose.grazer.head.watch_left
+      is_standing = goose.footing == :standing
+      if is_standing { expect ends_at >= watches_until[number] }
+      watches_until[number] = if is_standing { ends_at } else { 0 }
+    }
+  }
+}
+
 // The model of a tick's growth, in which each grassy patch has its turn once a second.
 fn grown_by_hand(before: Marsh, tick: Int, month: Month) -> List<Grass> {
   var patches = copy before.sward.patches
