@@ -46,8 +46,9 @@ These are **proved,** for every goose at every step of the world. Start with the
 - **Every bite removes exactly the grass that the goose gains,** from one patch and no other. After each step, the patches are shorter than they'd have been with no geese by just what all the geese gained, and none is taller. Growing never shortens a patch. All the grass that has ever grown is either standing or was eaten by one of the geese. How fast it grows, and that a goose only bites what it can reach, are only tested.
 - **Roots are never eaten.** No patch ever has less than its roots.
 - **Tender regrowth feeds a goose better.** Grass that's 160 to 450 high, out of 1000, gives a larger bite than any that's 500 or more.
-- **A goose decides how long to watch from its own neighbors and its last fright.** Ten times a second, it counts the sides of its own place that have a goose nearby, of either flock and not overhead. Every watch is set from its latest count and its own last fright, and none that's due is skipped. After a watch, the wait for the next is six seconds at most. How near is nearby, which side a neighbor is on, and when a fright or a flight begins a watch afresh are only tested.
-- **The edge and the frightened watch longer.** With the same fright and neighbors on fewer sides, a watch is set longer. With the same neighbors, a new fright sets it longer than none, and a worse or fresher one never sets it shorter. A fright wears off in 30 seconds. Each watch is set at between half a second and nine. Nothing says that a watch runs its full length, since a new one may replace it.
+- **A goose decides how long to watch from its own neighbors and its last fright.** Ten times a second, it counts the sides of its own place that have a goose nearby, of either flock and not overhead. Every watch is set from its latest count and its own last fright, and none that's due is skipped. After a watch, the wait for the next is six seconds at most. How near is nearby, which side a neighbor is on, and that only a fright or a flight begins a watch before it's due are only tested.
+- **The edge and the frightened watch longer.** With the same fright and neighbors on fewer sides, a watch is set longer. With the same neighbors, a new fright sets it longer than none, and a worse or fresher one never sets it shorter. A fright wears off in 30 seconds. Each watch is set at between half a second and nine.
+- **A goose that stays on the ground never ends a watch sooner than it decided to.** If the watch that a fright would set ends sooner than the one under way, the goose finishes the one under way. Otherwise the new one begins. Either way, that's its last fright. Flying sets the watch afresh, from take-off to landing, which is only tested.
 - **Ground is near your usual walks just when you've been near it for a minute of this winter.** The count is blank when the page opens, and begins again with each winter. Every tick from October to March adds to all the patches within 15 paces of the walker, and no others. A patch is usual once it has a minute. Where each patch lies is only tested.
 - **Keeping that count changes nothing that a goose or the grass does.** Whatever the count holds, a step comes out the same in everything but the count itself and the report's figures.
 - **The report's lawns are those of the last tick of March.** The months come in order, and every note that's taken in April or summer has that tick's figures, wherever you walk and however seldom notes are taken. Each figure is the share of its own ground that's lawn, rounded down, and has its right place in the sentence. That says "You had no usual walks." just when no grass is usual. Which ground is grassy, how short a lawn is, and that the page takes notes and shows the sentence are only tested.

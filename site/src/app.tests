@@ -279,7 +279,7 @@ test "the year brings night, frost, snow, flowers and a report on the winter" {
   expect tab.texts(css(".date")) == ["Summer"]
   expect tab.has_text(
     css(".report"),
-    "They left {lawn}% of the marsh as lawn: 0% of the ground near your usual walks, and 37% of the rest.",
+    "They left {lawn}% of the marsh as lawn: 0% of the ground near your usual walks, and 38% of the rest.",
   )
   expect tab.has_text(css(".report"), "You never put them to flight.")
 }

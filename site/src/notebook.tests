@@ -45,22 +45,22 @@ fn expect_lawn(notes: Notebook, whole: Int, near: Int, rest: Int) {
 
 test "the sea wall is the usual walk of a viewer who touches nothing" {
   set_time_limit(2m)
-  expect_lawn(april_notes([]), 33, 0, 37)
+  expect_lawn(april_notes([]), 35, 0, 38)
 }
 
 test "a short outing in March isn't a usual walk" {
   set_time_limit(2m)
-  expect_lawn(april_notes([:tap(470, mid_marsh), :back_to_wall(490)]), 33, 0, 37)
+  expect_lawn(april_notes([:tap(470, mid_marsh), :back_to_wall(490)]), 35, 0, 38)
 }
 
 test "a short outing in February isn't a usual walk" {
   set_time_limit(2m)
-  expect_lawn(april_notes([:tap(350, mid_marsh), :back_to_wall(370)]), 35, 0, 38)
+  expect_lawn(april_notes([:tap(350, mid_marsh), :back_to_wall(370)]), 34, 0, 37)
 }
 
 test "standing in one place for all of March makes it usual" {
   set_time_limit(2m)
-  expect_lawn(april_notes([:tap(410, mid_marsh)]), 34, 47, 32)
+  expect_lawn(april_notes([:tap(410, mid_marsh)]), 38, 47, 37)
 }
 
 test "standing in one place for all of October makes it usual" {
@@ -75,12 +75,12 @@ test "separate visits add up to a usual walk" {
     moves += [:tap(second, mid_marsh), :back_to_wall(second + 30)]
   }
 
-  expect_lawn(april_notes(moves), 29, 8, 33)
+  expect_lawn(april_notes(moves), 30, 6, 34)
 }
 
 test "one winter's usual walks don't count in the next" {
   set_time_limit(4m)
-  expect_lawn(april_notes([:tap(0, mid_marsh), :back_to_wall(545)], winter: 2), 35, 0, 38)
+  expect_lawn(april_notes([:tap(0, mid_marsh), :back_to_wall(545)], winter: 2), 33, 0, 36)
 }
 
 // A new place every 42 seconds, so that no ground has the walker near it for a minute.
@@ -95,7 +95,7 @@ fn roaming() -> List<Move> {
 test "a viewer who keeps moving on has no usual walks" {
   set_time_limit(2m)
   notes = april_notes(roaming())
-  expect notes.lawns.percent == 37 and notes.lawns.percent_near_walks is none
+  expect notes.lawns.percent == 35 and notes.lawns.percent_near_walks is none
 }
 
 // The walker goes on to the last place early, and has a minute there just before March ends.

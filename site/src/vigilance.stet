@@ -98,11 +98,13 @@ pub spec fn Head.has_watched_with(self, cover: Cover, before: Head) -> Bool {
 
   is_same_fright = fright.strength == was.strength and fright.age == min(was.age + 1, fright_ticks)
 
-  // A fright from the start of the tick has aged by one, and its watch has run for as long.
+  // A fright from the start of the tick has aged by one, and its watch has run for as long. The
+  // goose keeps that watch or the one under way, whichever ends later.
   is_new_fright = fright.age <= 1 and fright.strength >= was.fear()
-  is_set_at_fright = @watch_left + fright.age == watch_ticks(cover, Fright { ..fright, age: 0 })
+  left_of_fright = watch_ticks(cover, Fright { ..fright, age: 0 }) - fright.age
+  is_the_longer = @watch_left == max(left_of_fright, before.watch_left - 1)
   is_watch_right = (is_same_fright and (is_running_down or is_set_now))
-    or (is_new_fright and (is_set_at_fright or is_set_now))
+    or (is_new_fright and (is_the_longer or is_set_now))
 
   // The next watch can't be put off for good by a long wait.
   is_wait_short = @graze_left <= max(before.graze_left, 6 * ticks_per_second)
@@ -146,12 +148,18 @@ pub fn Head.look_up(edit self, cover: Cover) {
   @watch_left = @last_watch.ticks
 }
 
+// A fright begins a new watch, unless that would end sooner than the one under way.
 pub fn Head.startle(edit self, cover: Cover, strength: Fear) {
-  claim @is_up() and @watch_left == watch_ticks(cover, @last_fright)
+  claim @is_up() and @watch_left == max(watch_ticks(cover, @last_fright), old @watch_left)
+  claim if watch_ticks(cover, @last_fright) < old @watch_left {
+    @last_watch == old @last_watch
+  } else {
+    @last_watch == Watch { cover, ticks: @watch_left }
+  }
 
   // A small scare never calms a goose that's still shaken by a large one.
-  claim @last_fright.fear() == max(strength, old @last_fright.fear())
+  claim @last_fright.age == 0 and @last_fright.fear() == max(strength, old @last_fright.fear())
 
   @last_fright = Fright { strength: max(strength, @last_fright.fear()), age: 0 }
-  @look_up(cover)
+  if watch_ticks(cover, @last_fright) >= @watch_left { @look_up(cover) }
 }

@@ -19,7 +19,7 @@ spec fn has_taken_off(goose: Goose, before: Goose) -> Bool {
 spec fn has_taken_fright(goose: Goose, before: Goose) -> Bool {
   fright = goose.grazer.head.last_fright
   has_not_looked(goose, before)
-    and has_begun_a_watch(goose, before)
+    and has_set_watch(goose, before, max(full_watch(goose), before.grazer.head.watch_left))
     and fright.strength == vigilance.worst_fright
     and fright.age == 0
 }
@@ -30,17 +30,24 @@ spec fn may_have_been_flushed(goose: Goose, before: Goose) -> Bool {
 }
 
 spec fn may_have_flown(goose: Goose, before: Goose) -> Bool {
-  has_flown = has_begun_a_watch(goose, before)
+  has_flown = before.footing != :standing
+    and has_set_watch(goose, before, full_watch(goose))
     and goose.grazer.head.last_fright == before.grazer.head.last_fright
-  has_not_looked(goose, before) and (identical(goose.grazer, before.grazer) or has_flown)
+  has_not_looked(goose, before)
+    and (identical(goose.grazer, before.grazer) or has_flown)
+    and if before.footing is :leaving(_) { goose.footing != :standing }
 }
 
-spec fn has_begun_a_watch(goose: Goose, before: Goose) -> Bool {
+spec fn full_watch(goose: Goose) -> Int {
+  vigilance.watch_ticks(goose.neighbors.cover, goose.grazer.head.last_fright)
+}
+
+spec fn has_set_watch(goose: Goose, before: Goose, ticks: Int) -> Bool {
   head = goose.grazer.head
   goose.grazer.eaten == before.grazer.eaten
     and head.lift == before.grazer.head.lift
     and head.graze_left == before.grazer.head.graze_left
-    and head.watch_left == vigilance.watch_ticks(goose.neighbors.cover, head.last_fright)
+    and head.watch_left == ticks
 }
 
 spec fn has_not_looked(goose: Goose, before: Goose) -> Bool {
