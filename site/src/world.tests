@@ -168,6 +168,38 @@ test "a path that's given up lasts the winter, and heals over the summer" {
   expect world.habits.wear[trodden] == 0
 }
 
+// What each goose has eaten by the second April, given the second and the place of each tap.
+fn eaten_in_two_winters(taps: [(Int, Vec2)]) -> List<Int> {
+  var world = World.opening(1)
+  while world.date.winter < 2 or world.date.month != :april {
+    for (second, at) in taps {
+      if world.tick == second * ticks_per_second { world.walker.go_to(at) }
+    }
+
+    world.step()
+  }
+
+  world.geese().map(goose => goose.grazer.eaten)
+}
+
+test "standing on the marsh while the geese are in the north changes nothing that they eat" {
+  set_time_limit(5m)
+  back_to_wall = (555, vec2(60, 85))
+  expect eaten_in_two_winters([(520, vec2(55, 42)), back_to_wall])
+    == eaten_in_two_winters([back_to_wall])
+}
+
+test "their fear of where the walker stays fades from April, and is back by November" {
+  set_time_limit(5m)
+  spot = vec2(55, 42)
+  var world = World.opening(1)
+  world.walker.go_to(spot)
+  for (month, percent) in [(Month.april, 93), (:october, 64), (:november, 93)] {
+    run_until(edit world, month)
+    expect (world.habits.unease_at(spot) * 100 - F32(percent)).abs() < 1
+  }
+}
+
 test "over a winter, the side that's walked stays rough and the other becomes lawn" {
   set_time_limit(5m)
   (walked_x, quiet_x) = each((28, 92), (92, 28))
