@@ -16,6 +16,13 @@ pub fn Habits.new() -> Habits {
 
 pub fn Habits.unease_at(self, at: Vec2) -> F32 { @unease[patch_at(at)] }
 
+// Wherever the geese are uneasy, they were at least as uneasy `before`.
+pub spec fn Habits.is_nowhere_more_feared_than(self, before: Habits) -> Bool {
+  @unease.size == before.unease.size and every patch, unease in @unease {
+    if unease > 0 { unease <= before.unease[patch] }
+  }
+}
+
 // One stroll is soon forgiven. It takes a habit to keep the geese away.
 pub fn Habits.step(edit self, walker: Walker, tick: Size) {
   if walker.is_walking { deepen(edit @wear, walker.at, 2.4, 0.018) }

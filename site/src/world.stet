@@ -64,6 +64,7 @@ pub fn World.step(edit self) {
   claim every index, flock in @flocks { flock.has_cut_no_watch_short(old @flocks[index]) }
   claim every index, flock in @flocks { flock.only_ate_heads_down(old @flocks[index]) }
   claim @walks.follows(old @walks, @walker.at, @date)
+  claim if @date.month is :april | :summer { @habits.is_nowhere_more_feared_than(old @habits) }
 
   // The patches are shorter than they'd have been with no geese, by just what the geese gained.
   claim @marsh.sward.has_lost(
