@@ -1,6 +1,6 @@
 # The Goose Lawn
 
-Two flocks of barnacle geese spend the winter on a salt marsh. Short regrowth feeds them better than tall grass, so they go back to where they've grazed, and mow it into lawns. You're the walker in the red coat. One goose sees you, and heads rise across the flock in a wave. The geese remember where you go, so by April your habits are printed on the marsh as rough margins between the lawns.
+Two flocks of barnacle geese spend the winter on a salt marsh. Short regrowth feeds them better than tall grass, so they go back to where they've grazed, and mow it into lawns. You're the walker in the red coat. One goose sees you, and heads rise across the flock in a wave. The geese remember where you go in winter, so by April your habits are printed on the marsh as rough margins between the lawns.
 
 Each month passes as one day, and a year takes ten minutes. The geese roost on the estuary at night and fly north in April. The lawns grow over in summer, and then another winter begins.
 
@@ -49,6 +49,7 @@ These are **proved,** for every goose at every step of the world. Start with the
 - **A goose decides how long to watch from its own neighbors and its last fright.** Ten times a second, it counts the sides of its own place that have a goose nearby, of either flock and not overhead. Every watch is set from its latest count and its own last fright, and none that's due is skipped. After a watch, the wait for the next is six seconds at most. How near is nearby, which side a neighbor is on, and that only a fright or a flight begins a watch before it's due are only tested.
 - **The edge and the frightened watch longer.** With the same fright and neighbors on fewer sides, a watch is set longer. With the same neighbors, a new fright sets it longer than none, and a worse or fresher one never sets it shorter. A fright wears off in 30 seconds. Each watch is set at between half a second and nine.
 - **A goose that stays on the ground never ends a watch sooner than it decided to.** If the watch that a fright would set ends sooner than the one under way, the goose finishes the one under way. Otherwise the new one begins. Either way, that's its last fright. Flying sets the watch afresh, from take-off to landing, which is only tested.
+- **The geese's fear of a place never grows in April or summer,** wherever you walk. That it goes on fading then, and grows from October to March by day and night, is only tested.
 - **Ground is near your usual walks just when you've been near it for a minute of this winter.** The count is blank when the page opens, and begins again with each winter. Every tick from October to March adds to all the patches within 15 paces of the walker, and no others. A patch is usual once it has a minute. Where each patch lies is only tested.
 - **Keeping that count changes nothing that a goose or the grass does.** Whatever the count holds, a step comes out the same in everything but the count itself and the report's figures.
 - **The report's lawns are those of the last tick of March.** The months come in order, and every note that's taken in April or summer has that tick's figures, wherever you walk and however seldom notes are taken. Each figure is the share of its own ground that's lawn, rounded down, and has its right place in the sentence. That says "You had no usual walks." just when no grass is usual. Which ground is grassy, how short a lawn is, and that the page takes notes and shows the sentence are only tested.

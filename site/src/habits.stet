@@ -1,5 +1,6 @@
 // What the walker's comings and goings leave behind: a trodden line, and the geese's mistrust.
 import shading { Vec2, smoothstep }
+import ./calendar { Month }
 import ./marsh { center_of, patch_at, patch_count }
 import ./terrain
 import ./vigilance { ticks_per_second }
@@ -23,11 +24,14 @@ pub spec fn Habits.is_nowhere_more_feared_than(self, before: Habits) -> Bool {
   }
 }
 
-// One stroll is soon forgiven. It takes a habit to keep the geese away.
-pub fn Habits.step(edit self, walker: Walker, tick: Size) {
+// One stroll is soon forgiven. It takes a habit to keep the geese away, and one that they're here
+// to see.
+pub fn Habits.step(edit self, walker: Walker, tick: Size, month: Month) {
+  claim if not month.has_geese { @is_nowhere_more_feared_than(old self) }
+
   if walker.is_walking { deepen(edit @wear, walker.at, 2.4, 0.018) }
   if tick % (ticks_per_second / 2) == 0 {
-    deepen(edit @unease, walker.at, unease_range, 0.035)
+    if month.has_geese { deepen(edit @unease, walker.at, unease_range, 0.035) }
     for edit unease in @unease { unease *= 0.9975 }
   }
 }

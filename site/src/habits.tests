@@ -1,9 +1,9 @@
 import shading { vec2 }
 
-fn pass(edit habits: Habits, edit walker: Walker, seconds: Int) {
+fn pass(edit habits: Habits, edit walker: Walker, seconds: Int, month: Month = :october) {
   for tick in 0..seconds * ticks_per_second {
     walker.step()
-    habits.step(walker, tick)
+    habits.step(walker, tick, month)
   }
 }
 
@@ -22,4 +22,23 @@ test "unease builds up along a route with each stroll, and fades once it's given
   walker.go_to(vec2(1, 85))
   pass(edit habits, edit walker, 300)
   expect habits.unease_at(vec2(45, 50)) < 0.25
+}
+
+fn after_a_stroll_in(month: Month) -> Habits {
+  var habits = Habits.new(), walker = Walker.new()
+  walker.go_to(vec2(40, 20))
+  pass(edit habits, edit walker, 12, month: month)
+  habits
+}
+
+test "a stroll wears the same path in any month, but only worries the geese from October to March" {
+  in_october = after_a_stroll_in(:october)
+  expect in_october.wear.sum() > 0 and in_october.unease.sum() > 0
+
+  for month in Month.all {
+    habits = after_a_stroll_in(month)
+    expect habits.wear == in_october.wear
+    expect habits.unease
+      == if month is :april | :summer { Habits.new().unease } else { in_october.unease }
+  }
 }

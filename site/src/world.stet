@@ -84,7 +84,7 @@ pub fn World.step(edit self) {
   @date.step()
   @marsh.grow(@tick, is_summer: @date.month == :summer)
   @walker.step()
-  @habits.step(@walker, @tick)
+  @habits.step(@walker, @tick, @date.month)
   if @date.month == :summer { @habits.heal(@tick) }
   move_flocks(edit @flocks, edit @marsh, @walker, @habits, @date.urge(), edit @rng)
   if @tick % census.ticks_per_count == 0 { @census.count(@flocks) }
