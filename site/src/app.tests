@@ -340,6 +340,22 @@ test "the telescope shows the goose that's pointed at, and moves on when it's cl
   expect tab.has_text(css(".portrait h2"), "Goose 14, ")
 }
 
+test "the telescope says that a goose is waiting while the rest of its flock lands" {
+  set_time_limit(12m)
+  tab = open_marsh()
+  point_to(tab, twin_world(0).geese()[70].at - vec2(0, 1.4))
+
+  // At 341 seconds, this goose is down and has finished its watch. The other flock is grazing.
+  tab.click("Hurry the winter")
+  wait(68s)
+  tab.click("Hurry the winter")
+  wait(600ms)
+  expect tab.texts(css(".portrait h2")) == ["Goose 71, waiting for the others"]
+
+  wait(400ms)
+  expect tab.texts(css(".portrait h2")) == ["Goose 71, tugging at tall grass"]
+}
+
 test "the notes give the month, and how the edge and the middle spend their time" {
   set_time_limit(12m)
   tab = open_marsh()
