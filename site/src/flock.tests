@@ -1,3 +1,8 @@
+import ./grazing { Grazer }
+import ./marsh { patch_at }
+import ./portrait { Portrait }
+import ./vigilance { Head }
+
 // Steps a flock of ten, of which `close` are that many paces from the walker and the rest are far
 // off.
 fn flock_after_meeting(close: Int, paces: F32, is_walking: Bool) -> Flock {
@@ -30,4 +35,70 @@ test "being put to flight is the worst of frights, even for geese that never saw
   expect flock.geese.all(
     goose => goose.is_watching() and goose.grazer.head.last_fright.fear() == 100
   )
+}
+
+const lawn = vec2(52.5, 42.5)
+const tall_grass = vec2(12.5, 16.5)
+const pool = vec2(66, 61)
+
+fn marsh_with_a_lawn() -> Marsh {
+  var marsh = Marsh.new(), mower = Grazer.new(Head.new(1000))
+  while not marsh.is_lawn(patch_at(lawn)) { mower.bite(edit marsh.sward, patch_at(lawn)) }
+  marsh
+}
+
+// The first goose has its head down, and a bite due. If they're flying, the other is still aloft.
+fn pair_at(at: Vec2, activity: Activity) -> Flock {
+  var rng = random.new(1)
+  var flock = Flock.new(2, at, edit rng)
+  flock.geese[0] = Goose {
+    grazer: Grazer.new(Head.new(1000)),
+    at,
+    clock: 12,
+    patience: 1000,
+    facing: 1,
+  }
+
+  flock.activity = activity
+  if activity is :flying(_) {
+    (flock.geese[1].footing, flock.geese[1].altitude) = (:airborne, 2)
+  }
+
+  flock
+}
+
+fn landing_at(at: Vec2) -> Activity { :flying(Flight.new(at, vec2(1, 0), at)) }
+
+fn step_in_peace(edit flock: Flock, edit marsh: Marsh) {
+  var rng = random.new(1)
+  (walker, habits) = (Walker.new(), Habits.new())
+  around = Surroundings { walker, habits, sightings: [], rival: vec2(100, 60), urge: :feed }
+  flock.step(edit marsh, around, edit rng)
+}
+
+fn first_caption(flock: Flock, marsh: Marsh) -> Text { Portrait.of(flock.geese[0], 0, marsh).doing }
+
+test "the telescope says that a goose is eating just when it gets the bite that's due" {
+  at = each(lawn, tall_grass, pool)
+  var marsh = marsh_with_a_lawn(), flock = pair_at(at, each(:grazing, landing_at(at), :resting))
+  if flock.activity is :flying(_) {
+    flock.geese[0].footing = each(:standing, :leaving(5), :airborne)
+  }
+
+  if each(false, true) { flock.geese[0].grazer.look_up(0) }
+  flock.geese[0].push_left = each(0, 100)
+
+  is_said_to_eat = first_caption(flock, marsh) is "cropping the lawn" | "tugging at tall grass"
+  step_in_peace(edit flock, edit marsh)
+  expect is_said_to_eat == (flock.geese[0].grazer.eaten > 0)
+}
+
+test "a goose that's down first waits for the others, and crops the lawn once they've all landed" {
+  var marsh = marsh_with_a_lawn(), flock = pair_at(lawn, landing_at(lawn))
+  while flock.geese[1].footing == :airborne {
+    expect first_caption(flock, marsh) == "waiting for the others"
+    step_in_peace(edit flock, edit marsh)
+  }
+
+  expect first_caption(flock, marsh) == "cropping the lawn"
 }
