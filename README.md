@@ -6,7 +6,7 @@ Each month passes as one day, and a year takes ten minutes. The geese roost on t
 
 - **Tap** to walk somewhere and stand there, or use the arrow keys. Go too close, and a grazing flock takes off. Standing still worries them less.
 - **Drag** to draw a route, or hold Shift with the arrow keys. You'll pace it until you choose another.
-- **Point at a goose,** or click the telescope, to follow one bird and see why it watches as long as it does. During a watch, you see how long it decided on, and the neighbors that it had then.
+- **Point at a goose,** or click the telescope, to follow one bird and see why it watches as long as it does. During a watch, you see how long it decided on, and the neighbors that it had then. A goose that would be eating, but whose flock isn't grazing, is "waiting for the others".
 - **Where they fear you** hatches the ground that the geese mistrust. **Hurry the winter** runs it five times as fast.
 
 It's written in Stet, and needs a browser that has WebGPU.

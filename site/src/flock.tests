@@ -76,7 +76,9 @@ fn step_in_peace(edit flock: Flock, edit marsh: Marsh) {
   flock.step(edit marsh, around, edit rng)
 }
 
-fn first_caption(flock: Flock, marsh: Marsh) -> Text { Portrait.of(flock.geese[0], 0, marsh).doing }
+fn first_caption(flock: Flock, marsh: Marsh) -> Text {
+  Portrait.of(flock.geese[0], 0, flock.activity, marsh).doing
+}
 
 test "the telescope says that a goose is eating just when it gets the bite that's due" {
   at = each(lawn, tall_grass, pool)

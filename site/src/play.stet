@@ -99,7 +99,13 @@ fn draw(canvas: HTMLCanvasElement) {
 
   scene.draw(canvas, @world, view, marks)
 
-  @portrait = if goose.at.x > -20 { Portrait.of(goose, @watched, @world.marsh) } else { none }
+  activity = @world.flock_of(@watched).activity
+  @portrait = if goose.at.x > -20 {
+    Portrait.of(goose, @watched, activity, @world.marsh)
+  } else {
+    none
+  }
+
   if @portrait is not none and @eyepiece is some(eyepiece) {
     scene.draw(eyepiece, @world, view.close_up(marks.watched, F32(eyepiece.width)), marks)
   }

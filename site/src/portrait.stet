@@ -1,4 +1,5 @@
 // What the viewer can tell about one goose through the telescope.
+import ./flock { Activity }
 import ./goose { Goose }
 import ./marsh { Marsh, patch_at }
 import ./vigilance { Watch, ticks_per_second, watch_ticks }
@@ -13,13 +14,14 @@ pub data Portrait {
   eaten: Text,
 }
 
-pub fn Portrait.of(goose: Goose, number: Size, marsh: Marsh) -> Portrait {
+// `activity` is what the goose's flock is doing.
+pub fn Portrait.of(goose: Goose, number: Size, activity: Activity, marsh: Marsh) -> Portrait {
   (watch, fright) = (watch_of(goose), goose.grazer.head.last_fright)
   watch_seconds = F64(watch.ticks) / ticks_per_second
   opening = if watch.cover == goose.neighbors.cover { "Neighbors" } else { "Had neighbors" }
   Portrait {
     ring: "Goose {number + 1}",
-    doing: doing(goose, marsh),
+    doing: doing(goose, activity, marsh),
     is_flying: goose.footing == :airborne,
     neighbors: "{opening} on {watch.cover} of {vigilance.side_count} sides",
     fright: if fright.fear() == 0 {
@@ -42,12 +44,13 @@ fn watch_of(goose: Goose) -> Watch {
   }
 }
 
-fn doing(goose: Goose, marsh: Marsh) -> Text {
+fn doing(goose: Goose, activity: Activity, marsh: Marsh) -> Text {
   if goose.footing == :airborne { return "flying" }
   if goose.is_watching() { return "keeping watch" }
   if goose.is_pushing() { return "pushing inward" }
   if goose.is_afloat() { return "afloat" }
   patch = patch_at(goose.at)
   if not marsh.grassy.has(patch) { return "on the mud" }
+  if activity != :grazing { return "waiting for the others" }
   if marsh.is_lawn(patch) { "cropping the lawn" } else { "tugging at tall grass" }
 }

@@ -51,6 +51,11 @@ pub fn World.seconds(self) -> F32 { F32(@tick) * tick_seconds }
 
 pub fn World.geese(self) -> List<Goose> { @flocks.flat_map(flock => flock.geese) }
 
+// `number` is the goose's place in `geese()`.
+pub fn World.flock_of(self, number: Size) -> read Flock {
+  @flocks[if number < @flocks[0].geese.size { 0 } else { 1 }]
+}
+
 // A goose's neighbors may be of either flock, but not overhead.
 spec fn geese_on_the_ground(flocks: [Flock]) -> [Sighting] {
   flocks.flat_map(flock => flock.geese.filter_map(goose => goose.sighting()))

@@ -38,6 +38,11 @@ fn edge_and_middle(edit world: World, seconds: Int) -> (Tally, Tally) {
   (edge, middle)
 }
 
+test "each goose's number leads to its own flock" {
+  world = World.new(1)
+  for number, goose in world.geese() { expect world.flock_of(number).geese.has(goose) }
+}
+
 test "geese at the edge watch more and eat less than those in the middle" {
   set_time_limit(2m)
   var world = quiet_world(each(1, 2))
