@@ -203,6 +203,22 @@ test "an arrow key that's part of one of the browser's shortcuts leaves the rout
   expect is_white(color_of(tab, vec2(31, 75))) and is_white(color_of(tab, vec2(21, 75)))
 }
 
+test "a Ctrl-click leaves the route to be paced, and a plain click afterward ends it" {
+  set_time_limit(12m)
+  tab = open_marsh()
+  draw_route(tab, [vec2(41, 75), vec2(31, 75), vec2(21, 75)])
+  tab.key_down("ctrl")
+  draw_route(tab, [vec2(46, 72)])
+  tab.key_up("ctrl")
+  let_pass(tab, 9s)
+  expect is_white(color_of(tab, vec2(31, 75))) and is_white(color_of(tab, vec2(21, 75)))
+  expect shows_walker(tab, vec2(36, 75))
+
+  draw_route(tab, [vec2(46, 72)])
+  let_pass(tab, 4s)
+  expect shows_walker(tab, vec2(46, 72)) and not is_white(color_of(tab, vec2(21, 75)))
+}
+
 test "a ring of light spreads from each goose that raises the alarm" {
   set_time_limit(12m)
   var world = twin_world(0), frames = 0
