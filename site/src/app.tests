@@ -219,6 +219,30 @@ test "a Ctrl-click leaves the route to be paced, and a plain click afterward end
   expect shows_walker(tab, vec2(46, 72)) and not is_white(color_of(tab, vec2(21, 75)))
 }
 
+test "whichever keys are held, a drag draws a route just when Ctrl wasn't held as it began" {
+  set_time_limit(12m)
+  tab = open_marsh()
+  strays = [vec2(80, 72), vec2(90, 72)]
+  choices: List<List<Text>> = [[], ["shift"], ["alt"], ["meta"], ["shift", "alt", "meta"]]
+  for turn, keys in choices {
+    end = vec2(15 + F32(turn) * 4, 75)
+    point_to(tab, vec2(45, 75))
+    for key in keys { tab.key_down(key) }
+    tab.pointer_down()
+
+    // Ctrl comes too late to stop this drag, or its release, but it's in time for the next.
+    tab.key_down("ctrl")
+    point_to(tab, end)
+    tab.pointer_up()
+    draw_route(tab, strays)
+    for key in keys + ["ctrl"] { tab.key_up(key) }
+
+    let_pass(tab, 200ms)
+    expect [end, strays[0], strays[1]].map(at => is_white(color_of(tab, at)))
+      == [true, false, false]
+  }
+}
+
 test "a ring of light spreads from each goose that raises the alarm" {
   set_time_limit(12m)
   var world = twin_world(0), frames = 0
