@@ -123,8 +123,8 @@ fn ground_under(event: PointerEvent) -> Vec2 {
 }
 
 pub fn press(event: PointerEvent) {
-  // Another button may open a menu, which would swallow its release.
-  if event.button != 0 { return }
+  // Another button may open a menu, which would swallow its release. So may Ctrl, on a Mac.
+  if event.button != 0 or event.ctrl { return }
   @steering.press(edit @world.walker, event.id, ground_under(event))
 }
 
