@@ -2,9 +2,9 @@
 
 Two flocks of barnacle geese spend the winter on a salt marsh. Short regrowth feeds them better than tall grass, so they go back to where they've grazed, and mow it into lawns. You're the walker in the red coat. One goose sees you, and heads rise across the flock in a wave. The geese remember where you go in winter, so by April your habits are printed on the marsh as rough margins between the lawns.
 
-Each month passes as one day, and a year takes ten minutes. The geese roost on the estuary at night and fly north in April. The lawns grow over in summer, and then another winter begins.
+Each month passes as one day, and a year takes ten minutes. The geese roost on the estuary at night and fly north in April. The lawns grow over in summer, and then another winter begins. Nothing is saved, so a reload begins a new marsh.
 
-- **Tap** to walk somewhere and stand there, or use the arrow keys. Go too close, and a grazing flock takes off. Standing still worries them less.
+- **Tap** to walk somewhere and stand there, or use the arrow keys. Go too close, and a grazing flock takes off. Standing still worries them less. A roosting flock takes fright but stays afloat, since the water is its refuge.
 - **Drag** to draw a route, or hold Shift with the arrow keys. You'll pace it until you choose another. A press with the right button, or with Ctrl held, is left to the browser.
 - **Point at a goose,** or click the telescope, to follow one bird and see why it watches as long as it does. During a watch, you see how long it decided on, and the neighbors that it had then. A goose that would be eating, but whose flock isn't grazing, is "waiting for the others".
 - **Where they fear you** hatches the ground that the geese mistrust. **Hurry the winter** runs it five times as fast.
@@ -14,17 +14,6 @@ It's written in Stet, and needs a browser that has WebGPU.
     stet run      # serves it at http://127.0.0.1:8080
     stet prove    # proves the claims
     stet test     # runs the tests, which takes a few minutes, since some draw the page in software
-
-## Open questions
-
-The spec doesn't settle these. A change to the first three would move the report's figures for the winters that the owner gave as cases, which are in notebook.tests.
-
-1. **Should a fright ever end a watch early?** Today it begins a new watch, which replaces the one under way. A goose that landed alone and has since been surrounded can then lower its head up to five seconds sooner for being frightened. That's one fright in ten in an untouched winter. It could keep the longer of the two instead.
-2. **May a goose bite in the tick when it's put to flight?** Today it may, since a flock grazes first and then decides to leave. Its neck is all the way down for that bite. The flock could decide first.
-3. **Should a goose count its neighbors afresh for each watch?** Today its count may be five ticks old, and differs from a fresh one for about one watch in a hundred.
-4. **Should the geese fear walks that they never saw?** Today they do, even those of April and summer. Stand in one place while they're in the north, and they shun it in October. Their fear could grow only while they're here.
-5. **Should a roosting flock take off for the walker?** Today it's frightened and stays afloat, if you wade close enough.
-6. **Should the winter outlast a reload?** Today nothing is saved, so the marsh and your route begin again.
 
 ## Your usual walks
 
@@ -42,11 +31,11 @@ The geese's own memory of you fades, so the hatching may show other ground.
 
 These are **proved,** for every goose at every step of the world. Start with the claims on `World.step`, in world.stet. The compiler also checks that the running page can't take a bite, move a head, grow grass or count a walk outside that step.
 
-- **A goose never eats while its head is up.** It gains one bite in a tick at most, and only on the ground, between watches, with its neck all the way down. A neck moves one notch at a tick, and can't fall during a watch, so it can't be dropped just for a bite. A goose that's put to flight may have bitten earlier in that tick. That the geese eat at all is only tested.
+- **A goose never eats while its head is up.** It gains one bite in a tick at most, and only on the ground, between watches, with its neck all the way down. A neck moves one notch at a tick, and can't fall during a watch, so it can't be dropped just for a bite. A goose may bite, with its neck down, earlier in the tick when it's put to flight. That the geese eat at all is only tested.
 - **Every bite removes exactly the grass that the goose gains,** from one patch and no other. After each step, the patches are shorter than they'd have been with no geese by just what all the geese gained, and none is taller. Growing never shortens a patch. All the grass that has ever grown is either standing or was eaten by one of the geese. How fast it grows, and that a goose only bites what it can reach, are only tested.
 - **Roots are never eaten.** No patch ever has less than its roots.
 - **Tender regrowth feeds a goose better.** Grass that's 160 to 450 high, out of 1000, gives a larger bite than any that's 500 or more.
-- **A goose decides how long to watch from its own neighbors and its last fright.** Ten times a second, it counts the sides of its own place that have a goose nearby, of either flock and not overhead. Every watch is set from its latest count and its own last fright, and none that's due is skipped. After a watch, the wait for the next is six seconds at most. How near is nearby, which side a neighbor is on, and that only a fright or a flight begins a watch before it's due are only tested.
+- **A goose decides how long to watch from its own neighbors and its last fright.** Ten times a second, it counts the sides of its own place that have a goose nearby, of either flock and not overhead. Every watch is set from its latest count, which may be five ticks old, and its own last fright. None that's due is skipped. After a watch, the wait for the next is six seconds at most. How near is nearby, which side a neighbor is on, and that only a fright or a flight begins a watch before it's due are only tested.
 - **The edge and the frightened watch longer.** With the same fright and neighbors on fewer sides, a watch is set longer. With the same neighbors, a new fright sets it longer than none, and a worse or fresher one never sets it shorter. A fright wears off in 30 seconds. Each watch is set at between half a second and nine.
 - **A goose that stays on the ground never ends a watch sooner than it decided to.** If the watch that a fright would set ends sooner than the one under way, the goose finishes the one under way. Otherwise the new one begins. Either way, that's its last fright. Flying sets the watch afresh, from take-off to landing, which is only tested.
 - **The geese's fear of a place never grows in April or summer,** wherever you walk. That it goes on fading then, and grows from October to March by day and night, is only tested.
@@ -54,13 +43,13 @@ These are **proved,** for every goose at every step of the world. Start with the
 - **Keeping that count changes nothing that a goose or the grass does.** Whatever the count holds, a step comes out the same in everything but the count itself and the report's figures.
 - **The report's lawns are those of the last tick of March.** The months come in order, and every note that's taken in April or summer has that tick's figures, wherever you walk and however seldom notes are taken. Each figure is the share of its own ground that's lawn, rounded down, and has its right place in the sentence. That says "You had no usual walks." just when no grass is usual. Which ground is grassy, how short a lawn is, and that the page takes notes and shows the sentence are only tested.
 
-It's also proved that **while one finger or pointer is drawing a route, no other can restart it, add to it or end it.** That's in steering.stet. That the page passes on the right pointer is only tested.
+It's also proved that **while one finger or pointer is drawing a route, no other can restart it, add to it or end it.** That's in steering.stet. That the page passes on the right pointer, and leaves a Ctrl-click alone, is only tested.
 
 No proof says that a step can't panic. Indexes and the ranges of numbers are **checked at run time** wherever they aren't proved.
 
 These are **only tested** too:
 
-- Judging how frightening the walker is, passing the alarm on in a wave, and when a flock takes off.
+- Judging how frightening the walker is, passing the alarm on in a wave, and when a flock takes off or stays afloat.
 - Geese at the edge watch more and eat less on average, and push their way to the middle.
 - Flocks return to their lawns, ground that's walked stays rough, and a worn path heals in summer.
 - Walking, steering by the keys, flying, the length of the year, and when the geese roost and migrate.

@@ -104,3 +104,14 @@ test "a goose that's down first waits for the others, and crops the lawn once th
 
   expect first_caption(flock, marsh) == "cropping the lawn"
 }
+
+test "a roosting flock takes fright at a walker in its midst, but doesn't take off" {
+  var walker = Walker.new(), marsh = Marsh.new(), rng = random.new(1)
+  walker.step()
+  var flock = Flock { ..Flock.new(10, walker.at, edit rng), activity: :resting, urge: :roost }
+  habits = Habits.new()
+  around = Surroundings { walker, habits, sightings: [], rival: vec2(100, 60), urge: :roost }
+  for _ in 0..ticks_per_second { flock.step(edit marsh, around, edit rng) }
+  expect flock.geese.all(goose => goose.grazer.head.last_fright.strength == 100)
+  expect flock.activity == :resting and flock.flushes == 0
+}
