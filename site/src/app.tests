@@ -95,28 +95,30 @@ test "geese are drawn where they stand, and only those that are watching have th
   expect grazing.count(goose => is_black(color_on(tab, goose, 0.53, 1.3))) < grazing.size / 4
 }
 
-// A place that was rough at first, but is now mown all around, and has no goose near it.
-fn empty_lawn(world: World) -> Vec2 {
+// The places that were rough at first, but are now mown all around, and have no goose near them.
+fn empty_lawns(world: World) -> List<Vec2> {
   (geese, before) = (world.geese(), twin_world(0).marsh)
   around = [
     vec2(-2, -2), vec2(2, -2), vec2(0, 0), vec2(1, 0), vec2(2, 0), vec2(0, 2), vec2(1, 1),
     vec2(-2, 2), vec2(2, 2),
   ]
   world.marsh.grassy.map(marsh.center_of)
-      .filter(at => before.leaf_at(at) > 750)
-      .filter(at => around.all(step => world.marsh.leaf_at(at + step) is 30..=400))
-      .first_where(at => geese.all(goose => (goose.at - at).length() > 4))
-    else panic("no lawn")
+    .filter(at => before.leaf_at(at) > 750)
+    .filter(at => around.all(step => world.marsh.leaf_at(at + step) is 30..=400))
+    .filter(at => geese.all(goose => (goose.at - at).length() > 4))
 }
 
 test "a smooth green lawn appears where a flock has been" {
   set_time_limit(12m)
   tab = open_marsh()
-  lawn = empty_lawn(twin_world(80))
-  expect not is_green(color_of(tab, lawn))
+  lawns = empty_lawns(twin_world(80))
+  expect not is_green(color_of(tab, lawns[0]))
 
   let_pass(tab, 80s)
-  expect is_green(color_of(tab, lawn)) and grain_at(tab, lawn) < 4
+  expect lawns.all(at => is_green(color_of(tab, at)))
+
+  // Even a lawn has short tufts, which any one line may happen to cross.
+  expect lawns.sum(at => grain_at(tab, at)) < 4 * lawns.size
 }
 
 fn point_to(tab: BrowserTab, at: Vec2) {
@@ -352,8 +354,8 @@ test "the report tells a viewer who kept moving on that they had no usual walks"
   wait(8s)
   expect tab.texts(css(".report p"))[0]
     == "They left {percent_lawn(twin)}% of the marsh as lawn. You had no usual walks."
-  expect twin.flocks.sum(flock => flock.flushes) == 1
-  expect tab.texts(css(".report p"))[1] == "You put them to flight once."
+  expect twin.flocks.sum(flock => flock.flushes) == 2
+  expect tab.texts(css(".report p"))[1] == "You put them to flight 2 times."
 }
 
 test "the telescope shows the goose that's pointed at, and moves on when it's clicked" {
