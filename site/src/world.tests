@@ -262,6 +262,30 @@ test "in a quiet winter or a harried one, no goose that stays on the ground has 
   }
 }
 
+test "flying sets a watch afresh at every tick, and on the ground only a fright prolongs one" {
+  set_time_limit(2m)
+  var world = World.new(1), landings = 0
+  world.walker.go_to(vec2(52, 42))
+  for _ in 0..30 * ticks_per_second {
+    were = world.geese()
+    world.step()
+    for number, goose in world.geese() {
+      (head, was) = (goose.grazer.head, were[number])
+      if was.footing != :standing {
+        expect head.watch_left == vigilance.watch_ticks(goose.neighbors.cover, head.last_fright)
+        if goose.footing == :standing { landings += 1 }
+      } else if goose.footing == :standing and head.last_fright.age > 1 {
+        is_due = was.grazer.head.watch_left == 0 and was.grazer.head.graze_left == 0
+        if not is_due {
+          expect head.watch_left == max(was.grazer.head.watch_left - 1, 0)
+        }
+      }
+    }
+  }
+
+  expect landings >= 90
+}
+
 // The model of a tick's growth, in which each grassy patch has its turn once a second.
 fn grown_by_hand(before: Marsh, tick: Int, month: Month) -> List<Grass> {
   var patches = copy before.sward.patches
