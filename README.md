@@ -27,6 +27,19 @@ In April, a report says how much of the marsh is lawn near your usual walks, and
 
 The geese's own memory of you fades, so the hatching may show other ground.
 
+## Who comes back
+
+Each winter decides the next one's flocks.
+
+- Every goose has **reserves,** in blades. They begin at nothing, and again with each October. What it ate before the page opened counts toward the first winter.
+- A bite adds just what it gains. A tick that ends with the goose in the air costs one blade, which is 60 a second, but reserves never go below nothing. A goose that's waiting for its turn to rise isn't in the air yet.
+- Reserves stay as they are from the last moment of March until October. They change nothing that a goose does.
+- A goose that leaves with 20,000 or more is **fat,** and one with under 12,000 is **thin.** Its belly fills out as it goes, and the telescope has a bar with both marks.
+- Each flock is settled separately. Every goose that isn't thin comes back. If that's fewer than 30, the thin ones with the most reserves make up 30, the lower number first in a tie. The others are gone for good.
+- A flock brings one young goose for every two fat ones, rounded down, but only as many as keep it within 120. The young are smaller and browner for one winter, and otherwise like any other goose.
+- The flocks change out of sight, as October begins, to just what April's report promised. A goose keeps its number for life. The young take the next numbers never yet used, beginning with the flock that started with 90.
+- The telescope stays on its goose over the summer. If that one doesn't come back, it moves to the lowest number that does, in either flock. Clicking it shows every goose before any comes round again.
+
 ## Its rules
 
 These are **proved,** for every goose at every step of the world. Start with the claims on `World.step`, in world.stet. The compiler also checks that the running page can't take a bite, move a head, grow grass or count a walk outside that step.
