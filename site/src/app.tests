@@ -108,6 +108,12 @@ fn empty_lawns(world: World) -> List<Vec2> {
     .filter(at => geese.all(goose => (goose.at - at).length() > 4))
 }
 
+// Even a lawn has short tufts, which any one line may happen to cross. So this takes five lines,
+// a pixel apart, which cover the place from back to front.
+fn is_smooth(tab: BrowserTab, at: Vec2) -> Bool {
+  List.filled_by(5, k => grain_at(tab, at + vec2(0, F32(k - 2) / 4.278))).sum() < 5 * 5
+}
+
 test "a smooth green lawn appears where a flock has been" {
   set_time_limit(12m)
   tab = open_marsh()
@@ -116,8 +122,7 @@ test "a smooth green lawn appears where a flock has been" {
 
   let_pass(tab, 80s)
   expect lawns.all(at => is_green(color_of(tab, at)))
-
-  // Even a lawn has short tufts, which any one line may happen to cross.
+  expect lawns.filter(at => not is_smooth(tab, at)) == []
   expect lawns.sum(at => grain_at(tab, at)) < 4 * lawns.size
 }
 
