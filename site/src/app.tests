@@ -370,7 +370,7 @@ test "the telescope shows the goose that's pointed at, and moves on when it's cl
   point_to(tab, goose.at - vec2(0, 1.4))
   let_pass(tab, 200ms)
   expect tab.has_text(css(".portrait h2"), "Goose 101, ")
-  seen = Portrait.of(goose, 100, :grazing, twin_world(0).marsh)
+  seen = Portrait.of(goose, :grazing, twin_world(0).marsh)
   lines = tab.texts(css(".portrait p"))
   expect lines[..3] == [seen.neighbors, seen.fright, seen.watch]
     and lines[3].ends_with("blades eaten")

@@ -22,11 +22,11 @@ fn Tally.faded(self) -> Tally {
   Tally { counted: @counted * fading, watching: @watching * fading, eaten: @eaten * fading }
 }
 
-// `eaten_before` has what each goose had eaten at the last count, by its flock and its number.
+// `eaten_before` has what each goose had eaten at the last count, by its number.
 pub type Census {
   pub readonly edge: Tally = Tally {},
   pub readonly middle: Tally = Tally {},
-  eaten_before: Map<(Int, Int), Int> = Map(),
+  eaten_before: Map<Int, Int> = Map(),
 }
 
 pub fn Census.new() -> Census { Census {} }
@@ -37,11 +37,11 @@ pub fn Census.count(edit self, flocks: [Flock]) {
     (@edge, @middle) = (@edge.faded(), @middle.faded())
   }
 
-  for index, flock in flocks {
+  for flock in flocks {
     if flock.activity != :grazing { continue }
-    for number, goose in flock.geese {
-      before = @eaten_before.get((index, number)) else 0
-      @eaten_before[(index, number)] = goose.grazer.eaten
+    for goose in flock.geese {
+      before = @eaten_before.get(goose.number) else 0
+      @eaten_before[goose.number] = goose.grazer.eaten
       edit tally = if goose.is_at_edge() { @edge } else { @middle }
       tally.counted += 1
       tally.eaten += F64(goose.grazer.eaten - before)

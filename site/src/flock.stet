@@ -52,12 +52,15 @@ pub data Surroundings {
   urge: Urge,
 }
 
-pub fn Flock.new(count: Size, center: Vec2, edit rng: Rng) -> Flock {
+pub fn Flock.new(first_number: Int, count: Size, center: Vec2, edit rng: Rng) -> Flock {
   claim result.eaten() == 0
 
   Flock {
     roost_x: center.x - 20,
-    geese: List.filled_by(count, k => Goose.new(center + place_in_flock(k, count), edit rng)),
+    geese: List.filled_by(
+      count,
+      k => Goose.new(first_number + k, center + place_in_flock(k, count), edit rng),
+    ),
   }
 }
 

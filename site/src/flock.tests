@@ -8,7 +8,7 @@ import ./vigilance { Head }
 fn flock_after_meeting(close: Int, paces: F32, is_walking: Bool) -> Flock {
   var walker = Walker.new(), marsh = Marsh.new(), rng = random.new(1)
   if is_walking { walker.step() }
-  var flock = Flock.new(10, vec2(52, 30), edit rng)
+  var flock = Flock.new(1, 10, vec2(52, 30), edit rng)
   for number in 0..close { flock.geese[number].at = walker.at - vec2(0, paces) }
   habits = Habits.new()
   around = Surroundings { walker, habits, sightings: [], rival: vec2(100, 60), urge: :feed }
@@ -50,8 +50,9 @@ fn marsh_with_a_lawn() -> Marsh {
 // The first goose has its head down, and a bite due. If they're flying, the other is still aloft.
 fn pair_at(at: Vec2, activity: Activity) -> Flock {
   var rng = random.new(1)
-  var flock = Flock.new(2, at, edit rng)
+  var flock = Flock.new(1, 2, at, edit rng)
   flock.geese[0] = Goose {
+    number: 1,
     grazer: Grazer.new(Head.new(1000)),
     at,
     clock: 12,
@@ -77,7 +78,7 @@ fn step_in_peace(edit flock: Flock, edit marsh: Marsh) {
 }
 
 fn first_caption(flock: Flock, marsh: Marsh) -> Text {
-  Portrait.of(flock.geese[0], 0, flock.activity, marsh).doing
+  Portrait.of(flock.geese[0], flock.activity, marsh).doing
 }
 
 test "the telescope says that a goose is eating just when it gets the bite that's due" {
@@ -108,7 +109,7 @@ test "a goose that's down first waits for the others, and crops the lawn once th
 test "a roosting flock takes fright at a walker in its midst, but doesn't take off" {
   var walker = Walker.new(), marsh = Marsh.new(), rng = random.new(1)
   walker.step()
-  var flock = Flock { ..Flock.new(10, walker.at, edit rng), activity: :resting, urge: :roost }
+  var flock = Flock { ..Flock.new(1, 10, walker.at, edit rng), activity: :resting, urge: :roost }
   habits = Habits.new()
   around = Surroundings { walker, habits, sightings: [], rival: vec2(100, 60), urge: :roost }
   for _ in 0..ticks_per_second { flock.step(edit marsh, around, edit rng) }

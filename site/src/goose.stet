@@ -28,10 +28,12 @@ const flying_speed = 25
 
 pub type Footing = standing | leaving(in_ticks: Size) | airborne
 
+// A goose keeps its `number` for life.
 // `clock` counts ticks from a start of its own, so that the geese don't all act together.
 // `patience` runs down while the goose is at the edge, and then it pushes inward for `push_left`.
 // `facing` is 1.0 for right and -1.0 for left, and `stride` is how far the goose has walked.
 pub data Goose {
+  number: Int,
   grazer: Grazer,
   at: Vec2,
   clock: Size,
@@ -50,8 +52,9 @@ pub data Goose {
 // Where a goose's flock is, how far it ought to spread, and how it's moving as a whole.
 pub data Company { center: Vec2, radius: F32, drift: Vec2 }
 
-pub fn Goose.new(at: Vec2, edit rng: Rng) -> Goose {
+pub fn Goose.new(number: Int, at: Vec2, edit rng: Rng) -> Goose {
   Goose {
+    number,
     grazer: Grazer.new(Head.new(rng.below(4 * ticks_per_second))),
     at,
     clock: rng.below(1000),

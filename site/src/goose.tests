@@ -5,7 +5,7 @@ const pool = vec2(66, 61)
 
 // Its head is down, and a bite is due.
 fn hungry_goose(at: Vec2) -> Goose {
-  Goose { grazer: Grazer.new(Head.new(1000)), at, clock: 0, patience: 1000, facing: 1 }
+  Goose { number: 1, grazer: Grazer.new(Head.new(1000)), at, clock: 0, patience: 1000, facing: 1 }
 }
 
 fn gain_from_grazing(take goose: Goose) -> Int {

@@ -10,6 +10,7 @@ import ./picture/scene
 import ./picture/view { View }
 import ./portrait { Portrait }
 import ./steering { Steering }
+import ./telescope
 import ./vigilance { ticks_per_second }
 import ./world { World }
 
@@ -30,7 +31,7 @@ var steering = Steering.new()
 // The telescope is trained on the goose whose number is `watched`. There's no portrait of a goose
 // that's out of sight.
 var eyepiece: HTMLCanvasElement? = none
-var watched: Size = 0
+var watched = 1
 pub var portrait: Portrait? = none
 
 pub fn show_on(canvas: HTMLCanvasElement) { @screen = canvas }
@@ -91,7 +92,9 @@ fn wanted_focus_x() -> F32 {
 fn draw(canvas: HTMLCanvasElement) {
   graphics.resize_to_display(canvas)
   view = View.of_marsh(vec2(F32(canvas.width), F32(canvas.height)), @focus_x)
-  goose = @world.geese()[@watched]
+  geese = @world.geese()
+  goose = telescope.goose_for(@watched, geese)
+  @watched = goose.number
   marks = Marks {
     watched: view.project(goose.at, altitude: goose.altitude + 1),
     shows_unease: @shows_unease,
@@ -100,11 +103,7 @@ fn draw(canvas: HTMLCanvasElement) {
   scene.draw(canvas, @world, view, marks)
 
   activity = @world.flock_of(@watched).activity
-  @portrait = if goose.at.x > -20 {
-    Portrait.of(goose, @watched, activity, @world.marsh)
-  } else {
-    none
-  }
+  @portrait = if goose.at.x > -20 { Portrait.of(goose, activity, @world.marsh) } else { none }
 
   if @portrait is not none and @eyepiece is some(eyepiece) {
     scene.draw(eyepiece, @world, view.close_up(marks.watched, F32(eyepiece.width)), marks)
@@ -137,14 +136,13 @@ pub fn move(event: PointerEvent) {
 // A goose's body is drawn over the ground a little way behind its feet.
 fn watch_goose_at(at: Vec2) {
   var nearest: F32 = 2
-  for number, goose in @world.geese() {
+  for goose in @world.geese() {
     distance = (goose.at - vec2(0, 1.4) - at).length()
-    if distance < nearest and goose.altitude == 0 { (nearest, @watched) = (distance, number) }
+    if distance < nearest and goose.altitude == 0 { (nearest, @watched) = (distance, goose.number) }
   }
 }
 
-// The stride has no factor in common with the number of geese, so each one gets its turn.
-pub fn watch_another() { @watched = (@watched + 53) % @world.geese().size }
+pub fn watch_another() { @watched = telescope.next_after(@watched, @world.geese()) }
 
 pub fn release(event: PointerEvent) { @steering.release(edit @world.walker, event.id) }
 

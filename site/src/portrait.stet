@@ -15,12 +15,12 @@ pub data Portrait {
 }
 
 // `activity` is what the goose's flock is doing.
-pub fn Portrait.of(goose: Goose, number: Size, activity: Activity, marsh: Marsh) -> Portrait {
+pub fn Portrait.of(goose: Goose, activity: Activity, marsh: Marsh) -> Portrait {
   (watch, fright) = (watch_of(goose), goose.grazer.head.last_fright)
   watch_seconds = F64(watch.ticks) / ticks_per_second
   opening = if watch.cover == goose.neighbors.cover { "Neighbors" } else { "Had neighbors" }
   Portrait {
-    ring: "Goose {number + 1}",
+    ring: "Goose {goose.number}",
     doing: doing(goose, activity, marsh),
     is_flying: goose.footing == :airborne,
     neighbors: "{opening} on {watch.cover} of {vigilance.side_count} sides",

@@ -8,9 +8,9 @@ import ./world { World }
 
 test "a portrait gives a goose's reasons for the length of its watch" {
   var rng = random.new(1)
-  var goose = Goose.new(vec2(60, 40), edit rng)
+  var goose = Goose.new(7, vec2(60, 40), edit rng)
   goose.neighbors.cover = 5
-  expect Portrait.of(goose, 6, :grazing, Marsh.new()) == Portrait {
+  expect Portrait.of(goose, :grazing, Marsh.new()) == Portrait {
     ring: "Goose 7",
     doing: "tugging at tall grass",
     is_flying: false,
@@ -22,14 +22,14 @@ test "a portrait gives a goose's reasons for the length of its watch" {
 
   goose.take_fright()
   for _ in 0..180 { goose.grazer.tick(5, 100) }
-  shaken = Portrait.of(goose, 6, :grazing, Marsh.new())
+  shaken = Portrait.of(goose, :grazing, Marsh.new())
   expect shaken.doing == "keeping watch" and shaken.fright == "Frightened 3 s ago"
   expect shaken.watch == "So it watches for 5.6 s"
 }
 
 test "a portrait says what a goose is doing" {
   var rng = random.new(1), marsh = Marsh.new()
-  var goose = Goose.new(vec2(60, 40), edit rng)
+  var goose = Goose.new(7, vec2(60, 40), edit rng)
   expect doing(Goose { ..goose, footing: :airborne }, :grazing, marsh) == "flying"
   expect doing(Goose { ..goose, push_left: 1 }, :grazing, marsh) == "pushing inward"
   expect doing(Goose { ..goose, at: vec2(66, 61) }, :grazing, marsh) == "afloat"
@@ -40,7 +40,7 @@ test "a portrait says what a goose is doing" {
 
 test "if its flock isn't grazing, a goose is waiting, unless there's something else to say of it" {
   var rng = random.new(1)
-  (goose, marsh) = (Goose.new(vec2(60, 40), edit rng), Marsh.new())
+  (goose, marsh) = (Goose.new(7, vec2(60, 40), edit rng), Marsh.new())
   activity: Activity = each(:resting, :flying(Flight.new(goose.at, vec2(1, 0), goose.at)))
   expect doing(goose, activity, marsh) == "waiting for the others"
   expect doing(Goose { ..goose, footing: :airborne }, activity, marsh) == "flying"
@@ -55,11 +55,11 @@ test "if its flock isn't grazing, a goose is waiting, unless there's something e
 
 test "a goose that looked up alone is still said to watch long once the others have joined it" {
   var rng = random.new(1)
-  var goose = Goose.new(vec2(60, 40), edit rng)
+  var goose = Goose.new(7, vec2(60, 40), edit rng)
   goose.grazer.look_up(0)
   goose.neighbors.cover = 8
   for _ in 0..4 * ticks_per_second { goose.grazer.tick(8, 100) }
-  seen = Portrait.of(goose, 6, :grazing, Marsh.new())
+  seen = Portrait.of(goose, :grazing, Marsh.new())
   expect seen.doing == "keeping watch" and seen.watch == "So it watches for 5.3 s"
   expect seen.neighbors == "Had neighbors on 0 of 8 sides"
 }
@@ -80,7 +80,7 @@ fn ticks_until_neck_falls(take goose: Goose) -> Int {
 // A calm goose looks up alone. That many seconds later it's surrounded, and takes a mild fright.
 fn goose_frightened_after(seconds: Int) -> Goose {
   var rng = random.new(1)
-  var goose = Goose.new(vec2(60, 40), edit rng)
+  var goose = Goose.new(7, vec2(60, 40), edit rng)
   goose.grazer.look_up(0)
   for _ in 0..seconds * ticks_per_second { goose.grazer.tick(0, 100) }
   goose.neighbors.cover = 8
@@ -92,7 +92,7 @@ test "a fright early in a long watch leaves the goose to finish it, and the tele
   goose = goose_frightened_after(1)
   expect 60 + ticks_until_neck_falls(goose) == 318  // That's 5.3 seconds.
 
-  seen = Portrait.of(goose, 6, :grazing, Marsh.new())
+  seen = Portrait.of(goose, :grazing, Marsh.new())
   expect [seen.neighbors, seen.fright, seen.watch]
     == ["Had neighbors on 0 of 8 sides", "Frightened 0 s ago", "So it watches for 5.3 s"]
 }
@@ -101,7 +101,7 @@ test "a fright late in a long watch begins a new one, and the telescope shows th
   goose = goose_frightened_after(4)
   expect 240 + ticks_until_neck_falls(goose) == 344  // That's 5.7 seconds.
 
-  seen = Portrait.of(goose, 6, :grazing, Marsh.new())
+  seen = Portrait.of(goose, :grazing, Marsh.new())
   expect [seen.neighbors, seen.fright, seen.watch]
     == ["Neighbors on 8 of 8 sides", "Frightened 0 s ago", "So it watches for 1.7 s"]
 }
@@ -122,7 +122,7 @@ test "whatever happens during a watch, the telescope agrees with a stopwatch" (
 ) {
   marsh = Marsh.new()
   var rng = random.new(1)
-  var goose = Goose.new(vec2(60, 40), edit rng), stopwatch = 0, cover_at_start = 0
+  var goose = Goose.new(7, vec2(60, 40), edit rng), stopwatch = 0, cover_at_start = 0
   for happening in happenings {
     match happening {
       :pass(ticks) => for _ in 0..ticks {
@@ -143,7 +143,7 @@ test "whatever happens during a watch, the telescope agrees with a stopwatch" (
 
     if goose.grazer.head.watch_left == 0 { continue }
     seconds = F64(stopwatch + ticks_until_neck_falls(goose)) / 60
-    seen = Portrait.of(goose, 6, :grazing, marsh)
+    seen = Portrait.of(goose, :grazing, marsh)
     expect seen.watch == "So it watches for {seconds.to_fixed(1)} s"
     expect seen.neighbors.ends_with(" on {cover_at_start} of 8 sides")
   }
@@ -151,7 +151,7 @@ test "whatever happens during a watch, the telescope agrees with a stopwatch" (
 
 test "a goose on the bare mud around a pool isn't said to be cropping a lawn" {
   var rng = random.new(1)
-  goose = Goose.new(vec2(69.5, 62.5), edit rng)
+  goose = Goose.new(7, vec2(69.5, 62.5), edit rng)
   expect 0 < terrain.dryness(goose.at) < terrain.mud_width
   expect doing(goose, :grazing, Marsh.new()) == "on the mud"
 }
@@ -168,9 +168,9 @@ test "all over a grazed marsh, a goose's caption fits the ground, whatever its n
   marsh = World.opening(1).marsh
   var rng = random.new(1), captions = Set<Text>()
   for patch in 0..patch_count {
-    var goose = Goose.new(center_of(patch), edit rng)
+    var goose = Goose.new(7, center_of(patch), edit rng)
     goose.neighbors.cover = rng.below(9)
-    caption = Portrait.of(goose, 6, :grazing, marsh).doing
+    caption = Portrait.of(goose, :grazing, marsh).doing
     expect caption == caption_by_hand(goose.at, marsh)
     captions.add(caption)
   }

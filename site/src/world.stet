@@ -33,7 +33,7 @@ spec fn eaten_by(flocks: [Flock]) -> Int { flocks.sum(flock => flock.eaten()) }
 
 pub fn World.new(seed: Int) -> World {
   var rng = random.new(seed)
-  flocks = [Flock.new(90, vec2(52, 42), edit rng), Flock.new(50, vec2(94, 56), edit rng)]
+  flocks = [Flock.new(1, 90, vec2(52, 42), edit rng), Flock.new(91, 50, vec2(94, 56), edit rng)]
   World { marsh: Marsh.new(), flocks, rng }
 }
 
@@ -51,9 +51,8 @@ pub fn World.seconds(self) -> F32 { F32(@tick) * tick_seconds }
 
 pub fn World.geese(self) -> List<Goose> { @flocks.flat_map(flock => flock.geese) }
 
-// `number` is the goose's place in `geese()`.
-pub fn World.flock_of(self, number: Size) -> read Flock {
-  @flocks[if number < @flocks[0].geese.size { 0 } else { 1 }]
+pub fn World.flock_of(self, number: Int) -> read Flock {
+  @flocks[if @flocks[0].geese.any(goose => goose.number == number) { 0 } else { 1 }]
 }
 
 // A goose's neighbors may be of either flock, but not overhead.

@@ -40,7 +40,8 @@ fn edge_and_middle(edit world: World, seconds: Int) -> (Tally, Tally) {
 
 test "each goose's number leads to its own flock" {
   world = World.new(1)
-  for number, goose in world.geese() { expect world.flock_of(number).geese.has(goose) }
+  expect world.geese().map(goose => goose.number) == List.filled_by(140, k => k + 1)
+  for goose in world.geese() { expect world.flock_of(goose.number).geese.has(goose) }
 }
 
 test "geese at the edge watch more and eat less than those in the middle" {
@@ -352,7 +353,7 @@ fn cover_by_hand(at: Vec2, geese: [Goose]) -> Int {
 
 test "when two flocks mingle and fly off, each goose counts the grounded geese of both" {
   var world = World.new(1), were_some_up = false
-  world.flocks[1] = Flock.new(50, vec2(64, 46), edit world.rng)
+  world.flocks[1] = Flock.new(91, 50, vec2(64, 46), edit world.rng)
   world.walker.go_to(vec2(52, 42))
   for _ in 0..12 * ticks_per_second {
     before = world.geese()
