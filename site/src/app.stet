@@ -14,6 +14,8 @@ import ./world { World }
 
 // A step of the world is proved to keep the rules, and nothing on the page goes around it.
 claim never uses Grazer.bite except [World.step]
+claim never uses Grazer.burn_a_blade except [World.step]
+claim never uses Grazer.begin_winter except [World.step]
 claim never uses Head.tick except [World.step]
 claim never uses Head.look_up except [World.step]
 claim never uses Sward.grow except [World.step, World.new]

@@ -52,6 +52,8 @@ pub fn Date.is_last_tick_of_winter(self) -> Bool {
   @month == :march and @ticks == @month.seconds * ticks_per_second - 1
 }
 
+pub fn Date.is_first_tick_of_winter(self) -> Bool { @month == :october and @ticks == 0 }
+
 pub fn Date.seconds_gone(self) -> F32 { F32(@ticks) * tick_seconds }
 pub fn Date.seconds_left(self) -> F32 { F32(@month.seconds) - @seconds_gone() }
 

@@ -50,6 +50,7 @@ pub data Surroundings {
   sightings: [Sighting],
   rival: Vec2,
   urge: Urge,
+  is_winter: Bool,
 }
 
 pub fn Flock.new(first_number: Int, count: Size, center: Vec2, edit rng: Rng) -> Flock {
@@ -114,6 +115,8 @@ pub fn Flock.step(edit self, edit marsh: Marsh, around: Surroundings, edit rng: 
     :flying(flight) => @fly(flight)
     :resting => {}
   }
+
+  if around.is_winter { @pay_for_flying() }
 }
 
 fn Flock.begin(edit self, activity: Activity) {
@@ -209,4 +212,16 @@ fn Flock.fly(edit self, take flight: Flight) {
   if @geese.all(goose => goose.footing == :standing) {
     @begin(if @urge == :feed { :grazing } else { :resting })
   }
+}
+
+fn Flock.pay_for_flying(edit self) {
+  for edit goose in @geese {
+    if goose.footing == :airborne { goose.grazer.burn_a_blade() }
+  }
+}
+
+// ## From one winter to the next
+
+pub fn Flock.come_back(edit self) {
+  for edit goose in @geese { goose.grazer.begin_winter() }
 }

@@ -1,7 +1,15 @@
+import ./goose { Footing }
 import ./grazing { Grazer }
+import ./helpers { grazer_with }
 import ./marsh { patch_at }
 import ./portrait { Portrait }
 import ./vigilance { Head }
+
+fn step_near(walker: Walker, urge: Urge, edit flock: Flock, edit marsh: Marsh, edit rng: Rng) {
+  (habits, rival) = (Habits.new(), vec2(100, 60))
+  around = Surroundings { walker, habits, sightings: [], rival, urge, is_winter: true }
+  flock.step(edit marsh, around, edit rng)
+}
 
 // Steps a flock of ten, of which `close` are that many paces from the walker and the rest are far
 // off.
@@ -10,9 +18,7 @@ fn flock_after_meeting(close: Int, paces: F32, is_walking: Bool) -> Flock {
   if is_walking { walker.step() }
   var flock = Flock.new(1, 10, vec2(52, 30), edit rng)
   for number in 0..close { flock.geese[number].at = walker.at - vec2(0, paces) }
-  habits = Habits.new()
-  around = Surroundings { walker, habits, sightings: [], rival: vec2(100, 60), urge: :feed }
-  flock.step(edit marsh, around, edit rng)
+  step_near(walker, :feed, edit flock, edit marsh, edit rng)
   flock
 }
 
@@ -72,9 +78,7 @@ fn landing_at(at: Vec2) -> Activity { :flying(Flight.new(at, vec2(1, 0), at)) }
 
 fn step_in_peace(edit flock: Flock, edit marsh: Marsh) {
   var rng = random.new(1)
-  (walker, habits) = (Walker.new(), Habits.new())
-  around = Surroundings { walker, habits, sightings: [], rival: vec2(100, 60), urge: :feed }
-  flock.step(edit marsh, around, edit rng)
+  step_near(Walker.new(), :feed, edit flock, edit marsh, edit rng)
 }
 
 fn first_caption(flock: Flock, marsh: Marsh) -> Text {
@@ -110,9 +114,53 @@ test "a roosting flock takes fright at a walker in its midst, but doesn't take o
   var walker = Walker.new(), marsh = Marsh.new(), rng = random.new(1)
   walker.step()
   var flock = Flock { ..Flock.new(1, 10, walker.at, edit rng), activity: :resting, urge: :roost }
-  habits = Habits.new()
-  around = Surroundings { walker, habits, sightings: [], rival: vec2(100, 60), urge: :roost }
-  for _ in 0..ticks_per_second { flock.step(edit marsh, around, edit rng) }
+  for _ in 0..ticks_per_second { step_near(walker, :roost, edit flock, edit marsh, edit rng) }
   expect flock.geese.all(goose => goose.grazer.head.last_fright.strength == 100)
   expect flock.activity == :resting and flock.flushes == 0
+}
+
+// The first goose lowers its head, and takes a bite of 32.
+fn take_a_bite(edit flock: Flock) {
+  var sward = grazing.Sward.new(1)
+  sward.grow(0, 300)
+  edit grazer = flock.geese[0].grazer
+  while grazer.head.is_up() { grazer.tick(8, 1000) }
+  grazer.bite(edit sward, 0)
+}
+
+fn fly_for_ten_seconds(edit flock: Flock) {
+  var marsh = Marsh.new()
+  flock.take_off(lawn, vec2(1, 0), vec2(1000, 40))
+  flock.geese[0].footing = :airborne
+  for _ in 0..10 * ticks_per_second { step_in_peace(edit flock, edit marsh) }
+}
+
+test "a bite adds to a goose's reserves, and ten seconds in the air take 600" {
+  var flock = pair_at(lawn, :grazing)
+  flock.geese[0].grazer = grazer_with(5000)
+  take_a_bite(edit flock)
+  fly_for_ten_seconds(edit flock)
+  expect flock.geese[0].grazer.reserves == 4432
+}
+
+test "a goose that flies its reserves away owes nothing" {
+  var flock = pair_at(lawn, :grazing)
+  flock.geese[0].grazer = grazer_with(250)
+  fly_for_ten_seconds(edit flock)
+  take_a_bite(edit flock)
+  expect flock.geese[0].grazer.reserves == 32
+}
+
+test "watching, walking, floating and waiting to rise cost nothing" {
+  (at, activity, footing) = each<(Vec2, Activity, Footing)>(
+    (lawn, :grazing, :standing),
+    (pool, :resting, :standing),
+    (lawn, landing_at(lawn), :leaving(50)),
+  )
+  var marsh = marsh_with_a_lawn(), flock = pair_at(at, activity)
+  (flock.geese[0].grazer, flock.geese[0].footing) = (grazer_with(5000), footing)
+  if each(false, true) { flock.geese[0].grazer.look_up(0) }
+  flock.geese[0].push_left = 100
+  for _ in 0..30 { step_in_peace(edit flock, edit marsh) }
+  expect flock.geese[0].grazer.reserves == 5000
 }

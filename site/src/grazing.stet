@@ -63,9 +63,14 @@ pub spec fn Sward.is_nowhere_taller_than(self, other: Sward) -> Bool {
     and every patch, grass in @patches { grass <= other.patches[patch] }
 }
 
-// The part of a goose that eats. Only a bite can add to `eaten`, and other modules can move its
-// head but can't swap it for another.
-pub type Grazer { pub readonly head: Head, pub readonly eaten: Int = 0 }
+// The part of a goose that eats. Only a bite can add to `eaten`, which is for its whole life, or to
+// `reserves`, which are for this winter. Other modules can move its head but can't swap it for
+// another.
+pub type Grazer {
+  pub readonly head: Head,
+  pub readonly eaten: Int = 0,
+  pub readonly reserves: Size = 0,
+}
 
 pub fn Grazer.new(head: Head) -> Grazer { Grazer { head } }
 
@@ -73,10 +78,13 @@ pub fn Grazer.tick(edit self, cover: Cover, graze_ticks: Size) { @head.tick(cove
 pub fn Grazer.look_up(edit self, cover: Cover) { @head.look_up(cover) }
 pub fn Grazer.startle(edit self, cover: Cover, strength: Fear) { @head.startle(cover, strength) }
 
+pub fn Grazer.burn_a_blade(edit self) { @reserves = max(@reserves - 1, 0) }
+pub fn Grazer.begin_winter(edit self) { @reserves = 0 }
+
 pub fn Grazer.bite(edit self, edit sward: Sward, patch: Size) {
   require patch < sward.patches.size
   spec gain = if old @head.is_up() { 0 } else { bite_size(old sward.leaf(patch)) }
-  claim @eaten == old @eaten + gain
+  claim @eaten == old @eaten + gain and @reserves == old @reserves + gain
 
   // A goose never eats with its neck raised at all, and can't lower it just to take a bite.
   claim if @head.lift > 0 or @head.watch_left > 0 {
@@ -95,6 +103,7 @@ pub fn Grazer.bite(edit self, edit sward: Sward, patch: Size) {
   sward.patches[patch] -= mouthful
   sward.grazed += mouthful
   @eaten += mouthful
+  @reserves += mouthful
 }
 
 spec fn differ_only_at(patch: Size, a: Sward, b: Sward) -> Bool {

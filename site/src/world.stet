@@ -1,7 +1,7 @@
 // Everything that lives and changes. It knows nothing of the page or the GPU.
 import random { Rng }
 import shading { vec2 }
-import ./calendar { Date, Urge }
+import ./calendar { Date }
 import ./census { Census }
 import ./flock { Flock, Surroundings }
 import ./goose { Goose }
@@ -90,7 +90,11 @@ pub fn World.step(edit self) {
   @walker.step()
   @habits.step(@walker, @tick, @date.month)
   if @date.month == :summer { @habits.heal(@tick) }
-  move_flocks(edit @flocks, edit @marsh, @walker, @habits, @date.urge(), edit @rng)
+  if @date.is_first_tick_of_winter() {
+    for edit flock in @flocks { flock.come_back() }
+  }
+
+  move_flocks(edit @flocks, edit @marsh, @walker, @habits, @date, edit @rng)
   if @tick % census.ticks_per_count == 0 { @census.count(@flocks) }
   @walks.count(@walker.at, @date)
 }
@@ -100,7 +104,7 @@ fn move_flocks(
   edit marsh: Marsh,
   walker: Walker,
   habits: Habits,
-  urge: Urge,
+  date: Date,
   edit rng: Rng,
 ) {
   claim every index, flock in flocks {
@@ -113,9 +117,10 @@ fn move_flocks(
 
   // Every goose sees the others as they were before any of them moved.
   sightings = flocks.flat_map(flock => flock.geese.filter_map(goose => goose.sighting()))
+  (urge, is_winter) = (date.urge(), date.month.has_geese)
   for index in 0..2 {
     rival = flocks[1 - index].destination()
-    around = Surroundings { walker, habits, sightings, rival, urge }
+    around = Surroundings { walker, habits, sightings, rival, urge, is_winter }
     flocks[index].step(edit marsh, around, edit rng)
   }
 }

@@ -414,3 +414,26 @@ test "wherever the walker wanders, ground is usual just when it has had a minute
 
   expect was_any_usual
 }
+
+fn run_to_end_of_march(edit world: World) {
+  while not world.date.is_last_tick_of_winter() { world.step() }
+}
+
+// The figures for what was eaten are from before the geese had reserves.
+test "a goose keeps its reserves from the end of March, and begins October with none" {
+  set_time_limit(5m)
+  var world = World.opening(1)
+  expect world.geese().all(goose => goose.grazer.reserves == goose.grazer.eaten > 0)
+
+  run_to_end_of_march(edit world)
+  left = world.geese().map(goose => goose.grazer.reserves)
+  expect left[0] == 21_601
+  expect world.geese()[0].grazer.eaten == 27_089 and world.marsh.sward.grazed == 3_476_552
+  while world.date.month != :october {
+    expect world.geese().map(goose => goose.grazer.reserves) == left
+    world.step()
+  }
+
+  expect world.geese().all(goose => goose.grazer.reserves == 0)
+  expect world.geese()[0].grazer.eaten == 27_089
+}
