@@ -2,6 +2,7 @@
 import browser
 import widgets/tooltips { Tooltips }
 import ./census { Tally }
+import ./flock { Flock }
 import ./grazing { Grazer, Sward }
 import ./notebook { Notebook }
 import ./play
@@ -16,6 +17,7 @@ import ./world { World }
 claim never uses Grazer.bite except [World.step]
 claim never uses Grazer.burn_a_blade except [World.step]
 claim never uses Grazer.begin_winter except [World.step]
+claim never uses Flock.come_back except [World.step]
 claim never uses Head.tick except [World.step]
 claim never uses Head.look_up except [World.step]
 claim never uses Sward.grow except [World.step, World.new]

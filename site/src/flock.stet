@@ -9,6 +9,7 @@ import ./goose { Company, Goose }
 import ./grazing
 import ./habits { Habits }
 import ./marsh { Marsh }
+import ./migration { Outlook }
 import ./neighbors { Sighting }
 import ./sites { Site, point_in_disc }
 import ./vigilance { ticks_per_second }
@@ -28,11 +29,13 @@ pub type Activity = grazing | flying(Flight) | resting
 
 // `heading` and `pace` say how the whole flock is walking, and `ticks` how long it has been at its
 // activity. `flushes` counts the times that the walker has put it to flight this winter, and `urge`
-// is the last one that it acted on.
+// is the last one that it acted on. `eaten_by_the_gone` is what those that never came back had
+// eaten.
 pub type Flock {
   pub readonly geese: List<Goose>,
   pub readonly activity: Activity = :grazing,
   pub readonly flushes: Int = 0,
+  eaten_by_the_gone: Int = 0,
   roost_x: F32,
   urge: Urge = :feed,
   heading: Vec2 = vec2(1, 0),
@@ -81,7 +84,9 @@ pub fn Flock.destination(self) -> Vec2 {
   if @activity is :flying(flight) { flight.goal } else { @site().center }
 }
 
-pub spec fn Flock.eaten(self) -> Int { @geese.sum(goose => goose.grazer.eaten) }
+pub spec fn Flock.eaten(self) -> Int {
+  @geese.sum(goose => goose.grazer.eaten) + @eaten_by_the_gone
+}
 
 pub spec fn Flock.only_ate_heads_down(self, before: Flock) -> Bool {
   @geese.size == before.geese.size
@@ -222,6 +227,20 @@ fn Flock.pay_for_flying(edit self) {
 
 // ## From one winter to the next
 
-pub fn Flock.come_back(edit self) {
-  for edit goose in @geese { goose.grazer.begin_winter() }
+// The young take their numbers from `next_number`, and set out from the middle of the flock.
+pub fn Flock.come_back(edit self, edit next_number: Int, edit rng: Rng) {
+  (young, center) = (Outlook.of(@geese).young, @site().center)
+  (back, gone) = migration.settle(@geese)
+  @eaten_by_the_gone += gone.sum(goose => goose.grazer.eaten)
+  @geese = back
+  for edit goose in @geese {
+    goose.is_young = false
+    goose.grazer.begin_winter()
+  }
+
+  for k in 0..young {
+    goose = Goose.new(next_number, center + place_in_flock(k, young), edit rng)
+    @geese.push(Goose { ..goose, is_young: true })
+    next_number += 1
+  }
 }

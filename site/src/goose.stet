@@ -28,7 +28,7 @@ const flying_speed = 25
 
 pub type Footing = standing | leaving(in_ticks: Size) | airborne
 
-// A goose keeps its `number` for life.
+// A goose keeps its `number` for life, and `is_young` for its first winter.
 // `clock` counts ticks from a start of its own, so that the geese don't all act together.
 // `patience` runs down while the goose is at the edge, and then it pushes inward for `push_left`.
 // `facing` is 1.0 for right and -1.0 for left, and `stride` is how far the goose has walked.
@@ -39,6 +39,7 @@ pub data Goose {
   clock: Size,
   patience: Int,
   facing: F32,
+  is_young: Bool = false,
   footing: Footing = :standing,
   altitude: F32 = 0,
   velocity: Vec2 = Vec2.zero(),

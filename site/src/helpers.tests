@@ -1,3 +1,6 @@
+import random
+import shading { vec2 }
+import ./goose { Goose }
 import ./grazing { Grazer, Sward }
 import ./vigilance { Head }
 
@@ -11,4 +14,13 @@ pub fn grazer_with(reserves: Int) -> Grazer {
 
   while grazer.reserves > reserves { grazer.burn_a_blade() }
   grazer
+}
+
+pub fn goose_with(number: Int, reserves: Int) -> Goose {
+  var rng = random.new(1)
+  Goose { ..Goose.new(number, vec2(60, 40), edit rng), grazer: grazer_with(reserves) }
+}
+
+pub fn numbers_from(first: Int, last: Int) -> List<Int> {
+  List.filled_by(last - first + 1, k => first + k)
 }

@@ -80,7 +80,7 @@ test "separate visits add up to a usual walk" {
 
 test "one winter's usual walks don't count in the next" {
   set_time_limit(4m)
-  expect_lawn(april_notes([:tap(0, mid_marsh), :back_to_wall(545)], winter: 2), 33, 0, 36)
+  expect_lawn(april_notes([:tap(0, mid_marsh), :back_to_wall(545)], winter: 2), 32, 0, 35)
 }
 
 // A new place every 42 seconds, so that no ground has the walker near it for a minute.

@@ -8,12 +8,14 @@ import ./goose { Goose }
 import ./habits { Habits }
 import ./lawns { Lawns }
 import ./marsh { Marsh }
+import ./migration { Outlook }
 import ./neighbors { Sighting }
 import ./vigilance { tick_seconds, ticks_per_second }
 import ./walker { Walker }
 import ./walks { Walks }
 
-// `lawns_left` is how the lawns stood at the end of the latest March.
+// `lawns_left` is how the lawns stood at the end of the latest March. No goose has ever had
+// `next_number`, or a higher one.
 pub type World {
   pub readonly marsh: Marsh,
   pub readonly flocks: [Flock; 2],
@@ -23,10 +25,11 @@ pub type World {
   pub readonly census: Census = Census.new(),
   pub readonly walks: Walks = Walks.new(),
   pub readonly lawns_left: Lawns? = none,
+  next_number: Int,
   rng: Rng,
   tick: Size = 0,
 }
-  // All the grass that has ever been grazed is in some goose.
+  // All the grass that has ever been grazed is in some goose, even if that one never came back.
   claim eaten_by(@flocks) == @marsh.sward.grazed
 
 spec fn eaten_by(flocks: [Flock]) -> Int { flocks.sum(flock => flock.eaten()) }
@@ -34,7 +37,7 @@ spec fn eaten_by(flocks: [Flock]) -> Int { flocks.sum(flock => flock.eaten()) }
 pub fn World.new(seed: Int) -> World {
   var rng = random.new(seed)
   flocks = [Flock.new(1, 90, vec2(52, 42), edit rng), Flock.new(91, 50, vec2(94, 56), edit rng)]
-  World { marsh: Marsh.new(), flocks, rng }
+  World { marsh: Marsh.new(), flocks, next_number: 141, rng }
 }
 
 // The world as the viewer finds it. The geese have had a head start, so that there are lawns to
@@ -53,6 +56,11 @@ pub fn World.geese(self) -> List<Goose> { @flocks.flat_map(flock => flock.geese)
 
 pub fn World.flock_of(self, number: Int) -> read Flock {
   @flocks[if @flocks[0].geese.any(goose => goose.number == number) { 0 } else { 1 }]
+}
+
+// Each flock is settled separately.
+pub fn World.outlook(self) -> Outlook {
+  Outlook.of(@flocks[0].geese).plus(Outlook.of(@flocks[1].geese))
 }
 
 // A goose's neighbors may be of either flock, but not overhead.
@@ -91,7 +99,7 @@ pub fn World.step(edit self) {
   @habits.step(@walker, @tick, @date.month)
   if @date.month == :summer { @habits.heal(@tick) }
   if @date.is_first_tick_of_winter() {
-    for edit flock in @flocks { flock.come_back() }
+    for edit flock in @flocks { flock.come_back(edit @next_number, edit @rng) }
   }
 
   move_flocks(edit @flocks, edit @marsh, @walker, @habits, @date, edit @rng)

@@ -1,6 +1,8 @@
 import shading { Vec2 }
 import ./calendar { Month }
 import ./grazing { Grass }
+import ./helpers { numbers_from }
+import ./telescope
 import ./vigilance { ticks_per_second }
 
 // The walker goes off to stand in a corner.
@@ -304,10 +306,10 @@ fn grown_by_hand(before: Marsh, tick: Int, month: Month) -> List<Grass> {
 fn step_and_weigh(edit world: World) -> Int {
   before = copy world
   world.step()
-  were = before.geese()
+  had_eaten = Map.of(before.geese(), goose => (goose.number, goose.grazer.eaten))
   var gained = 0, lost = 0, eaters = List<Vec2>()
-  for number, goose in world.geese() {
-    gain = goose.grazer.eaten - were[number].grazer.eaten
+  for goose in world.geese() {
+    gain = goose.grazer.eaten - (had_eaten.get(goose.number) else 0)  // The young are new.
     gained += gain
     if gain > 0 { eaters.push(goose.at) }
   }
@@ -436,4 +438,157 @@ test "a goose keeps its reserves from the end of March, and begins October with 
 
   expect world.geese().all(goose => goose.grazer.reserves == 0)
   expect world.geese()[0].grazer.eaten == 27_089
+}
+
+fn flock_sizes(world: World) -> List<Int> { world.flocks.map(flock => flock.geese.size) }
+
+fn young_in(flock: Flock) -> List<Int> {
+  flock.geese.filter(goose => goose.is_young).map(goose => goose.number)
+}
+
+// Runs to the first tick of the next winter, and returns the outlook at the end of March.
+fn see_out_winter(edit world: World) -> Outlook {
+  run_to_end_of_march(edit world)
+  promised = world.outlook()
+  run_until(edit world, :october)
+  expect world.geese().size == promised.returning
+  expect world.geese().count(goose => goose.is_young) == promised.young
+  expect world.geese().all(goose => goose.at.x < -60)
+  promised
+}
+
+test "a viewer who touches nothing gets 26 young, who fly in with their flocks and grow up" {
+  set_time_limit(10m)
+  var world = World.opening(1)
+  expect see_out_winter(edit world)
+    == Outlook { geese: 140, fat: 53, thin: 0, returning: 166, young: 26 }
+  expect flock_sizes(world) == [111, 55]
+  expect world.flocks.map(young_in) == [numbers_from(141, 161), numbers_from(162, 166)]
+
+  run_for(edit world, 30)
+  for goose in world.geese() {
+    site = world.flock_of(goose.number).site()
+    expect goose.at.x > 0 and (goose.at - site.center).length() < 1.5 * site.radius
+    expect goose.grazer.reserves > 0
+  }
+
+  _ = see_out_winter(edit world)
+  expect world.flocks[0].geese.any(goose => goose.number == 141 and not goose.is_young)
+  expect world.flocks.flat_map(young_in)[0] == 167
+}
+
+test "geese that are left in peace fill both flocks to 120, and no further" {
+  set_time_limit(20m)
+  var world = World.opening(1)
+  world.walker.go_to(vec2(1, 85))
+  expect see_out_winter(edit world)
+    == Outlook { geese: 140, fat: 122, thin: 0, returning: 187, young: 47 }
+  expect flock_sizes(world) == [120, 67]
+
+  while world.date.winter < 6 {
+    _ = see_out_winter(edit world)
+    expect flock_sizes(world).all(size => size <= 120)
+  }
+
+  expect flock_sizes(world) == [120, 120]
+  run_until(edit world, :november)
+  run_for(edit world, 3)
+  expect world.geese().all(goose => goose.is_afloat())
+  _ = see_out_winter(edit world)
+  expect flock_sizes(world).all(size => size <= 120)
+}
+
+fn walk_across_the_middle(edit world: World) {
+  world.walker.begin_route(vec2(3, 40))
+  world.walker.extend_route(vec2(117, 40))
+  world.walker.end_route()
+}
+
+test "a route across the middle leaves 65 geese thin, and goose 1 doesn't come back" {
+  set_time_limit(5m)
+  var world = World.opening(1)
+  walk_across_the_middle(edit world)
+  run_to_end_of_march(edit world)
+  expect world.geese()[0].grazer.reserves == 11_928
+  expect see_out_winter(edit world)
+    == Outlook { geese: 140, fat: 0, thin: 65, returning: 83, young: 0 }
+  expect flock_sizes(world) == [53, 30]
+  expect telescope.goose_for(1, world.geese()).number == 2
+}
+
+test "a flock that's chased all winter comes back as 30, and grows again in peace" {
+  set_time_limit(20m)
+  var world = World.opening(1)
+  while not world.date.is_last_tick_of_winter() {
+    if world.tick % ticks_per_second == 0 { world.walker.go_to(world.flocks[0].site().center) }
+    world.step()
+  }
+
+  expect Outlook.of(world.flocks[0].geese).thin == 90
+  world.walker.go_to(vec2(1, 85))
+  _ = see_out_winter(edit world)
+  expect flock_sizes(world)[0] == 30
+
+  while world.date.winter < 5 { _ = see_out_winter(edit world) }
+  expect flock_sizes(world)[0] > 30
+}
+
+// The model has a ledger of every goose that there has ever been, and a calendar of its own.
+test "as the flocks shrink and grow, the reserves, the numbers and the grass all add up" {
+  set_time_limit(20m)
+  var world = World.opening(1)
+  var ledger = Map.of(world.geese(), goose => (goose.number, goose.grazer))
+  var present = numbers_from(1, 140)
+  walk_across_the_middle(edit world)
+  for tick in 20 * 60 + 1..(2 * 597 + 30) * 60 {
+    if tick == 520 * 60 { world.walker.go_to(vec2(1, 85)) }
+    world.step()
+    (geese, tick_of_year) = (world.geese(), tick % (597 * 60))
+    for goose in geese {
+      if tick_of_year == 0 and not present.has(goose.number) {
+        expect goose.is_young and goose.number == ledger.size + 1
+        ledger[goose.number] = grazing.Grazer.new(goose.grazer.head)
+      }
+
+      was = ledger.get(goose.number) else panic("a goose appeared")
+      gain = goose.grazer.eaten - was.eaten
+      cost = if goose.footing == :airborne { 1 } else { 0 }
+      expect goose.grazer.reserves == match tick_of_year {
+        0 => 0
+        1..=31_199 => max(was.reserves + gain - cost, 0)
+        else => was.reserves
+      }
+
+      ledger[goose.number] = goose.grazer
+    }
+
+    if tick_of_year == 0 { present = geese.map(goose => goose.number) }
+    expect geese.map(goose => goose.number) == present
+    expect ledger.values().sum(grazer => grazer.eaten) == world.marsh.sward.grazed
+  }
+
+  expect ledger.size > 140 and not present.has(1)
+}
+
+// The model keeps its own fading total of the blades that were eaten, from the grass and not from
+// the geese.
+test "the census counts just what's eaten, in a winter that has lost geese or gained them" {
+  set_time_limit(10m)
+  var world = World.opening(1)
+  if each(false, true) { walk_across_the_middle(edit world) }
+  run_until(edit world, :april)
+  world.walker.go_to(vec2(1, 85))
+  run_until(edit world, :october)
+
+  var by_hand = world.census.edge.eaten + world.census.middle.eaten
+  for _ in 0..30 * ticks_per_second {
+    grazed = world.marsh.sward.grazed
+    world.step()
+    if world.tick % 15 == 0 and world.flocks.any(flock => flock.activity == :grazing) {
+      by_hand *= 0.99
+    }
+
+    by_hand += F64(world.marsh.sward.grazed - grazed)
+    expect (world.census.edge.eaten + world.census.middle.eaten - by_hand).abs() < by_hand / 20
+  }
 }
