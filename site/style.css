@@ -6,7 +6,11 @@ em { font-weight: normal; color: #ffdf9a; }
 [hidden] { display: none !important; }
 :focus-visible { outline: 2px solid #ffdf9a; outline-offset: 2px; }
 
-#marsh { position: fixed; inset: 0; width: 100%; height: 100%; touch-action: none; cursor: crosshair; }
+/* Any wider, and the picture would reach to where the geese spend the summer. */
+#marsh {
+  position: fixed; inset: 0; width: 100%; max-width: 400vh; height: 100%; margin: auto;
+  touch-action: none; cursor: crosshair;
+}
 
 /* Cards lie over the marsh, and let the pointer through to it. */
 .card {

@@ -457,6 +457,15 @@ test "on a phone, the cards fit the screen and keep clear of each other" {
   expect boxes.all(box => boxes.count(other => box.overlaps(other)) == 1)
 }
 
+// In summer, every goose is more than 60 paces beyond the marsh's left end.
+test "however wide the window, the north is out of sight" {
+  set_time_limit(12m)
+  tab = open_marsh()
+  tab.resize(1800, 300)
+  box = tab.bounding_box(css("#marsh"))
+  expect View.of_marsh(vec2(F32(box.width), F32(box.height)), 60).camera.top_left.x > -55
+}
+
 test "a browser with no GPU is told so" {
   expect open_tab("/").is_visible("This page needs WebGPU.")
 }

@@ -207,9 +207,12 @@ fn Flock.fly(edit self, take flight: Flight) {
 
   // On the water, a flock settles in a long, thin raft.
   shape = if @urge == :feed { vec2(1, 1) } else { vec2(1.7, 0.36) }
+
+  // The places change hands on each flight, so the same birds don't always land at the edge. That
+  // takes a stride that has no factor in common with their number.
+  stride = if count % 31 == 0 { 37 } else { 31 }
   for index, edit goose in @geese {
-    // The places change hands on each flight, so the same birds don't always land at the edge.
-    place = (index + @flights * 31) % count
+    place = (index + @flights * stride) % count
     goose.fly_to(flight.station(place, place_in_flock(place, count) * shape))
   }
 

@@ -228,3 +228,15 @@ test "whatever a flock left with, it comes back as the model says" (seed: u16) {
   reserves = List.filled_by(30 + rng.below(91), _ => choices[rng.below(choices.size)])
   expect numbers_back(1, reserves) == numbers_back_by_hand(reserves)
 }
+
+test "whatever the size of a flock, a goose doesn't land in the same place twice running" {
+  var rng = random.new(1), marsh = Marsh.new()
+  var flock = Flock.new(1, each(30, 31, 62, 90, 120), lawn, edit rng), places = List<Vec2>()
+  for _ in 0..2 {
+    flock.take_off(lawn, vec2(1, 0), lawn)
+    while flock.activity != :grazing { step_in_peace(edit flock, edit marsh) }
+    places.push(flock.geese[0].at)
+  }
+
+  expect (places[0] - places[1]).length() > 2
+}

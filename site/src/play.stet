@@ -86,7 +86,7 @@ task animate {
 
 // It leans toward the larger flock, as far as it can without losing sight of the walker.
 fn wanted_focus_x() -> F32 {
-  @world.flocks[0].destination().x.clamp(@world.walker.at.x - 18, @world.walker.at.x + 18)
+  @world.larger_flock().destination().x.clamp(@world.walker.at.x - 18, @world.walker.at.x + 18)
 }
 
 fn draw(canvas: HTMLCanvasElement) {

@@ -58,6 +58,10 @@ pub fn World.flock_of(self, number: Int) -> read Flock {
   @flocks[if @flocks[0].geese.any(goose => goose.number == number) { 0 } else { 1 }]
 }
 
+pub fn World.larger_flock(self) -> read Flock {
+  @flocks[if @flocks[0].geese.size >= @flocks[1].geese.size { 0 } else { 1 }]
+}
+
 // Each flock is settled separately.
 pub fn World.outlook(self) -> Outlook {
   Outlook.of(@flocks[0].geese).plus(Outlook.of(@flocks[1].geese))

@@ -520,7 +520,7 @@ test "a flock that's chased all winter comes back as 30, and grows again in peac
   set_time_limit(20m)
   var world = World.opening(1)
   while not world.date.is_last_tick_of_winter() {
-    if world.tick % ticks_per_second == 0 { world.walker.go_to(world.flocks[0].site().center) }
+    if world.tick % ticks_per_second == 0 { world.walker.go_to(world.larger_flock().site().center) }
     world.step()
   }
 
@@ -528,6 +528,7 @@ test "a flock that's chased all winter comes back as 30, and grows again in peac
   world.walker.go_to(vec2(1, 85))
   _ = see_out_winter(edit world)
   expect flock_sizes(world)[0] == 30
+  expect world.larger_flock().geese.size == flock_sizes(world)[1] > 30
 
   while world.date.winter < 5 { _ = see_out_winter(edit world) }
   expect flock_sizes(world)[0] > 30
