@@ -72,7 +72,9 @@ view FieldNotes(notes: Notebook) {
     <h1>"The Goose Lawn"</h1>
     <p class="date">
       <em>{notes.month.title}</em>
-      if notes.month.has_geese { " of winter {notes.winter} · {notes.lawns.percent}% lawn" }
+      if notes.month.has_geese {
+        " of winter {notes.winter} · {notes.outlook.geese} geese · {notes.lawns.percent}% lawn"
+      }
     </p>
     if notes.month.has_geese {
       <TimeBudget place="At the edge" tally={notes.edge}/>
@@ -93,7 +95,9 @@ view WinterReport(notes: Notebook) {
     <h2>"The geese have gone north"</h2>
     <p>{report.on_lawns(notes.lawns)}</p>
     <p>{report.on_flushes(notes.flushes)}</p>
-    <p><em>"They'll be back in October."</em></p>
+    <p>{report.on_leaving(notes.outlook)}</p>
+    <p>"Fat geese bring young, and thin ones seldom return."</p>
+    <p><em>{report.on_returning(notes.outlook)}</em></p>
   </section>
 }
 

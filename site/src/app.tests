@@ -329,6 +329,14 @@ test "the year brings night, frost, snow, flowers and a report on the winter" {
     "They left {lawn}% of the marsh as lawn: 0% of the ground near your usual walks, and 38% of the rest.",
   )
   expect tab.has_text(css(".report"), "You never put them to flight.")
+  expect tab.texts(css(".report p"))[2..] == [
+    "Of 140 geese, 53 left fat and 0 thin.",
+    "Fat geese bring young, and thin ones seldom return.",
+    "166 will be back in October, 26 of them young.",
+  ]
+
+  wait(20s)
+  expect tab.texts(css(".date"))[0].starts_with("October of winter 2 · 166 geese · ")
 }
 
 // A tap misses by a few thousandths of a pace, which over a winter is enough to move the lawns.
@@ -412,7 +420,7 @@ test "the notes give the month, and how the edge and the middle spend their time
   var world = World.opening(1)
   for _ in 0..1200 { world.step() }
   (edge, middle) = (world.census.edge, world.census.middle)
-  expect tab.texts(css(".date")) == ["October of winter 1 · {percent_lawn(world)}% lawn"]
+  expect tab.texts(css(".date")) == ["October of winter 1 · 140 geese · {percent_lawn(world)}% lawn"]
   expect tab.texts(css(".budget")) == [
     "At the edge: {edge.percent_watching()}% on watch, {edge.eaten_per_second()} blades a second",
     "In the middle: {middle.percent_watching()}% on watch, {middle.eaten_per_second()} blades a second",

@@ -2,6 +2,7 @@
 import ./calendar { Month }
 import ./census { Tally }
 import ./lawns { Lawns }
+import ./migration { Outlook }
 import ./walker { Walker }
 import ./world { World }
 
@@ -12,6 +13,7 @@ pub data Notebook {
   middle: Tally,
   lawns: Lawns,
   flushes: Int,
+  outlook: Outlook,
 }
 
 pub fn Notebook.of(world: World) -> Notebook {
@@ -22,17 +24,19 @@ pub fn Notebook.of(world: World) -> Notebook {
     middle: world.census.middle,
     lawns: Lawns.of(world.marsh, world.walks),
     flushes: world.flocks.sum(flock => flock.flushes),
+    outlook: world.outlook(),
   }
 }
 
 // Once the geese have left, the notebook stays open at the end of their winter. Its last note may
-// be from a little before that, so it takes the lawns from the world.
+// be from a little before that, so it takes the lawns and the outlook from the world.
 pub fn Notebook.update(edit self, world: World) {
   if world.date.month.has_geese {
     self = Notebook.of(world)
   } else {
     @month = world.date.month
     @lawns = world.lawns_left else panic("March never ended")
+    @outlook = world.outlook()
   }
 }
 

@@ -109,7 +109,9 @@ test "a minute that's made up at the very end of March counts, even in a hurry" 
   expect notes.lawns.percent_near_walks is not none
 }
 
-fn reported(notes: Notebook) -> (Lawns, Int) { (notes.lawns, notes.flushes) }
+fn reported(notes: Notebook) -> (Lawns, Int, Outlook) {
+  (notes.lawns, notes.flushes, notes.outlook)
+}
 
 test "the report is of the last moment of March, whenever notes were taken before and after it" {
   set_time_limit(4m)

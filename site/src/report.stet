@@ -1,5 +1,6 @@
 // The sentences of the report that's shown when the geese have gone.
 import ./lawns { Lawns }
+import ./migration { Outlook }
 
 pub fn on_lawns(lawns: Lawns) -> Text {
   spec whole = "They left {lawns.percent}% of the marsh as lawn"
@@ -21,4 +22,13 @@ pub fn on_flushes(flushes: Int) -> Text {
     1 => "You put them to flight once."
     else => "You put them to flight {flushes} times."
   }
+}
+
+pub fn on_leaving(outlook: Outlook) -> Text {
+  "Of {outlook.geese} geese, {outlook.fat} left fat and {outlook.thin} thin."
+}
+
+pub fn on_returning(outlook: Outlook) -> Text {
+  young = if outlook.young == 0 { "with no young" } else { "{outlook.young} of them young" }
+  "{outlook.returning} will be back in October, {young}."
 }
