@@ -27,6 +27,11 @@ em { font-weight: normal; color: #ffdf9a; }
 }
 #eyepiece { display: block; width: 168px; height: 168px; border-radius: 50%; }
 .portrait { width: 17em; }
+.gauge { position: relative; height: 1.2em; line-height: 1.2; border-radius: 3px; background: rgb(0 0 0 / 0.4); overflow: hidden; }
+.gauge span { position: absolute; top: 0; bottom: 0; box-sizing: border-box; }
+.gauge .level { background: #3f8235; }
+.gauge .thin { padding-right: 0.4em; border-right: 2px solid #ffdf9a; text-align: right; }
+.gauge .fat { padding-left: 0.4em; border-left: 2px solid #ffdf9a; }
 
 .notes { position: fixed; top: 12px; left: 12px; width: 23.5em; }
 .notes h1 { font-size: 1.5em; font-weight: normal; line-height: 1.2; }

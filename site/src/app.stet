@@ -4,8 +4,10 @@ import widgets/tooltips { Tooltips }
 import ./census { Tally }
 import ./flock { Flock }
 import ./grazing { Grazer, Sward }
+import ./migration { fat_reserves, thin_reserves }
 import ./notebook { Notebook }
 import ./play
+import ./portrait { percent_of_bar }
 import ./report
 import ./steering { Steering }
 import ./vigilance { Head }
@@ -112,6 +114,8 @@ view Telescope() {
           <p>{goose.watch}</p>
         }
         <p>{goose.eaten}</p>
+        <p>{goose.reserves}</p>
+        <ReservesBar percent_full={goose.percent_full}/>
       </div>
     }
     <button
@@ -127,4 +131,13 @@ view Telescope() {
       ></canvas>
     </button>
   </aside>
+}
+
+// Each label is on its own side of its mark.
+view ReservesBar(percent_full: F64) {
+  <div class="gauge">
+    <span class="level" style.width="{percent_full}%"></span>
+    <span class="thin" style.width="{percent_of_bar(thin_reserves)}%">"thin"</span>
+    <span class="fat" style.left="{percent_of_bar(fat_reserves)}%">"fat"</span>
+  </div>
 }

@@ -411,6 +411,64 @@ test "the telescope says that a goose is waiting while the rest of its flock lan
   expect tab.texts(css(".portrait h2")) == ["Goose 71, tugging at tall grass"]
 }
 
+test "the telescope gives a goose's reserves, on a bar with marks for thin and fat" {
+  set_time_limit(12m)
+  tab = open_marsh()
+
+  // By now it's flying, so it has less than it has eaten.
+  wait(60s)
+  reserves = twin_world(60).geese()[0].grazer.reserves
+  expect tab.texts(css(".portrait p"))
+    == ["7,220 blades eaten", "Reserves: {reserves.with_commas()} blades"]
+  expect tab.texts(css(".thin, .fat")) == ["thin", "fat"]
+
+  [bar, level, thin, fat] = tab.bounding_boxes(css(".gauge, .gauge span")) else panic("no bar")
+  for (x, blades) in [
+    (level.x + level.width, reserves),
+    (thin.x + thin.width, 12_000),
+    (fat.x, 20_000),
+  ] {
+    expect (x - bar.x - bar.width * F64(blades) / 32_000).abs() < 1
+  }
+}
+
+test "the telescope stays on its goose over the summer, and the young can be pointed at" {
+  set_time_limit(30m)
+  tab = open_marsh()
+  point_to(tab, twin_world(0).geese()[100].at - vec2(0, 1.4))
+  tab.click("Hurry the winter")
+  wait(122s)
+  expect tab.has_text(css(".portrait h2"), "Goose 101, ")
+
+  young = twin_world(610).geese().filter(goose => goose.is_young)
+  point_to(tab, young[0].at - vec2(0, 1.4))
+  wait(200ms)
+  expect tab.has_text(css(".portrait h2"), "Young goose 141, ")
+}
+
+test "if its goose doesn't come back, the telescope moves to the lowest number that does" {
+  set_time_limit(30m)
+  tab = open_marsh()
+  var twin = twin_world(0)
+  (start, end) = (vec2(3, 40), vec2(117, 40))
+  draw_route(tab, [start, end])
+  twin.walker.begin_route(where_tap_lands(start))
+  twin.walker.extend_route(where_tap_lands(end))
+  twin.walker.end_route()
+  for _ in 0..600 * 60 { twin.step() }
+
+  back = twin.geese().map(goose => goose.number)
+  gone = twin_world(0).geese().last_where(goose => not back.has(goose.number)) else panic("none")
+  point_to(tab, gone.at - vec2(0, 1.4))
+  tab.click("Hurry the winter")
+  wait(200ms)
+  expect tab.has_text(css(".portrait h2"), "Goose {gone.number}, ")
+
+  wait(120s)
+  expect tab.has_text(css(".portrait h2"), "Goose {back.sorted()[0]}, ")
+  expect tab.has_text(css(".date"), "October of winter 2 · {back.size} geese")
+}
+
 test "the notes give the month, and how the edge and the middle spend their time" {
   set_time_limit(12m)
   tab = open_marsh()
@@ -420,7 +478,8 @@ test "the notes give the month, and how the edge and the middle spend their time
   var world = World.opening(1)
   for _ in 0..1200 { world.step() }
   (edge, middle) = (world.census.edge, world.census.middle)
-  expect tab.texts(css(".date")) == ["October of winter 1 · 140 geese · {percent_lawn(world)}% lawn"]
+  expect tab.texts(css(".date"))
+    == ["October of winter 1 · 140 geese · {percent_lawn(world)}% lawn"]
   expect tab.texts(css(".budget")) == [
     "At the edge: {edge.percent_watching()}% on watch, {edge.eaten_per_second()} blades a second",
     "In the middle: {middle.percent_watching()}% on watch, {middle.eaten_per_second()} blades a second",

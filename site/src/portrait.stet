@@ -4,6 +4,9 @@ import ./goose { Goose }
 import ./marsh { Marsh, patch_at }
 import ./vigilance { Watch, ticks_per_second, watch_ticks }
 
+// The bar for a goose's reserves ends here, though the reserves may go on.
+const full_bar = 32_000
+
 pub data Portrait {
   ring: Text,
   doing: Text,
@@ -12,6 +15,8 @@ pub data Portrait {
   fright: Text,
   watch: Text,
   eaten: Text,
+  reserves: Text,
+  percent_full: F64,
 }
 
 // `activity` is what the goose's flock is doing.
@@ -20,7 +25,7 @@ pub fn Portrait.of(goose: Goose, activity: Activity, marsh: Marsh) -> Portrait {
   watch_seconds = F64(watch.ticks) / ticks_per_second
   opening = if watch.cover == goose.neighbors.cover { "Neighbors" } else { "Had neighbors" }
   Portrait {
-    ring: "Goose {goose.number}",
+    ring: if goose.is_young { "Young goose {goose.number}" } else { "Goose {goose.number}" },
     doing: doing(goose, activity, marsh),
     is_flying: goose.footing == :airborne,
     neighbors: "{opening} on {watch.cover} of {vigilance.side_count} sides",
@@ -31,8 +36,12 @@ pub fn Portrait.of(goose: Goose, activity: Activity, marsh: Marsh) -> Portrait {
     },
     watch: "So it watches for {watch_seconds.to_fixed(1)} s",
     eaten: "{goose.grazer.eaten.with_commas()} blades eaten",
+    reserves: "Reserves: {goose.grazer.reserves.with_noun("blade")}",
+    percent_full: percent_of_bar(goose.grazer.reserves),
   }
 }
+
+pub fn percent_of_bar(reserves: Int) -> F64 { 100 * F64(min(reserves, full_bar)) / full_bar }
 
 // The watch that a goose is keeping, or else the one that it would keep if it looked up now.
 fn watch_of(goose: Goose) -> Watch {

@@ -1,6 +1,7 @@
 import random
 import shading { Vec2, vec2 }
 import ./flight { Flight }
+import ./helpers { goose_with }
 import ./marsh { center_of, patch_count }
 import ./terrain
 import ./vigilance { Cover, Fear }
@@ -18,6 +19,8 @@ test "a portrait gives a goose's reasons for the length of its watch" {
     fright: "No recent fright",
     watch: "So it watches for 2.3 s",
     eaten: "0 blades eaten",
+    reserves: "Reserves: 0 blades",
+    percent_full: 0,
   }
 
   goose.take_fright()
@@ -26,6 +29,19 @@ test "a portrait gives a goose's reasons for the length of its watch" {
   expect shaken.doing == "keeping watch" and shaken.fright == "Frightened 3 s ago"
   expect shaken.watch == "So it watches for 5.6 s"
 }
+
+test "a portrait gives this winter's reserves and a lifetime's meals, and says who's young" {
+  var goose = Goose { ..goose_with(141, 9400), is_young: true }
+  seen = Portrait.of(goose, :grazing, Marsh.new())
+  expect [seen.ring, seen.reserves] == ["Young goose 141", "Reserves: 9,400 blades"]
+  expect seen.percent_full == 29.375
+
+  goose.grazer.begin_winter()
+  later = Portrait.of(goose, :grazing, Marsh.new())
+  expect [later.eaten, later.reserves] == ["9,400 blades eaten", "Reserves: 0 blades"]
+}
+
+expect percent_of_bar(40_000) == 100
 
 test "a portrait says what a goose is doing" {
   var rng = random.new(1), marsh = Marsh.new()
