@@ -95,6 +95,33 @@ test "geese are drawn where they stand, and only those that are watching have th
   expect grazing.count(goose => is_black(color_on(tab, goose, 0.53, 1.3))) < grazing.size / 4
 }
 
+fn is_pale(color: TestColor) -> Bool { min(color.r, color.b) > 130 }
+fn is_buff(color: TestColor) -> Bool { color.r > 170 and color.r > color.b + 45 }
+
+// Its head is down, and it has lawn all around, so that the grass behind it can't pass for feathers.
+fn is_cropping(goose: Goose, world: World) -> Bool {
+  not goose.is_watching() and [-1.0, 0.0, 1.0].all(
+    back => world.marsh.leaf_at(goose.at - vec2(0, F32(back))) < 450
+  )
+}
+
+test "by March the fat have bellies that hang low, and in October the young are brown" {
+  set_time_limit(30m)
+  tab = open_marsh()
+  tab.click("Hurry the winter")
+  let_pass(tab, 96s)
+  fat = twin_world(480).geese().filter(goose => goose.grazer.reserves >= 20_000)
+  expect fat.count(goose => is_pale(color_on(tab, goose, -0.1, 0.3))) > fat.size * 3 / 4
+
+  let_pass(tab, 28s)
+  world = twin_world(620)
+  geese = world.geese().filter(goose => is_cropping(goose, world))
+  (young, grown) = (geese.filter(goose => goose.is_young), geese.filter(goose => not goose.is_young))
+  expect grown.count(goose => is_pale(color_on(tab, goose, -0.1, 0.3))) < grown.size / 4
+  expect grown.count(goose => is_buff(color_on(tab, goose, -0.1, 0.52))) < grown.size / 10
+  expect young.count(goose => is_buff(color_on(tab, goose, -0.1, 0.42))) > young.size / 2
+}
+
 // The places that were rough at first, but are now mown all around, and have no goose near them.
 fn empty_lawns(world: World) -> List<Vec2> {
   (geese, before) = (world.geese(), twin_world(0).marsh)

@@ -12,13 +12,19 @@ const cream = rgb(0.95, 0.9, 0.78)
 const snow = rgb(0.85, 0.86, 0.86)
 const slate = rgb(0.2, 0.24, 0.31)
 
+// A young goose is this much of the size of a grown one, and its feathers are tinged with brown.
+const young_size = 0.74
+const buff = rgb(0.85, 0.58, 0.35)
+const umber = rgb(0.04, 0.016, 0.004)
+
 const ripple_ticks = 45
 const wingbeat_ticks = 22
 
 // A swimming goose sits this deep in the water.
 const draft = 0.5
 
-// `ripple` runs from 0.0 to 1.0 just after a fright, and `wingbeat` is an angle.
+// `ripple` runs from 0.0 to 1.0 just after a fright, and `wingbeat` is an angle. `belly` runs
+// from 0.0 to 1.0 as the reserves grow, and `size` is 1.0 for a grown goose.
 pub data GooseFigure {
   at: Vec2,
   facing: F32,
@@ -27,35 +33,47 @@ pub data GooseFigure {
   ripple: F32,
   altitude: F32,
   wingbeat: F32,
+  belly: F32,
+  size: F32,
 }
 
 pub fn GooseFigure.of(goose: Goose) -> GooseFigure {
+  size: F32 = if goose.is_young { young_size } else { 1 }
   GooseFigure {
     at: goose.at,
     facing: goose.facing,
     pose: Pose.of(goose),
     step: if goose.footing == :airborne { 0 } else { sin(goose.stride * 7) },
     ripple: min(F32(goose.grazer.head.last_fright.age) / ripple_ticks, 1),
-    altitude: if goose.is_afloat() { -draft } else { goose.altitude },
+    altitude: if goose.is_afloat() { -draft * size } else { goose.altitude },
     wingbeat: F32(goose.clock % wingbeat_ticks) / wingbeat_ticks * tau,
+    belly: belly_for(goose.grazer.reserves),
+    size,
   }
 }
+
+// A belly fills out fastest between thin and fat, where the difference matters.
+fn belly_for(reserves: Size) -> F32 { smoothstep(0, 26_000, F32(reserves)).powi(2) }
 
 pub fn GooseFigure.quad(self, view: View) -> Quad {
   Quad.square(view.project(@at, altitude: @altitude + 1), 1.9)
 }
 
 pub fn GooseFigure.color_at(self, place: Vec2, view: View, light: Light) -> Rgba {
-  at = (place - view.project(@at, altitude: @altitude)) * vec2(@facing, -1)
-  var paint = Paint { size: view.pixel }
+  at = (place - view.project(@at, altitude: @altitude)) * vec2(@facing, -1) / @size
+  var paint = Paint { size: view.pixel / @size }
   if @altitude > 0 { @paint_open_wing(edit paint, at - vec2(0.25, 0.1), 0.5) }
   if @altitude < 2 { @paint_legs(edit paint, at) }
   @paint_body(edit paint, at)
   @paint_neck_and_head(edit paint, at)
   if @altitude > 0 { @paint_open_wing(edit paint, at, 1.3) }
-  above_water = if @altitude < 0 { coverage(draft - at.y, view.pixel) } else { 1 }
+  above_water = if @altitude < 0 { coverage(draft - at.y, paint.size) } else { 1 }
+  if @size < 1 { paint.color = browned(paint.color) }
   paint.lit_by(light.falling_on(@at)) * above_water
 }
+
+// The color is premultiplied. White turns to buff, and black to dark brown.
+fn browned(color: Rgba) -> Rgba { color * buff.opaque() + umber.with_alpha(0) * color.a }
 
 fn GooseFigure.paint_legs(self, edit paint: Paint, at: Vec2) {
   for leg in 0..2 {
@@ -68,10 +86,11 @@ fn GooseFigure.paint_legs(self, edit paint: Paint, at: Vec2) {
 fn GooseFigure.paint_body(self, edit paint: Paint, place: Vec2) {
   at = (place - vec2(0, 0.72)).rotate(direction(@step * 0.03 - @pose.pitch))
   rump = limb(at, vec2(-0.3, 0), vec2(-0.85, 0.1), 0.31, 0.08)
-  trunk = min(ellipse(at, Vec2.zero(), vec2(0.7, 0.37)), rump)
+  girth = vec2(0.66, 0.33) + vec2(0.2, 0.3) * @belly
+  trunk = min(ellipse(at, vec2(0, 0.03 - @belly * 0.11), girth), rump)
   breast = max(trunk, 0.36 - at.x - at.y * 0.15)
   tail = limb(at, vec2(-0.8, 0.11), vec2(-1.08, 0.15), 0.09, 0.025)
-  folded_wing = limb(at, vec2(0.08, 0.15), vec2(-0.86, 0.24), 0.25, 0.035)
+  folded_wing = limb(at, vec2(0.08, 0.15 + @belly * 0.17), vec2(-0.86, 0.24), 0.25, 0.035)
   paint.add(tail, soot)
   paint.add(trunk, snow * (0.62 + smoothstep(-0.4, -0.1, at.y) * 0.38))
   paint.add(breast - 0.01, soot)
