@@ -57,9 +57,36 @@ em { font-weight: normal; color: #ffdf9a; }
   .keys { display: none; }
 }
 
-/* A phone has room for the cards one above the other, in its tall sky. */
-@media (max-width: 600px) {
-  .notes { right: 12px; width: auto; }
-  .telescope, .report { top: 116px; }
-  .controls button.card { padding: 0.6em 0.9em; }
+/* On a phone, the walker may go anywhere but the top third and the very bottom, so the cards keep
+   to those. The telescope is beside the notes, and its card or the report is below them. */
+@media (max-width: 600px), (max-height: 520px) {
+  body { font-size: min(11px, 3.05vw, 2.2vh); line-height: 1.25; }
+  main { display: grid; grid-template-columns: 1fr auto; align-items: start; gap: 0.4em; padding: 0.4em; }
+  .telescope { display: contents; }
+  .notes, .portrait, .report, .telescope button { position: relative; inset: auto; width: auto; }
+  .card { padding: 0.35em 0.7em; }
+  .notes h1, .report h2 { font-size: 1.2em; }
+  .telescope button { grid-area: 1 / 2; font: inherit; border-width: 2px; }
+  #eyepiece { width: 6.6em; height: 6.6em; }
+
+  .portrait, .report { grid-area: 2 / 1 / auto / -1; }
+  .portrait { display: grid; grid-auto-flow: column; grid-template-rows: repeat(4, auto); grid-template-columns: 1.15fr 1fr; }
+  .portrait h2 { grid-column: 1 / -1; grid-row: 1; }
+  .report p { display: inline; }
+  .report p::after { content: " "; }
+
+  .controls { inset: auto 0.4em 2px; flex-wrap: nowrap; gap: 0.4em; }
+  .controls button.card { flex: 0 0 6.4em; min-height: 3.4em; padding: 0.1em 0.4em; }
+}
+
+/* On its side, a phone has a low sky, with room for just one row. */
+@media (max-height: 520px) and (orientation: landscape) {
+  body { font-size: min(11px, 1.66vw, 3.4vh); }
+  main { grid-template-columns: 23.5em 1fr auto; }
+  main:has(.report) { grid-template-columns: auto 1fr; }
+  .telescope button { grid-area: 1 / 3; }
+  .portrait { grid-area: 1 / 2; justify-self: end; width: 27em; }
+  .report { grid-area: 1 / 2 / auto / -1; }
+  .controls { bottom: 0; }
+  .controls button.card { flex: none; min-height: 0; padding: 0.1em 0.8em; }
 }

@@ -98,11 +98,11 @@ test "geese are drawn where they stand, and only those that are watching have th
 fn is_pale(color: TestColor) -> Bool { min(color.r, color.b) > 130 }
 fn is_buff(color: TestColor) -> Bool { color.r > 170 and color.r > color.b + 45 }
 
-// Its head is down, and it has lawn all around, so that the grass behind it can't pass for feathers.
+// Its head is down, and it has lawn all around, so that the grass behind it can't pass for
+// feathers.
 fn is_cropping(goose: Goose, world: World) -> Bool {
-  not goose.is_watching() and [-1.0, 0.0, 1.0].all(
-    back => world.marsh.leaf_at(goose.at - vec2(0, F32(back))) < 450
-  )
+  not goose.is_watching()
+    and [-1.0, 0.0, 1.0].all(back => world.marsh.leaf_at(goose.at - vec2(0, F32(back))) < 450)
 }
 
 test "by March the fat have bellies that hang low, and in October the young are brown" {
@@ -116,7 +116,8 @@ test "by March the fat have bellies that hang low, and in October the young are 
   let_pass(tab, 28s)
   world = twin_world(620)
   geese = world.geese().filter(goose => is_cropping(goose, world))
-  (young, grown) = (geese.filter(goose => goose.is_young), geese.filter(goose => not goose.is_young))
+  (young, grown) =
+    (geese.filter(goose => goose.is_young), geese.filter(goose => not goose.is_young))
   expect grown.count(goose => is_pale(color_on(tab, goose, -0.1, 0.3))) < grown.size / 4
   expect grown.count(goose => is_buff(color_on(tab, goose, -0.1, 0.52))) < grown.size / 10
   expect young.count(goose => is_buff(color_on(tab, goose, -0.1, 0.42))) > young.size / 2
@@ -549,6 +550,47 @@ test "on a phone, the cards fit the screen and keep clear of each other" {
   boxes = tab.bounding_boxes(css(".card, #eyepiece"))
   expect boxes.all(box => box.x >= 0 and box.x + box.width <= 360)
   expect boxes.all(box => boxes.count(other => box.overlaps(other)) == 1)
+}
+
+const phones = [
+  (320, 480), (360, 560), (375, 553), (360, 740), (390, 664), (430, 932), (568, 320), (667, 331),
+  (740, 300), (844, 390),
+]
+
+// The walker is 4.6 paces tall, and may stand anywhere from 4 paces in from the sea to the sea
+// wall.
+fn expect_room_on_phones(tab: BrowserTab) {
+  for (width, height) in phones {
+    tab.resize(width, height)
+    view = View.of_marsh(vec2(F32(width), F32(height)), 60)
+    head = F64((view.project(vec2(60, 4), altitude: 4.6).y - view.camera.top_left.y) / view.pixel)
+    feet = F64((view.project(vec2(60, 85)).y - view.camera.top_left.y) / view.pixel)
+
+    boxes = tab.bounding_boxes(css(".card, .telescope button"))
+    expect boxes.all(box => box.x >= 0 and box.x + box.width <= F64(width))
+    expect boxes.all(box => box.y >= 0 and box.y + box.height <= F64(height))
+    expect boxes.all(box => boxes.count(other => box.overlaps(other)) == 1)
+    expect boxes.filter(box => box.y + box.height > head and box.y < feet) == []
+    expect not tab.overflows_horizontally(css(".notes"))
+  }
+}
+
+test "on any phone, neither the telescope nor the report overlaps a card or hides the walker" {
+  set_time_limit(30m)
+  tab = open_blank_tab()
+  tab.add_gpu()
+  tab.add_touch_screen()
+  tab.set_frame_rate(5)
+  tab.visit("/")
+  tab.set_gpu_drawing(false)
+  wait(1s)
+  expect tab.count(css(".portrait p")) == 5
+  expect_room_on_phones(tab)
+
+  tab.click("Hurry the winter")
+  wait(106s)
+  expect tab.count(css(".report p")) == 5
+  expect_room_on_phones(tab)
 }
 
 // In summer, every goose is more than 60 paces beyond the marsh's left end.
