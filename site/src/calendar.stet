@@ -41,6 +41,7 @@ pub fn Date.step(edit self) {
   claim if not is_month_over { @month == was.month and @ticks == was.ticks + 1 }
   claim @winter == was.winter + if is_month_over and @month == :october { 1 } else { 0 }
   claim was.is_last_tick_of_winter() == (was.month == :march and @month == :april)
+  claim was.is_last_tick_of_summer() == (was.month == :summer and @month == :october)
 
   @ticks += 1
   if @ticks < @month.seconds * ticks_per_second { return }
@@ -52,7 +53,9 @@ pub fn Date.is_last_tick_of_winter(self) -> Bool {
   @month == :march and @ticks == @month.seconds * ticks_per_second - 1
 }
 
-pub fn Date.is_first_tick_of_winter(self) -> Bool { @month == :october and @ticks == 0 }
+pub fn Date.is_last_tick_of_summer(self) -> Bool {
+  @month == :summer and @ticks == @month.seconds * ticks_per_second - 1
+}
 
 pub fn Date.seconds_gone(self) -> F32 { F32(@ticks) * tick_seconds }
 pub fn Date.seconds_left(self) -> F32 { F32(@month.seconds) - @seconds_gone() }

@@ -45,6 +45,7 @@ pub type Flock {
 }
   // A flock doesn't graze or rest until its last goose has landed.
   claim @activity is :flying(_) or every goose in @geese { goose.footing == :standing }
+  claim @activity != :grazing or @urge == :feed
 
 // What a flock can see and remember. `rival` is where the other flock is, or is going.
 pub data Surroundings {
@@ -57,7 +58,8 @@ pub data Surroundings {
 }
 
 pub fn Flock.new(first_number: Int, count: Size, center: Vec2, edit rng: Rng) -> Flock {
-  claim result.eaten() == 0
+  claim result.eaten() == 0 and result.geese.size == count
+  claim every place, goose in result.geese { goose.number == first_number + place }
 
   Flock {
     roost_x: center.x - 20,
@@ -88,6 +90,13 @@ pub spec fn Flock.eaten(self) -> Int {
   @geese.sum(goose => goose.grazer.eaten) + @eaten_by_the_gone
 }
 
+pub fn Flock.young(self) -> Int { @geese.count(goose => goose.is_young) }
+
+// How many of the geese have this number.
+pub spec fn Flock.bearers(self, number: Int) -> Int {
+  @geese.count(goose => goose.number == number)
+}
+
 pub spec fn Flock.only_ate_heads_down(self, before: Flock) -> Bool {
   @geese.size == before.geese.size
     and every number, goose in @geese { goose.only_ate_head_down(before.geese[number]) }
@@ -103,7 +112,20 @@ pub spec fn Flock.has_cut_no_watch_short(self, before: Flock) -> Bool {
     and every number, goose in @geese { goose.has_cut_no_watch_short(before.geese[number]) }
 }
 
+pub spec fn Flock.has_same_geese(self, before: Flock) -> Bool {
+  @eaten_by_the_gone == before.eaten_by_the_gone
+    and @geese.size == before.geese.size
+    and every place, goose in @geese { goose.is_same_bird(before.geese[place]) }
+}
+
+pub spec fn Flock.has_reckoned_reserves(self, before: Flock, is_winter: Bool) -> Bool {
+  @geese.size == before.geese.size
+    and every place, goose in @geese { goose.has_reckoned_reserves(before.geese[place], is_winter) }
+}
+
 pub fn Flock.step(edit self, edit marsh: Marsh, around: Surroundings, edit rng: Rng) {
+  proved require around.is_winter or around.urge != :feed
+  claim @has_same_geese(old self) and @has_reckoned_reserves(old self, around.is_winter)
   claim @only_ate_heads_down(old self)
   claim @has_kept_own_watches(old self, around.sightings)
   claim @has_cut_no_watch_short(old self)
@@ -126,6 +148,7 @@ pub fn Flock.step(edit self, edit marsh: Marsh, around: Surroundings, edit rng: 
 
 fn Flock.begin(edit self, activity: Activity) {
   proved require activity is :flying(_) or every goose in @geese { goose.footing == :standing }
+  proved require activity != :grazing or @urge == :feed
 
   (@activity, @ticks) = (activity, 0)
 }
@@ -181,8 +204,8 @@ fn Flock.follow_urge(edit self, marsh: Marsh, around: Surroundings) {
   }
 
   if @urge == :migrate { @flushes = 0 }
-  @urge = around.urge
   @take_off(goal, goal - here.center, goal)
+  @urge = around.urge
 }
 
 // The birds peel off one after another, beginning with those that are nearest to `first`.
@@ -223,6 +246,8 @@ fn Flock.fly(edit self, take flight: Flight) {
 }
 
 fn Flock.pay_for_flying(edit self) {
+  claim is_each(@geese, old @geese, has_paid_for_flying) and @eaten() == old @eaten()
+
   for edit goose in @geese {
     if goose.footing == :airborne { goose.grazer.burn_a_blade() }
   }
@@ -230,20 +255,64 @@ fn Flock.pay_for_flying(edit self) {
 
 // ## From one winter to the next
 
+// Whether the flock is those that were settled on from the flock `before`, a year older and with no
+// reserves, followed by just the young that were promised, who are numbered from `first_young`.
+pub spec fn Flock.has_come_back(self, before: Flock, first_young: Int) -> Bool {
+  (back, outlook) = (migration.settle(before.geese).0, Outlook.of(before.geese))
+  @geese.size == outlook.returning
+    and back.size == outlook.returning - outlook.young
+    and every place, goose in @geese {
+      if place < back.size {
+        goose.is_back_as(back[place])
+      } else {
+        goose.is_newly_hatched(first_young + place - back.size)
+      }
+    }
+}
+
 // The young take their numbers from `next_number`, and set out from the middle of the flock.
 pub fn Flock.come_back(edit self, edit next_number: Int, edit rng: Rng) {
+  proved require 30 <= @geese.size <= 120
+  claim @has_come_back(old self, old next_number)
+  claim @eaten() == old @eaten()
+  claim @young() == Outlook.of(old @geese).young
+  claim every number: Int {
+    @bearers(number)
+      <= old @bearers(number) + if old next_number <= number < next_number { 1 } else { 0 }
+  }
+
+  claim next_number == old next_number + Outlook.of(old @geese).young
+
   (young, center) = (Outlook.of(@geese).young, @site().center)
   (back, gone) = migration.settle(@geese)
   @eaten_by_the_gone += gone.sum(goose => goose.grazer.eaten)
-  @geese = back
-  for edit goose in @geese {
-    goose.is_young = false
-    goose.grazer.begin_winter()
+  grown = back.map(goose => goose.for_next_winter())
+  brood = hatch(young, next_number, center, edit rng)
+  prove every goose in back { @activity is :flying(_) or goose.footing == :standing }
+  proof totals_carry_over(@geese, back, gone, grown)
+  @geese = grown + brood
+  next_number += young
+}
+
+fn hatch(count: Size, first_number: Int, center: Vec2, edit rng: Rng) -> List<Goose> {
+  claim result.size == count and result.count(goose => goose.is_young) == count
+  claim result.sum(goose => goose.grazer.eaten) == 0
+  claim every place, goose in result { goose.is_newly_hatched(first_number + place) }
+  claim every number: Int {
+    result.count(goose => goose.number == number)
+      == if 0 <= number - first_number < count { 1 } else { 0 }
   }
 
-  for k in 0..young {
-    goose = Goose.new(next_number, center + place_in_flock(k, young), edit rng)
-    @geese.push(Goose { ..goose, is_young: true })
-    next_number += 1
+  var brood = List<Goose>()
+  for k in 0..count {
+    invariant every number: Int {
+      brood.count(goose => goose.number == number)
+        == if 0 <= number - first_number < k { 1 } else { 0 }
+    }
+
+    goose = Goose.new(first_number + k, center + place_in_flock(k, count), edit rng)
+    brood.push(Goose { ..goose, is_young: true })
   }
+
+  brood
 }

@@ -66,6 +66,30 @@ pub fn Goose.new(number: Int, at: Vec2, edit rng: Rng) -> Goose {
 
 fn new_patience(edit rng: Rng) -> Int { rng.between(4 * ticks_per_second, 20 * ticks_per_second) }
 
+pub spec fn Goose.is_newly_hatched(self, number: Int) -> Bool {
+  @number == number
+    and @is_young
+    and @footing == :standing
+    and @grazer.eaten == 0
+    and @grazer.reserves == 0
+}
+
+// Whether a goose is just as it `left`, except that it's grown up and has no reserves.
+pub spec fn Goose.is_back_as(self, left: Goose) -> Bool {
+  identical(self, Goose { ..left, is_young: false, grazer: @grazer })
+    and identical(@grazer.head, left.grazer.head)
+    and @grazer.eaten == left.grazer.eaten
+    and @grazer.reserves == 0
+}
+
+pub fn Goose.for_next_winter(self) -> Goose {
+  claim result.is_back_as(self)
+
+  var goose = Goose { ..self, is_young: false }
+  goose.grazer.begin_winter()
+  goose
+}
+
 pub fn Goose.is_watching(self) -> Bool { @grazer.head.is_up() }
 pub fn Goose.is_at_edge(self) -> Bool { @neighbors.cover <= edge_cover }
 
@@ -103,7 +127,20 @@ pub spec fn Goose.has_cut_no_watch_short(self, before: Goose) -> Bool {
   has_flown or @grazer.head.watch_left >= before.grazer.head.watch_left - 1
 }
 
+pub spec fn Goose.is_same_bird(self, before: Goose) -> Bool {
+  @number == before.number and @is_young == before.is_young
+}
+
+// Whether a goose's reserves have risen by what it ate in a tick, and fallen by a blade if that
+// ended with it in the air. Outside the winter they don't change.
+pub spec fn Goose.has_reckoned_reserves(self, before: Goose, is_winter: Bool) -> Bool {
+  (gain, had) = (@grazer.eaten - before.grazer.eaten, before.grazer.reserves)
+  cost = if @footing == :airborne { 1 } else { 0 }
+  @grazer.reserves == if is_winter { max(had + gain - cost, 0) } else { had }
+}
+
 pub fn Goose.keep_watch(edit self, sightings: [Sighting], walker: Walker, edit rng: Rng) {
+  claim @is_same_bird(old self) and @grazer.reserves == old @grazer.reserves
   claim @grazer.eaten == old @grazer.eaten and @grazer.head.has_moved_from(old @grazer.head)
   claim @has_kept_own_watch(old self, sightings)
   claim @footing == old @footing and @has_cut_no_watch_short(old self)
@@ -142,7 +179,8 @@ pub fn Goose.sighting(self) -> Sighting? {
 pub fn Goose.graze(edit self, edit marsh: Marsh, company: Company, edit rng: Rng) {
   claim 0 <= @grazer.eaten - old @grazer.eaten <= grazing.best_bite
   claim marsh.sward.has_lost(@grazer.eaten - old @grazer.eaten, old marsh.sward)
-  claim identical(@grazer.head, old @grazer.head)
+  claim identical(@grazer.head, old @grazer.head) and @is_same_bird(old self)
+  claim @grazer.reserves - old @grazer.reserves == @grazer.eaten - old @grazer.eaten
   claim if @is_watching() {
     @grazer.eaten == old @grazer.eaten and identical(marsh, old marsh)
   }

@@ -40,8 +40,9 @@ pub fn Notebook.update(edit self, world: World) {
   }
 }
 
-// From the last tick of March until the geese return, every note has that tick's lawns. Each of the
-// `ticks` says where the viewer has sent the walker, and whether the page takes a note.
+// From the last tick of March until the geese return, every note has that tick's lawns and outlook,
+// and then they return as it promised. Each of the `ticks` says where the viewer has sent the
+// walker, and whether the page takes a note.
 pub fn report_is_of_the_end_of_march(
   take world: World,
   earlier: Notebook,
@@ -51,21 +52,26 @@ pub fn report_is_of_the_end_of_march(
   claim result
 
   end_of_march = Lawns.of(world.marsh, world.walks)
+  promised = world.outlook()
   var notes = copy earlier
   for passed, (walker, is_noted) in ticks {
     invariant if passed == 0 {
       identical(world, old world)
     } else {
-      not world.date.month.has_geese and world.lawns_left == end_of_march
+      not world.date.month.has_geese
+        and world.lawns_left == end_of_march
+        and world.outlook() == promised
     }
 
     world.walker = walker
     world.step()
-    if world.date.month == :october { break }
+    if world.date.month == :october { return world.is_as_promised(promised) }
     if world.lawns_left is none { return false }
     if is_noted {
       notes.update(world)
-      if notes.lawns != end_of_march or notes.month.has_geese { return false }
+      if notes.lawns != end_of_march or notes.outlook != promised or notes.month.has_geese {
+        return false
+      }
     }
   }
 

@@ -31,6 +31,13 @@ pub type World {
 }
   // All the grass that has ever been grazed is in some goose, even if that one never came back.
   claim eaten_by(@flocks) == @marsh.sward.grazed
+  // No flock dies out, or outgrows the marsh.
+  claim every flock in @flocks { 30 <= flock.geese.size <= 120 }
+  // No two geese share a number, and the numbers that the young will take are free.
+  claim every number: Int {
+    @flocks[0].bearers(number) + @flocks[1].bearers(number)
+      <= if number < @next_number { 1 } else { 0 }
+  }
 
 spec fn eaten_by(flocks: [Flock]) -> Int { flocks.sum(flock => flock.eaten()) }
 
@@ -67,18 +74,44 @@ pub fn World.outlook(self) -> Outlook {
   Outlook.of(@flocks[0].geese).plus(Outlook.of(@flocks[1].geese))
 }
 
+pub fn World.is_as_promised(self, outlook: Outlook) -> Bool {
+  @flocks[0].geese.size + @flocks[1].geese.size == outlook.returning
+    and @flocks[0].young() + @flocks[1].young() == outlook.young
+}
+
 // A goose's neighbors may be of either flock, but not overhead.
 spec fn geese_on_the_ground(flocks: [Flock]) -> [Sighting] {
   flocks.flat_map(flock => flock.geese.filter_map(goose => goose.sighting()))
 }
 
+// The flocks as the next tick will find them, which is as they are unless it begins a winter.
+spec fn World.flocks_for_next_tick(self) -> [Flock; 2] {
+  var flocks = @flocks, next_number = @next_number, rng = @rng
+  if @date.is_last_tick_of_summer() { bring_back(edit flocks, edit next_number, edit rng) }
+  flocks
+}
+
 pub fn World.step(edit self) {
+  spec before = (old self).flocks_for_next_tick()
   claim every index, flock in @flocks {
-    flock.has_kept_own_watches(old @flocks[index], geese_on_the_ground(old @flocks))
+    flock.has_kept_own_watches(before[index], geese_on_the_ground(before))
   }
 
-  claim every index, flock in @flocks { flock.has_cut_no_watch_short(old @flocks[index]) }
-  claim every index, flock in @flocks { flock.only_ate_heads_down(old @flocks[index]) }
+  claim every index, flock in @flocks { flock.has_cut_no_watch_short(before[index]) }
+  claim every index, flock in @flocks { flock.only_ate_heads_down(before[index]) }
+  claim every index, flock in @flocks { flock.has_same_geese(before[index]) }
+  claim every index, flock in @flocks {
+    flock.has_reckoned_reserves(before[index], @date.month is not :april | :summer)
+  }
+
+  // The outlook at the end of March stands until October, and then it comes true.
+  claim if @date.month is :april | :summer { @outlook() == old @outlook() }
+  claim if old @date.month == :summer and @date.month == :october {
+    @is_as_promised(old @outlook()) and @next_number == old @next_number + old @outlook().young
+  } else {
+    identical(before, old @flocks) and @next_number == old @next_number
+  }
+
   claim @walks.follows(old @walks, @walker.at, @date)
   claim if @date.month is :april | :summer { @habits.is_nowhere_more_feared_than(old @habits) }
 
@@ -96,19 +129,32 @@ pub fn World.step(edit self) {
   }
 
   if @date.is_last_tick_of_winter() { @lawns_left = Lawns.of(@marsh, @walks) }
+  if @date.is_last_tick_of_summer() { bring_back(edit @flocks, edit @next_number, edit @rng) }
   @tick += 1
   @date.step()
   @marsh.grow(@tick, is_summer: @date.month == :summer)
   @walker.step()
   @habits.step(@walker, @tick, @date.month)
   if @date.month == :summer { @habits.heal(@tick) }
-  if @date.is_first_tick_of_winter() {
-    for edit flock in @flocks { flock.come_back(edit @next_number, edit @rng) }
-  }
-
+  spec arrived = @flocks
   move_flocks(edit @flocks, edit @marsh, @walker, @habits, @date, edit @rng)
+  proof flock.same_geese_count_the_same(@flocks[0], arrived[0])
+  proof flock.same_geese_count_the_same(@flocks[1], arrived[1])
   if @tick % census.ticks_per_count == 0 { @census.count(@flocks) }
   @walks.count(@walker.at, @date)
+}
+
+// The flock that started with 90 is the first to number its young.
+fn bring_back(edit flocks: [Flock; 2], edit next_number: Int, edit rng: Rng) {
+  proved require every flock in flocks { 30 <= flock.geese.size <= 120 }
+  spec young = (Outlook.of(old flocks[0].geese).young, Outlook.of(old flocks[1].geese).young)
+  claim flocks[0].has_come_back(old flocks[0], old next_number)
+  claim flocks[1].has_come_back(old flocks[1], old next_number + young.0)
+  claim next_number == old next_number + young.0 + young.1
+  claim eaten_by(flocks) == eaten_by(old flocks)
+
+  flocks[0].come_back(edit next_number, edit rng)
+  flocks[1].come_back(edit next_number, edit rng)
 }
 
 fn move_flocks(
@@ -125,6 +171,11 @@ fn move_flocks(
 
   claim every index, flock in flocks { flock.has_cut_no_watch_short(old flocks[index]) }
   claim every index, flock in flocks { flock.only_ate_heads_down(old flocks[index]) }
+  claim every index, flock in flocks { flock.has_same_geese(old flocks[index]) }
+  claim every index, flock in flocks {
+    flock.has_reckoned_reserves(old flocks[index], date.month.has_geese)
+  }
+
   claim marsh.sward.has_lost(eaten_by(flocks) - eaten_by(old flocks), old marsh.sward)
 
   // Every goose sees the others as they were before any of them moved.

@@ -38,6 +38,14 @@ spec fn may_have_flown(goose: Goose, before: Goose) -> Bool {
     and if before.footing is :leaving(_) { goose.footing != :standing }
 }
 
+spec fn has_paid_for_flying(goose: Goose, before: Goose) -> Bool {
+  cost = if goose.footing == :airborne { 1 } else { 0 }
+  identical(goose, Goose { ..before, grazer: goose.grazer })
+    and identical(goose.grazer.head, before.grazer.head)
+    and goose.grazer.eaten == before.grazer.eaten
+    and goose.grazer.reserves == max(before.grazer.reserves - cost, 0)
+}
+
 spec fn full_watch(goose: Goose) -> Int {
   vigilance.watch_ticks(goose.neighbors.cover, goose.grazer.head.last_fright)
 }
@@ -51,5 +59,51 @@ spec fn has_set_watch(goose: Goose, before: Goose, ticks: Int) -> Bool {
 }
 
 spec fn has_not_looked(goose: Goose, before: Goose) -> Bool {
-  goose.clock == before.clock and goose.neighbors.cover == before.neighbors.cover
+  goose.is_same_bird(before)
+    and goose.grazer.reserves - before.grazer.reserves == goose.grazer.eaten - before.grazer.eaten
+    and goose.clock == before.clock
+    and goose.neighbors.cover == before.neighbors.cover
+}
+
+pub proof fn same_geese_count_the_same(flock: Flock, before: Flock) {
+  require flock.has_same_geese(before)
+  claim flock.young() == before.young()
+  claim every number: Int { flock.bearers(number) == before.bearers(number) }
+  claim if flock.has_reckoned_reserves(before, false) {
+    Outlook.of(flock.geese) == Outlook.of(before.geese)
+  }
+
+  migration.counts_agree(flock.geese, before.geese, goose => goose.is_young)
+  prove every number: Int { flock.bearers(number) == before.bearers(number) } by {
+    migration.counts_agree(flock.geese, before.geese, goose => goose.number == number)
+  }
+
+  if flock.has_reckoned_reserves(before, false) {
+    migration.same_reserves_same_outlook(flock.geese, before.geese)
+  }
+}
+
+// The geese that left were divided into `back` and `gone`, and the first of those are now `grown`.
+proof fn totals_carry_over(left: [Goose], back: [Goose], gone: [Goose], grown: [Goose]) {
+  require is_permutation(back + gone, left)
+  require grown.size == back.size, every place, goose in grown { goose.is_back_as(back[place]) }
+  claim grown.sum(goose => goose.grazer.eaten) + gone.sum(goose => goose.grazer.eaten)
+    == left.sum(goose => goose.grazer.eaten)
+  claim grown.count(goose => goose.is_young) == 0
+  claim every number: Int {
+    grown.count(goose => goose.number == number) <= left.count(goose => goose.number == number)
+  }
+
+  prove grown.sum(goose => goose.grazer.eaten) == back.sum(goose => goose.grazer.eaten)
+  prove (back + gone).sum(goose => goose.grazer.eaten) == left.sum(goose => goose.grazer.eaten)
+  prove every number: Int {
+    grown.count(goose => goose.number == number) == back.count(goose => goose.number == number)
+  } by {
+    migration.counts_agree(grown, back, goose => goose.number == number)
+  }
+
+  prove every number: Int {
+    (back + gone).count(goose => goose.number == number)
+      == left.count(goose => goose.number == number)
+  }
 }
