@@ -73,11 +73,6 @@ pub proof fn same_geese_count_the_same(flock: Flock, before: Flock) {
     Outlook.of(flock.geese) == Outlook.of(before.geese)
   }
 
-  migration.counts_agree(flock.geese, before.geese, goose => goose.is_young)
-  prove every number: Int { flock.bearers(number) == before.bearers(number) } by {
-    migration.counts_agree(flock.geese, before.geese, goose => goose.number == number)
-  }
-
   if flock.has_reckoned_reserves(before, false) {
     migration.same_reserves_same_outlook(flock.geese, before.geese)
   }
@@ -95,15 +90,7 @@ proof fn totals_carry_over(left: [Goose], back: [Goose], gone: [Goose], grown: [
   }
 
   prove grown.sum(goose => goose.grazer.eaten) == back.sum(goose => goose.grazer.eaten)
-  prove (back + gone).sum(goose => goose.grazer.eaten) == left.sum(goose => goose.grazer.eaten)
   prove every number: Int {
     grown.count(goose => goose.number == number) == back.count(goose => goose.number == number)
-  } by {
-    migration.counts_agree(grown, back, goose => goose.number == number)
-  }
-
-  prove every number: Int {
-    (back + gone).count(goose => goose.number == number)
-      == left.count(goose => goose.number == number)
   }
 }

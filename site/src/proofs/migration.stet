@@ -1,4 +1,4 @@
-// What the proofs need to know about counting geese.
+// What the proofs need to know about counting the fat and the thin.
 part of migration
 
 // In a line that has the fattest first, the thin are all at the end.
@@ -16,15 +16,4 @@ pub proof fn same_reserves_same_outlook(geese: [Goose], others: [Goose]) {
   require geese.size == others.size
   require every place, goose in geese { goose.grazer.reserves == others[place].grazer.reserves }
   claim Outlook.of(geese) == Outlook.of(others)
-
-  counts_agree(geese, others, is_fat)
-  counts_agree(geese, others, is_thin)
-}
-
-pub proof fn counts_agree(geese: [Goose], others: [Goose], is_counted: fn(Goose) -> Bool) {
-  require geese.size == others.size
-  require every place, goose in geese { is_counted(goose) == is_counted(others[place]) }
-  claim geese.count(is_counted) == others.count(is_counted)
-
-  if geese.size > 0 { counts_agree(geese[1..], others[1..], is_counted) }
 }
