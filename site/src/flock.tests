@@ -240,3 +240,27 @@ test "whatever the size of a flock, a goose doesn't land in the same place twice
 
   expect (places[0] - places[1]).length() > 2
 }
+
+// How the geese stand after a minute of grazing and being chased, apart from reserves and youth.
+fn after_a_harried_minute(reserves: Int, is_young: Bool) -> List<Goose> {
+  var walker = Walker.new(), marsh = Marsh.new(), rng = random.new(1)
+  var flock = Flock.new(1, 30, lawn, edit rng)
+  for edit goose in flock.geese {
+    goose = Goose { ..goose, is_young, grazer: grazer_with(20_000) }
+    while goose.grazer.reserves > reserves { goose.grazer.burn_a_blade() }
+  }
+
+  for _ in 0..60 * ticks_per_second {
+    walker.go_to(flock.site().center)
+    walker.step()
+    step_near(walker, :feed, edit flock, edit marsh, edit rng)
+  }
+
+  expect flock.flushes > 0 and flock.geese.any(goose => goose.grazer.eaten > 20_000)
+  flock.geese.map(goose => goose.for_next_winter())
+}
+
+test "neither its reserves nor its youth change anything that a goose does" {
+  expect after_a_harried_minute(each(0, 12_000, 20_000), each(false, true))
+    == after_a_harried_minute(20_000, false)
+}
