@@ -2,11 +2,11 @@
 
 Two flocks of barnacle geese spend the winter on a salt marsh. Short regrowth feeds them better than tall grass, so they go back to where they've grazed, and mow it into lawns. You're the walker in the red coat. One goose sees you, and heads rise across the flock in a wave. The geese remember where you go in winter, so by April your habits are printed on the marsh as rough margins between the lawns.
 
-Each month passes as one day, and a year takes ten minutes. The geese roost on the estuary at night and fly north in April. The lawns grow over in summer, and then another winter begins. Nothing is saved, so a reload begins a new marsh.
+Each month passes as one day, and a year takes ten minutes. The geese roost on the estuary at night and fly north in April. The lawns grow over in summer, and then another winter begins, with the geese that come back and their young. Nothing is saved, so a reload begins a new marsh.
 
 - **Tap** to walk somewhere and stand there, or use the arrow keys. Go too close, and a grazing flock takes off. Standing still worries them less. A roosting flock takes fright but stays afloat, since the water is its refuge.
 - **Drag** to draw a route, or hold Shift with the arrow keys. You'll pace it until you choose another. A press with the right button, or with Ctrl held, is left to the browser.
-- **Point at a goose,** or click the telescope, to follow one bird and see why it watches as long as it does. During a watch, you see how long it decided on, and the neighbors that it had then. A goose that would be eating, but whose flock isn't grazing, is "waiting for the others".
+- **Point at a goose,** or click the telescope, to follow one bird, and see its reserves and why it watches as long as it does. During a watch, you see how long it decided on, and the neighbors that it had then. A goose that would be eating, but whose flock isn't grazing, is "waiting for the others".
 - **Where they fear you** hatches the ground that the geese mistrust. **Hurry the winter** runs it five times as fast.
 
 It's written in Stet, and needs a browser that has WebGPU.
@@ -37,20 +37,24 @@ Each winter decides the next one's flocks.
 - A goose that leaves with 20,000 or more is **fat,** and one with under 12,000 is **thin.** Its belly fills out as it goes, and the telescope has a bar with both marks.
 - Each flock is settled separately. Every goose that isn't thin comes back. If that's fewer than 30, the thin ones with the most reserves make up 30, the lower number first in a tie. The others are gone for good.
 - A flock brings one young goose for every two fat ones, rounded down, but only as many as keep it within 120. The young are smaller and browner for one winter, and otherwise like any other goose.
-- The flocks change out of sight, as October begins, to just what April's report promised. A goose keeps its number for life. The young take the next numbers never yet used, beginning with the flock that started with 90.
+- The flocks change out of sight, as October begins, to just what April's report promised. A window that's over four times as wide as it's tall gets margins, to keep the north out of sight. A goose keeps its number for life. The young take the next numbers never yet used, beginning with the flock that started with 90.
 - The telescope stays on its goose over the summer. If that one doesn't come back, it moves to the lowest number that does, in either flock. Clicking it shows every goose before any comes round again.
 
 ## Its rules
 
-These are **proved,** for every goose at every step of the world. Start with the claims on `World.step`, in world.stet. The compiler also checks that the running page can't take a bite, move a head, grow grass or count a walk outside that step.
+These are **proved,** for every goose at every step of the world. Start with the claims on `World.step`, in world.stet. The compiler also checks that the running page can't take a bite, move a head, change a goose's reserves, bring a flock back, grow grass or count a walk outside that step.
 
 - **A goose never eats while its head is up.** It gains one bite in a tick at most, and only on the ground, between watches, with its neck all the way down. A neck moves one notch at a tick, and can't fall during a watch, so it can't be dropped just for a bite. A goose may bite, with its neck down, earlier in the tick when it's put to flight. That the geese eat at all is only tested.
-- **Every bite removes exactly the grass that the goose gains,** from one patch and no other. After each step, the patches are shorter than they'd have been with no geese by just what all the geese gained, and none is taller. Growing never shortens a patch. All the grass that has ever grown is either standing or was eaten by one of the geese. How fast it grows, and that a goose only bites what it can reach, are only tested.
+- **Every bite removes exactly the grass that the goose gains,** from one patch and no other. After each step, the patches are shorter than they'd have been with no geese by just what all the geese gained, and none is taller. Growing never shortens a patch. All the grass that has ever grown is either standing or was eaten by a goose, even one that never came back. How fast it grows, and that a goose only bites what it can reach, are only tested.
 - **Roots are never eaten.** No patch ever has less than its roots.
 - **Tender regrowth feeds a goose better.** Grass that's 160 to 450 high, out of 1000, gives a larger bite than any that's 500 or more.
 - **A goose decides how long to watch from its own neighbors and its last fright.** Ten times a second, it counts the sides of its own place that have a goose nearby, of either flock and not overhead. Every watch is set from its latest count, which may be five ticks old, and its own last fright. None that's due is skipped. After a watch, the wait for the next is six seconds at most. How near is nearby, which side a neighbor is on, and that only a fright or a flight begins a watch before it's due are only tested.
 - **The edge and the frightened watch longer.** With the same fright and neighbors on fewer sides, a watch is set longer. With the same neighbors, a new fright sets it longer than none, and a worse or fresher one never sets it shorter. A fright wears off in 30 seconds. Each watch is set at between half a second and nine.
 - **A goose that stays on the ground never ends a watch sooner than it decided to.** If the watch that a fright would set ends sooner than the one under way, the goose finishes the one under way. Otherwise the new one begins. Either way, that's its last fright. Flying sets the watch afresh, from take-off to landing, which is only tested.
+- **Within a winter, reserves rise only by what a goose eats, and fall only by flying.** Each tick adds just what it gained, and takes one blade if it ends in the air and has one. Reserves don't change from the last tick of March until October, which every goose begins with none. That they count from before the page opened, and change nothing that a goose does, is only tested.
+- **The geese that come back are those that were promised, and at no other time does one appear or vanish.** Every note that's taken in April or summer has the counts of the last tick of March, and October begins with just that many geese, and that many young. The report's wording, and that the page shows it, are only tested.
+- **Only thin geese are lost,** and a thin one only comes back to make up 30. None is passed over for a thinner one of its flock, or in a tie for a higher number. A flock brings one young goose for every two fat ones, within 120, and always has from 30 to 120. A goose comes back as it left, but grown up and with no reserves. That the change is out of sight, and that the young fly in with their flock, are only tested.
+- **A goose keeps its number, and no number is used twice.** The young take the next ones, beginning with the flock that started with 90.
 - **The geese's fear of a place never grows in April or summer,** wherever you walk. That it goes on fading then, and grows from October to March by day and night, is only tested.
 - **Ground is near your usual walks just when you've been near it for a minute of this winter.** The count is blank when the page opens, and begins again with each winter. Every tick from October to March adds to all the patches within 15 paces of the walker, and no others. A patch is usual once it has a minute. Where each patch lies is only tested.
 - **Keeping that count changes nothing that a goose or the grass does.** Whatever the count holds, a step comes out the same in everything but the count itself and the report's figures.
@@ -66,11 +70,12 @@ These are **only tested** too:
 - Geese at the edge watch more and eat less on average, and push their way to the middle.
 - Flocks return to their lawns, ground that's walked stays rough, and a worn path heals in summer.
 - Walking, steering by the keys, flying, the length of the year, and when the geese roost and migrate.
-- The report's count of the times that you put them to flight, the figures for the edge and the middle, and what the telescope says.
-- The picture. Page tests look in it for the geese and their necks, the walker, lawns, rough grass, the worn path, night and weather.
+- The report's count of the times that you put them to flight, the figures for the edge and the middle, what the telescope says, and which goose it follows.
+- The picture. Page tests look in it for the geese, their necks and bellies, the young, the walker, lawns, rough grass, the worn path, night and weather.
+- That on a phone, upright or on its side, the cards keep clear of each other and of anywhere that the walker can stand. Ten sizes are tried, from 320 by 480 up.
 
 ## The code
 
-It's all in site/src. Start with world.stet, which steps the marsh, the walker and the flocks on the CPU. picture/scene.stet draws them, with no images, since every shape is cut out by a shader. play.stet joins the two and hands the input to steering.stet, and app.stet is the page.
+It's all in site/src. Start with world.stet, which steps the marsh, the walker and the flocks on the CPU. migration.stet settles who comes back. picture/scene.stet draws them, with no images, since every shape is cut out by a shader. play.stet joins the two and hands the input to steering.stet, and app.stet is the page.
 
 Of Stet's page parts, it uses tooltips. It leaves out the standard look, which is for documents and forms, and shortcuts, since the arrow keys steer the walker and there are no commands to list.
