@@ -52,7 +52,7 @@ These are **proved,** for every goose at every step of the world. Start with the
 - **The edge and the frightened watch longer.** With the same fright and neighbors on fewer sides, a watch is set longer. With the same neighbors, a new fright sets it longer than none, and a worse or fresher one never sets it shorter. A fright wears off in 30 seconds. Each watch is set at between half a second and nine.
 - **A goose that stays on the ground never ends a watch sooner than it decided to.** If the watch that a fright would set ends sooner than the one under way, the goose finishes the one under way. Otherwise the new one begins. Either way, that's its last fright. Flying sets the watch afresh, from take-off to landing, which is only tested.
 - **Within a winter, reserves rise only by what a goose eats, and fall only by flying.** Each tick adds just what it gained, and takes one blade if it ends in the air and has one. Reserves don't change from the last tick of March until October, which every goose begins with none. That they count from before the page opened, and change nothing that a goose does, is only tested.
-- **The geese that come back are those that were promised, and at no other time does one appear or vanish.** Every note that's taken in April or summer has the counts of the last tick of March, and October begins with just that many geese, and that many young. The report's wording, and that the page shows it, are only tested.
+- **The geese that come back are those that were promised, and at no other time does one appear or vanish.** Every note that's taken in April or summer has the counts of the last tick of March, and October begins with just that many geese, and that many young. Adding up the two flocks' fat and thin, the report's wording, and that the page shows it are only tested.
 - **Only thin geese are lost,** and a thin one only comes back to make up 30. None is passed over for a thinner one of its flock, or in a tie for a higher number. A flock brings one young goose for every two fat ones, within 120, and always has from 30 to 120. A goose comes back as it left, but grown up and with no reserves. That the change is out of sight, and that the young fly in with their flock, are only tested.
 - **A goose keeps its number, and no number is used twice.** The young take the next ones, beginning with the flock that started with 90.
 - **The geese's fear of a place never grows in April or summer,** wherever you walk. That it goes on fading then, and grows from October to March by day and night, is only tested.
