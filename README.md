@@ -33,12 +33,20 @@ Each winter decides the next one's flocks.
 
 - Every goose has **reserves,** in blades. They begin at nothing, and again with each October. What it ate before the page opened counts toward the first winter.
 - A bite adds just what it gains. A tick that ends with the goose in the air costs one blade, which is 60 a second, but reserves never go below nothing. A goose that's waiting for its turn to rise isn't in the air yet.
-- Reserves stay as they are from the last moment of March until October. They change nothing that a goose does.
+- Reserves stay as they are from the last moment of March until October. They change nothing that a goose does, with one exception: a hungry goose's bite, below.
 - A goose that leaves with 20,000 or more is **fat,** and one with under 12,000 is **thin.** Its belly fills out as it goes, and the telescope has a bar with both marks.
 - Each flock is settled separately. Every goose that isn't thin comes back. If that's fewer than 30, the thin ones with the most reserves make up 30, the lower number first in a tie. The others are gone for good.
 - A flock brings one young goose for every two fat ones, rounded down, but only as many as keep it within 120. The young are smaller and browner for one winter, and otherwise like any other goose.
 - The flocks change out of sight, as October begins, to just what April's report promised. A window that's over four times as wide as it's tall gets margins, to keep the north out of sight. A goose keeps its number for life. The young take the next numbers never yet used, beginning with the flock that started with 90.
 - The telescope stays on its goose over the summer. If that one doesn't come back, it moves to the lowest number that does, in either flock. Clicking it shows every goose before any comes round again.
+
+## A last chance in March
+
+- In March, a goose is **hungry** while its reserves are under 12,000. That's judged just before each bite, so it stops at 12,000, and begins again if flying takes it back under. It goes for the young too, and in every winter. No goose is hungry in any other month.
+- A hungry goose's bite is 12 blades larger than an ordinary bite of the same grass. It all counts in its reserves, its blades eaten, and the figures for the edge and the middle.
+- Grass that's under 14 high hasn't 12 more to give, and roots are never eaten. There a hungry goose takes all that's above the roots, which on bare ground is nothing.
+- It bites no more often than another, and chooses its grass, walks, watches and flies by the same rules.
+- The telescope says "feeding hungrily" of it, in place of "cropping the lawn" or "tugging at tall grass".
 
 ## Its rules
 
