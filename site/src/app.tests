@@ -354,17 +354,17 @@ test "the year brings night, frost, snow, flowers and a report on the winter" {
   expect tab.texts(css(".date")) == ["Summer"]
   expect tab.has_text(
     css(".report"),
-    "They left {lawn}% of the marsh as lawn: 0% of the ground near your usual walks, and 38% of the rest.",
+    "They left {lawn}% of the marsh as lawn: 0% of the ground near your usual walks, and 39% of the rest.",
   )
   expect tab.has_text(css(".report"), "You never put them to flight.")
   expect tab.texts(css(".report p"))[2..] == [
-    "Of 140 geese, 53 left fat and 0 thin.",
+    "Of 140 geese, 51 left fat and 0 thin.",
     "Fat geese bring young, and thin ones seldom return.",
-    "166 will be back in October, 26 of them young.",
+    "165 will be back in October, 25 of them young.",
   ]
 
   wait(20s)
-  expect tab.texts(css(".date"))[0].starts_with("October of winter 2 · 166 geese · ")
+  expect tab.texts(css(".date"))[0].starts_with("October of winter 2 · 165 geese · ")
 }
 
 // A tap misses by a few thousandths of a pace, which over a winter is enough to move the lawns.

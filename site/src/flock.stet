@@ -3,7 +3,7 @@
 import random { Rng }
 import shading { Vec2, smoothstep, sqrt, vec2 }
 import ./alarm
-import ./calendar { Urge }
+import ./calendar { Month, Urge }
 import ./flight { Flight }
 import ./goose { Company, Goose }
 import ./grazing
@@ -54,7 +54,7 @@ pub data Surroundings {
   sightings: [Sighting],
   rival: Vec2,
   urge: Urge,
-  is_winter: Bool,
+  month: Month,
 }
 
 pub fn Flock.new(first_number: Int, count: Size, center: Vec2, edit rng: Rng) -> Flock {
@@ -124,8 +124,8 @@ pub spec fn Flock.has_reckoned_reserves(self, before: Flock, is_winter: Bool) ->
 }
 
 pub fn Flock.step(edit self, edit marsh: Marsh, around: Surroundings, edit rng: Rng) {
-  proved require around.is_winter or around.urge != :feed
-  claim @has_same_geese(old self) and @has_reckoned_reserves(old self, around.is_winter)
+  proved require around.month.has_geese or around.urge != :feed
+  claim @has_same_geese(old self) and @has_reckoned_reserves(old self, around.month.has_geese)
   claim @only_ate_heads_down(old self)
   claim @has_kept_own_watches(old self, around.sightings)
   claim @has_cut_no_watch_short(old self)
@@ -136,14 +136,14 @@ pub fn Flock.step(edit self, edit marsh: Marsh, around: Surroundings, edit rng: 
   if around.urge != @urge and @activity is not :flying(_) { @follow_urge(marsh, around) }
   match @activity {
     :grazing => {
-      @graze(edit marsh, around.habits, edit rng)
+      @graze(edit marsh, around.habits, around.month, edit rng)
       @think_of_leaving(marsh, around)
     }
     :flying(flight) => @fly(flight)
     :resting => {}
   }
 
-  if around.is_winter { @pay_for_flying() }
+  if around.month.has_geese { @pay_for_flying() }
 }
 
 fn Flock.begin(edit self, activity: Activity) {
@@ -155,14 +155,14 @@ fn Flock.begin(edit self, activity: Activity) {
 
 // ## On the ground
 
-fn Flock.graze(edit self, edit marsh: Marsh, habits: Habits, edit rng: Rng) {
+fn Flock.graze(edit self, edit marsh: Marsh, habits: Habits, month: Month, edit rng: Rng) {
   claim is_each(@geese, old @geese, has_grazed)
   claim marsh.sward.has_lost(@eaten() - old @eaten(), old marsh.sward)
 
   if @ticks % ticks_per_second == 1 { @steer(marsh, habits) }
   site = @site()
   company = Company { center: site.center, radius: site.radius, drift: @heading * @pace }
-  for edit goose in @geese { goose.graze(edit marsh, company, edit rng) }
+  for edit goose in @geese { goose.graze(edit marsh, company, month, edit rng) }
 }
 
 // A flock lingers in long grass, and hurries on from grass that it has cropped.

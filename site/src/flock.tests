@@ -5,9 +5,16 @@ import ./marsh { patch_at }
 import ./portrait { Portrait }
 import ./vigilance { Head }
 
-fn step_near(walker: Walker, urge: Urge, edit flock: Flock, edit marsh: Marsh, edit rng: Rng) {
+fn step_near(
+  walker: Walker,
+  urge: Urge,
+  edit flock: Flock,
+  edit marsh: Marsh,
+  edit rng: Rng,
+  month: Month = :october,
+) {
   (habits, rival) = (Habits.new(), vec2(100, 60))
-  around = Surroundings { walker, habits, sightings: [], rival, urge, is_winter: true }
+  around = Surroundings { walker, habits, sightings: [], rival, urge, month }
   flock.step(edit marsh, around, edit rng)
 }
 
@@ -49,7 +56,7 @@ const pool = vec2(66, 61)
 
 fn marsh_with_a_lawn() -> Marsh {
   var marsh = Marsh.new(), mower = Grazer.new(Head.new(1000))
-  while not marsh.is_lawn(patch_at(lawn)) { mower.bite(edit marsh.sward, patch_at(lawn)) }
+  while not marsh.is_lawn(patch_at(lawn)) { mower.bite(edit marsh.sward, patch_at(lawn), :october) }
   marsh
 }
 
@@ -76,9 +83,9 @@ fn pair_at(at: Vec2, activity: Activity) -> Flock {
 
 fn landing_at(at: Vec2) -> Activity { :flying(Flight.new(at, vec2(1, 0), at)) }
 
-fn step_in_peace(edit flock: Flock, edit marsh: Marsh) {
+fn step_in_peace(edit flock: Flock, edit marsh: Marsh, month: Month = :october) {
   var rng = random.new(1)
-  step_near(Walker.new(), :feed, edit flock, edit marsh, edit rng)
+  step_near(Walker.new(), :feed, edit flock, edit marsh, edit rng, month: month)
 }
 
 fn first_caption(flock: Flock, marsh: Marsh) -> Text {
@@ -119,36 +126,50 @@ test "a roosting flock takes fright at a walker in its midst, but doesn't take o
   expect flock.activity == :resting and flock.flushes == 0
 }
 
-// The first goose lowers its head, and takes a bite of 32.
-fn take_a_bite(edit flock: Flock) {
+// The first goose lowers its head, and takes a bite of tender grass.
+fn take_a_bite(edit flock: Flock, month: Month = :october) {
   var sward = grazing.Sward.new(1)
-  sward.grow(0, 300)
+  sward.grow(0, 400)
   edit grazer = flock.geese[0].grazer
   while grazer.head.is_up() { grazer.tick(8, 1000) }
-  grazer.bite(edit sward, 0)
+  grazer.bite(edit sward, 0, month)
 }
 
-fn fly_for_ten_seconds(edit flock: Flock) {
+fn fly_for(seconds: Int, edit flock: Flock, month: Month = :october) {
   var marsh = Marsh.new()
   flock.take_off(lawn, vec2(1, 0), vec2(1000, 40))
   flock.geese[0].footing = :airborne
-  for _ in 0..10 * ticks_per_second { step_in_peace(edit flock, edit marsh) }
+  for _ in 0..seconds * ticks_per_second { step_in_peace(edit flock, edit marsh, month: month) }
 }
 
 test "a bite adds to a goose's reserves, and ten seconds in the air take 600" {
   var flock = pair_at(lawn, :grazing)
   flock.geese[0].grazer = grazer_with(5000)
   take_a_bite(edit flock)
-  fly_for_ten_seconds(edit flock)
+  fly_for(10, edit flock)
   expect flock.geese[0].grazer.reserves == 4432
 }
 
 test "a goose that flies its reserves away owes nothing" {
   var flock = pair_at(lawn, :grazing)
   flock.geese[0].grazer = grazer_with(250)
-  fly_for_ten_seconds(edit flock)
+  fly_for(10, edit flock)
   take_a_bite(edit flock)
   expect flock.geese[0].grazer.reserves == 32
+}
+
+test "a goose stops being hungry at 12,000, and is hungry again once flying takes it under" {
+  var flock = pair_at(lawn, :grazing)
+  flock.geese[0].grazer = grazer_with(11_999)
+  take_a_bite(edit flock, month: :march)
+  expect flock.geese[0].grazer.reserves == 12_043
+  take_a_bite(edit flock, month: :march)
+  expect flock.geese[0].grazer.reserves == 12_075
+
+  fly_for(2, edit flock, month: :march)
+  expect flock.geese[0].grazer.reserves == 11_955
+  take_a_bite(edit flock, month: :march)
+  expect flock.geese[0].grazer.reserves == 11_955 + 44
 }
 
 test "watching, walking, floating and waiting to rise cost nothing" {
@@ -260,7 +281,7 @@ fn after_a_harried_minute(reserves: Int, is_young: Bool) -> List<Goose> {
   flock.geese.map(goose => goose.for_next_winter())
 }
 
-test "neither its reserves nor its youth change anything that a goose does" {
+test "in October, neither its reserves nor its youth change anything that a goose does" {
   expect after_a_harried_minute(each(0, 12_000, 20_000), each(false, true))
     == after_a_harried_minute(20_000, false)
 }

@@ -3,6 +3,7 @@ import math { tau }
 import random { Rng }
 import shading { Vec2, direction, sign, smoothstep }
 import ./alarm { ticks_per_look }
+import ./calendar { Month }
 import ./flight { Station }
 import ./grazing { Grazer }
 import ./marsh { Marsh, patch_at }
@@ -176,7 +177,7 @@ pub fn Goose.sighting(self) -> Sighting? {
   Sighting { at: @at, call: alarm.call_after(@grazer.head.last_fright) }
 }
 
-pub fn Goose.graze(edit self, edit marsh: Marsh, company: Company, edit rng: Rng) {
+pub fn Goose.graze(edit self, edit marsh: Marsh, company: Company, month: Month, edit rng: Rng) {
   claim 0 <= @grazer.eaten - old @grazer.eaten <= grazing.best_bite
   claim marsh.sward.has_lost(@grazer.eaten - old @grazer.eaten, old marsh.sward)
   claim identical(@grazer.head, old @grazer.head) and @is_same_bird(old self)
@@ -190,7 +191,7 @@ pub fn Goose.graze(edit self, edit marsh: Marsh, company: Company, edit rng: Rng
   @walk(@wanted_velocity(company) + @retreat)
   if @clock % ticks_per_bite == 0 and not @is_pushing() and not @is_afloat() {
     mouthful = @at + @way_to_food(marsh, F32(rng.float()).sqrt() * reach, edit rng)
-    @grazer.bite(edit marsh.sward, patch_at(mouthful))
+    @grazer.bite(edit marsh.sward, patch_at(mouthful), month)
   }
 }
 

@@ -4,19 +4,20 @@ const rough_grass = vec2(12.5, 16.5)
 const pool = vec2(66, 61)
 
 // Its head is down, and a bite is due.
-fn hungry_goose(at: Vec2) -> Goose {
+fn goose_about_to_bite(at: Vec2) -> Goose {
   Goose { number: 1, grazer: Grazer.new(Head.new(1000)), at, clock: 0, patience: 1000, facing: 1 }
 }
 
 fn gain_from_grazing(take goose: Goose) -> Int {
   var marsh = Marsh.new(), rng = random.new(1)
   for patch in 0..marsh.sward.patches.size { marsh.sward.grow(patch, 1000) }
-  goose.graze(edit marsh, Company { center: goose.at, radius: 10, drift: Vec2.zero() }, edit rng)
+  company = Company { center: goose.at, radius: 10, drift: Vec2.zero() }
+  goose.graze(edit marsh, company, :october, edit rng)
   goose.grazer.eaten
 }
 
 test "a goose gets a bite unless it's watching, pushing or afloat" {
-  var goose = hungry_goose(rough_grass)
+  var goose = goose_about_to_bite(rough_grass)
   expect gain_from_grazing(goose) == 20
   expect gain_from_grazing(Goose { ..goose, push_left: 100, neighbors: Neighbors { cover: 3 } })
     == 0
@@ -33,7 +34,7 @@ test "a goose gets a bite unless it's watching, pushing or afloat" {
 fn fright_from(paces: F32, is_walking: Bool, is_watching: Bool, call: vigilance.Fear) -> Int {
   var walker = Walker.new(), rng = random.new(1)
   if is_walking { walker.step() }
-  var goose = hungry_goose(walker.at - vec2(0, paces))
+  var goose = goose_about_to_bite(walker.at - vec2(0, paces))
   if is_watching { goose.grazer.look_up(0) }
   neighbor = Sighting { at: goose.at + vec2(2, 0), call }
   for _ in 0..6 { goose.keep_watch([neighbor], walker, edit rng) }

@@ -1,5 +1,7 @@
 // The grass, and what a bite takes from it. Other modules can only change a Sward or feed a Grazer
 // through these methods, so the rules here hold whatever they do.
+import ./calendar { Month }
+import ./migration { thin_reserves }
 import ./vigilance { Cover, Fear, Head }
 
 // Grass is counted in whole units. The first `roots` of a patch are underground.
@@ -13,6 +15,9 @@ const tender_leaf = 450
 pub const best_bite = 32
 const toughest_bite = 20
 
+// A hungry goose takes this much more at each bite.
+const hungry_extra = 12
+
 pub type Grass = Int where roots <= it <= roots + tallest_leaf
 pub type Leaf = Int where 0 <= it <= tallest_leaf
 
@@ -25,6 +30,9 @@ pub fn bite_size(leaf: Leaf) -> Size {
   if leaf <= tender_leaf { return best_bite }
   best_bite - (leaf - tender_leaf) * (best_bite - toughest_bite) / (tallest_leaf - tender_leaf)
 }
+
+// However hungry a goose is, it can't take more than there is above the roots.
+fn hungry_bite_size(leaf: Leaf) -> Size { min(bite_size(leaf) + hungry_extra, leaf) }
 
 pub proof fn tender_regrowth_feeds_better_than_tall_grass(tender: Leaf, tall: Leaf) {
   claim if 160 <= tender <= 450 and tall >= 500 { bite_size(tender) > bite_size(tall) }
@@ -81,9 +89,15 @@ pub fn Grazer.startle(edit self, cover: Cover, strength: Fear) { @head.startle(c
 pub fn Grazer.burn_a_blade(edit self) { @reserves = max(@reserves - 1, 0) }
 pub fn Grazer.begin_winter(edit self) { @reserves = 0 }
 
-pub fn Grazer.bite(edit self, edit sward: Sward, patch: Size) {
+pub fn Grazer.is_hungry(self, month: Month) -> Bool {
+  month == :march and @reserves < thin_reserves
+}
+
+pub fn Grazer.bite(edit self, edit sward: Sward, patch: Size, month: Month) {
   require patch < sward.patches.size
-  spec gain = if old @head.is_up() { 0 } else { bite_size(old sward.leaf(patch)) }
+  spec height = old sward.leaf(patch)
+  spec extra = if month == :march and old @reserves < 12_000 { 12 } else { 0 }
+  spec gain = if old @head.is_up() { 0 } else { min(bite_size(height) + extra, height) }
   claim @eaten == old @eaten + gain and @reserves == old @reserves + gain
 
   // A goose never eats with its neck raised at all, and can't lower it just to take a bite.
@@ -99,7 +113,8 @@ pub fn Grazer.bite(edit self, edit sward: Sward, patch: Size) {
   claim differ_only_at(patch, sward, old sward) and sward.grazed == old sward.grazed + gain
 
   if @head.is_up() { return }
-  mouthful = bite_size(sward.leaf(patch))
+  leaf = sward.leaf(patch)
+  mouthful = if @is_hungry(month) { hungry_bite_size(leaf) } else { bite_size(leaf) }
   sward.patches[patch] -= mouthful
   sward.grazed += mouthful
   @eaten += mouthful

@@ -9,7 +9,7 @@ pub fn grazer_with(reserves: Int) -> Grazer {
   var grazer = Grazer.new(Head.new(1000)), sward = Sward.new(1)
   while grazer.reserves < reserves {
     sward.grow(0, 1000)
-    grazer.bite(edit sward, 0)
+    grazer.bite(edit sward, 0, :october)
   }
 
   while grazer.reserves > reserves { grazer.burn_a_blade() }

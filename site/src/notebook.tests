@@ -45,7 +45,7 @@ fn expect_lawn(notes: Notebook, whole: Int, near: Int, rest: Int) {
 
 test "the sea wall is the usual walk of a viewer who touches nothing" {
   set_time_limit(2m)
-  expect_lawn(april_notes([]), 35, 0, 38)
+  expect_lawn(april_notes([]), 35, 0, 39)
 }
 
 test "a short outing in March isn't a usual walk" {
@@ -80,7 +80,7 @@ test "separate visits add up to a usual walk" {
 
 test "one winter's usual walks don't count in the next" {
   set_time_limit(4m)
-  expect_lawn(april_notes([:tap(0, mid_marsh), :back_to_wall(545)], winter: 2), 32, 0, 35)
+  expect_lawn(april_notes([:tap(0, mid_marsh), :back_to_wall(545)], winter: 2), 34, 0, 38)
 }
 
 // A new place every 42 seconds, so that no ground has the walker near it for a minute.

@@ -50,7 +50,10 @@ test "a portrait says what a goose is doing" {
   expect doing(Goose { ..goose, push_left: 1 }, :grazing, marsh) == "pushing inward"
   expect doing(Goose { ..goose, at: vec2(66, 61) }, :grazing, marsh) == "afloat"
 
-  for _ in 0..25 { goose.grazer.bite(edit marsh.sward, patch_at(goose.at)) }
+  for _ in 0..25 {
+    goose.grazer.bite(edit marsh.sward, patch_at(goose.at), :october)
+  }
+
   expect doing(goose, :grazing, marsh) == "cropping the lawn"
 }
 

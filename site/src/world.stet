@@ -180,10 +180,10 @@ fn move_flocks(
 
   // Every goose sees the others as they were before any of them moved.
   sightings = flocks.flat_map(flock => flock.geese.filter_map(goose => goose.sighting()))
-  (urge, is_winter) = (date.urge(), date.month.has_geese)
+  (urge, month) = (date.urge(), date.month)
   for index in 0..2 {
     rival = flocks[1 - index].destination()
-    around = Surroundings { walker, habits, sightings, rival, urge, is_winter }
+    around = Surroundings { walker, habits, sightings, rival, urge, month }
     flocks[index].step(edit marsh, around, edit rng)
   }
 }

@@ -421,7 +421,31 @@ fn run_to_end_of_march(edit world: World) {
   while not world.date.is_last_tick_of_winter() { world.step() }
 }
 
-// The figures for what was eaten are from before the geese had reserves.
+// These figures are from before any goose could be hungry.
+test "a winter that's left alone goes as it always did until March, when one goose is hungry" {
+  set_time_limit(5m)
+  var world = World.opening(1)
+  run_until(edit world, :march)
+  expect world.geese()[0].grazer.reserves == 18_112 and world.marsh.sward.grazed == 2_922_995
+  expect world.geese().count(goose => goose.grazer.is_hungry(:march)) == 1
+
+  run_until(edit world, :april)
+  expect world.lawns_left == Lawns { percent: 35, percent_near_walks: 0, percent_elsewhere: 39 }
+}
+
+// So are these.
+test "a winter in which no goose is hungry goes as it always did" {
+  set_time_limit(5m)
+  var world = World.opening(1)
+  world.walker.go_to(vec2(1, 85))
+  while world.date.month != :april {
+    expect not world.geese().any(goose => goose.grazer.is_hungry(world.date.month))
+    world.step()
+  }
+
+  expect world.geese()[0].grazer.reserves == 24_132 and world.marsh.sward.grazed == 3_926_726
+}
+
 test "a goose keeps its reserves from the end of March, and begins October with none" {
   set_time_limit(5m)
   var world = World.opening(1)
@@ -429,15 +453,15 @@ test "a goose keeps its reserves from the end of March, and begins October with 
 
   run_to_end_of_march(edit world)
   left = world.geese().map(goose => goose.grazer.reserves)
-  expect left[0] == 21_601
-  expect world.geese()[0].grazer.eaten == 27_089 and world.marsh.sward.grazed == 3_476_552
+  expect left[0] == 21_167
+  expect world.geese()[0].grazer.eaten == 26_652 and world.marsh.sward.grazed == 3_479_326
   while world.date.month != :october {
     expect world.geese().map(goose => goose.grazer.reserves) == left
     world.step()
   }
 
   expect world.geese().all(goose => goose.grazer.reserves == 0)
-  expect world.geese()[0].grazer.eaten == 27_089
+  expect world.geese()[0].grazer.eaten == 26_652
 }
 
 fn flock_sizes(world: World) -> List<Int> { world.flocks.map(flock => flock.geese.size) }
@@ -457,13 +481,13 @@ fn see_out_winter(edit world: World) -> Outlook {
   promised
 }
 
-test "a viewer who touches nothing gets 26 young, who fly in with their flocks and grow up" {
+test "a viewer who touches nothing gets 25 young, who fly in with their flocks and grow up" {
   set_time_limit(10m)
   var world = World.opening(1)
   expect see_out_winter(edit world)
-    == Outlook { geese: 140, fat: 53, thin: 0, returning: 166, young: 26 }
-  expect flock_sizes(world) == [111, 55]
-  expect world.flocks.map(young_in) == [numbers_from(141, 161), numbers_from(162, 166)]
+    == Outlook { geese: 140, fat: 51, thin: 0, returning: 165, young: 25 }
+  expect flock_sizes(world) == [111, 54]
+  expect world.flocks.map(young_in) == [numbers_from(141, 161), numbers_from(162, 165)]
 
   run_for(edit world, 30)
   for goose in world.geese() {
@@ -474,7 +498,7 @@ test "a viewer who touches nothing gets 26 young, who fly in with their flocks a
 
   _ = see_out_winter(edit world)
   expect world.flocks[0].geese.any(goose => goose.number == 141 and not goose.is_young)
-  expect world.flocks.flat_map(young_in)[0] == 167
+  expect world.flocks.flat_map(young_in)[0] == 166
 }
 
 test "geese that are left in peace fill both flocks to 120, and no further" {
@@ -498,22 +522,30 @@ test "geese that are left in peace fill both flocks to 120, and no further" {
   expect flock_sizes(world).all(size => size <= 120)
 }
 
-fn walk_across_the_middle(edit world: World) {
-  world.walker.begin_route(vec2(3, 40))
-  world.walker.extend_route(vec2(117, 40))
+fn walk_across_the_middle(edit world: World, y: F32 = 40) {
+  world.walker.begin_route(vec2(3, y))
+  world.walker.extend_route(vec2(117, y))
   world.walker.end_route()
 }
 
-test "a route across the middle leaves 65 geese thin, and goose 1 doesn't come back" {
+test "a route across the middle leaves 45 geese thin, and hunger saves goose 1 but not goose 4" {
   set_time_limit(5m)
   var world = World.opening(1)
   walk_across_the_middle(edit world)
   run_to_end_of_march(edit world)
-  expect world.geese()[0].grazer.reserves == 11_928
+  expect world.geese()[0].grazer.reserves == 12_147
   expect see_out_winter(edit world)
-    == Outlook { geese: 140, fat: 0, thin: 65, returning: 83, young: 0 }
-  expect flock_sizes(world) == [53, 30]
-  expect telescope.goose_for(1, world.geese()).number == 2
+    == Outlook { geese: 140, fat: 0, thin: 45, returning: 95, young: 0 }
+  expect flock_sizes(world) == [64, 31]
+  expect telescope.goose_for(4, world.geese()).number == 1
+}
+
+test "a route two paces farther from the sea leaves 20 geese thin" {
+  set_time_limit(5m)
+  var world = World.opening(1)
+  walk_across_the_middle(edit world, y: 42)
+  expect see_out_winter(edit world)
+    == Outlook { geese: 140, fat: 0, thin: 20, returning: 120, young: 0 }
 }
 
 test "a flock that's chased all winter comes back as 30, and grows again in peace" {
@@ -568,7 +600,7 @@ test "as the flocks shrink and grow, the reserves, the numbers and the grass all
     expect ledger.values().sum(grazer => grazer.eaten) == world.marsh.sward.grazed
   }
 
-  expect ledger.size > 140 and not present.has(1)
+  expect ledger.size > 140 and not present.has(4)
 }
 
 // The model keeps its own fading total of the blades that were eaten, from the grass and not from
