@@ -406,7 +406,7 @@ test "the telescope shows the goose that's pointed at, and moves on when it's cl
   point_to(tab, goose.at - vec2(0, 1.4))
   let_pass(tab, 200ms)
   expect tab.has_text(css(".portrait h2"), "Goose 101, ")
-  seen = Portrait.of(goose, :grazing, twin_world(0).marsh)
+  seen = Portrait.of(goose, :grazing, twin_world(0).marsh, :october)
   lines = tab.texts(css(".portrait p"))
   expect lines[..3] == [seen.neighbors, seen.fright, seen.watch]
     and lines[3].ends_with("blades eaten")
@@ -437,6 +437,24 @@ test "the telescope says that a goose is waiting while the rest of its flock lan
 
   wait(400ms)
   expect tab.texts(css(".portrait h2")) == ["Goose 71, tugging at tall grass"]
+}
+
+test "in March, the telescope says that a thin goose is feeding hungrily until it has 12,000" {
+  set_time_limit(12m)
+  tab = open_marsh()
+  point_to(tab, twin_world(0).geese()[14].at - vec2(0, 1.4))
+
+  // This is the one goose that's thin in March, and at 427 seconds it's at its breakfast.
+  tab.click("Hurry the winter")
+  wait(85s)
+  tab.click("Hurry the winter")
+  wait(2s)
+  expect tab.texts(css(".portrait h2")) == ["Goose 15, feeding hungrily"]
+  expect tab.has_text(css(".portrait"), "Reserves: 11,715 blades")
+
+  wait(2s)
+  expect tab.texts(css(".portrait h2")) == ["Goose 15, cropping the lawn"]
+  expect tab.has_text(css(".portrait"), "Reserves: 12,119 blades")
 }
 
 test "the telescope gives a goose's reserves, on a bar with marks for thin and fat" {

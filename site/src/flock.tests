@@ -88,8 +88,8 @@ fn step_in_peace(edit flock: Flock, edit marsh: Marsh, month: Month = :october) 
   step_near(Walker.new(), :feed, edit flock, edit marsh, edit rng, month: month)
 }
 
-fn first_caption(flock: Flock, marsh: Marsh) -> Text {
-  Portrait.of(flock.geese[0], flock.activity, marsh).doing
+fn first_caption(flock: Flock, marsh: Marsh, month: Month = :october) -> Text {
+  Portrait.of(flock.geese[0], flock.activity, marsh, month).doing
 }
 
 test "the telescope says that a goose is eating just when it gets the bite that's due" {
@@ -102,8 +102,10 @@ test "the telescope says that a goose is eating just when it gets the bite that'
   if each(false, true) { flock.geese[0].grazer.look_up(0) }
   flock.geese[0].push_left = each(0, 100)
 
-  is_said_to_eat = first_caption(flock, marsh) is "cropping the lawn" | "tugging at tall grass"
-  step_in_peace(edit flock, edit marsh)
+  month: Month = each(:october, :march)
+  caption = first_caption(flock, marsh, month: month)
+  is_said_to_eat = caption is "cropping the lawn" | "tugging at tall grass" | "feeding hungrily"
+  step_in_peace(edit flock, edit marsh, month: month)
   expect is_said_to_eat == (flock.geese[0].grazer.eaten > 0)
 }
 

@@ -102,8 +102,12 @@ fn draw(canvas: HTMLCanvasElement) {
 
   scene.draw(canvas, @world, view, marks)
 
-  activity = @world.flock_of(@watched).activity
-  @portrait = if goose.at.x > -20 { Portrait.of(goose, activity, @world.marsh) } else { none }
+  (activity, month) = (@world.flock_of(@watched).activity, @world.date.month)
+  @portrait = if goose.at.x > -20 {
+    Portrait.of(goose, activity, @world.marsh, month)
+  } else {
+    none
+  }
 
   if @portrait is not none and @eyepiece is some(eyepiece) {
     scene.draw(eyepiece, @world, view.close_up(marks.watched, F32(eyepiece.width)), marks)

@@ -1,4 +1,5 @@
 // What the viewer can tell about one goose through the telescope.
+import ./calendar { Month }
 import ./flock { Activity }
 import ./goose { Goose }
 import ./marsh { Marsh, patch_at }
@@ -20,13 +21,13 @@ pub data Portrait {
 }
 
 // `activity` is what the goose's flock is doing.
-pub fn Portrait.of(goose: Goose, activity: Activity, marsh: Marsh) -> Portrait {
+pub fn Portrait.of(goose: Goose, activity: Activity, marsh: Marsh, month: Month) -> Portrait {
   (watch, fright) = (watch_of(goose), goose.grazer.head.last_fright)
   watch_seconds = F64(watch.ticks) / ticks_per_second
   opening = if watch.cover == goose.neighbors.cover { "Neighbors" } else { "Had neighbors" }
   Portrait {
     ring: if goose.is_young { "Young goose {goose.number}" } else { "Goose {goose.number}" },
-    doing: doing(goose, activity, marsh),
+    doing: doing(goose, activity, marsh, month),
     is_flying: goose.footing == :airborne,
     neighbors: "{opening} on {watch.cover} of {vigilance.side_count} sides",
     fright: if fright.fear() == 0 {
@@ -53,7 +54,7 @@ fn watch_of(goose: Goose) -> Watch {
   }
 }
 
-fn doing(goose: Goose, activity: Activity, marsh: Marsh) -> Text {
+fn doing(goose: Goose, activity: Activity, marsh: Marsh, month: Month) -> Text {
   if goose.footing == :airborne { return "flying" }
   if goose.is_watching() { return "keeping watch" }
   if goose.is_pushing() { return "pushing inward" }
@@ -61,5 +62,6 @@ fn doing(goose: Goose, activity: Activity, marsh: Marsh) -> Text {
   patch = patch_at(goose.at)
   if not marsh.grassy.has(patch) { return "on the mud" }
   if activity != :grazing { return "waiting for the others" }
+  if goose.grazer.is_hungry(month) { return "feeding hungrily" }
   if marsh.is_lawn(patch) { "cropping the lawn" } else { "tugging at tall grass" }
 }

@@ -1,7 +1,7 @@
 import random
 import shading { Vec2, vec2 }
 import ./flight { Flight }
-import ./helpers { goose_with }
+import ./helpers { goose_with, grazer_with }
 import ./marsh { center_of, patch_count }
 import ./terrain
 import ./vigilance { Cover, Fear }
@@ -11,7 +11,7 @@ test "a portrait gives a goose's reasons for the length of its watch" {
   var rng = random.new(1)
   var goose = Goose.new(7, vec2(60, 40), edit rng)
   goose.neighbors.cover = 5
-  expect Portrait.of(goose, :grazing, Marsh.new()) == Portrait {
+  expect Portrait.of(goose, :grazing, Marsh.new(), :october) == Portrait {
     ring: "Goose 7",
     doing: "tugging at tall grass",
     is_flying: false,
@@ -25,19 +25,19 @@ test "a portrait gives a goose's reasons for the length of its watch" {
 
   goose.take_fright()
   for _ in 0..180 { goose.grazer.tick(5, 100) }
-  shaken = Portrait.of(goose, :grazing, Marsh.new())
+  shaken = Portrait.of(goose, :grazing, Marsh.new(), :october)
   expect shaken.doing == "keeping watch" and shaken.fright == "Frightened 3 s ago"
   expect shaken.watch == "So it watches for 5.6 s"
 }
 
 test "a portrait gives this winter's reserves and a lifetime's meals, and says who's young" {
   var goose = Goose { ..goose_with(141, 9400), is_young: true }
-  seen = Portrait.of(goose, :grazing, Marsh.new())
+  seen = Portrait.of(goose, :grazing, Marsh.new(), :october)
   expect [seen.ring, seen.reserves] == ["Young goose 141", "Reserves: 9,400 blades"]
   expect seen.percent_full == 29.375
 
   goose.grazer.begin_winter()
-  later = Portrait.of(goose, :grazing, Marsh.new())
+  later = Portrait.of(goose, :grazing, Marsh.new(), :october)
   expect [later.eaten, later.reserves] == ["9,400 blades eaten", "Reserves: 0 blades"]
 }
 
@@ -46,30 +46,65 @@ expect percent_of_bar(40_000) == 100
 test "a portrait says what a goose is doing" {
   var rng = random.new(1), marsh = Marsh.new()
   var goose = Goose.new(7, vec2(60, 40), edit rng)
-  expect doing(Goose { ..goose, footing: :airborne }, :grazing, marsh) == "flying"
-  expect doing(Goose { ..goose, push_left: 1 }, :grazing, marsh) == "pushing inward"
-  expect doing(Goose { ..goose, at: vec2(66, 61) }, :grazing, marsh) == "afloat"
+  month: Month = each(:october, :march)
+  expect doing(Goose { ..goose, footing: :airborne }, :grazing, marsh, month) == "flying"
+  expect doing(Goose { ..goose, push_left: 1 }, :grazing, marsh, month) == "pushing inward"
+  expect doing(Goose { ..goose, at: vec2(66, 61) }, :grazing, marsh, month) == "afloat"
 
   for _ in 0..25 {
     goose.grazer.bite(edit marsh.sward, patch_at(goose.at), :october)
   }
 
-  expect doing(goose, :grazing, marsh) == "cropping the lawn"
+  expect doing(goose, :grazing, marsh, :october) == "cropping the lawn"
 }
 
 test "if its flock isn't grazing, a goose is waiting, unless there's something else to say of it" {
   var rng = random.new(1)
   (goose, marsh) = (Goose.new(7, vec2(60, 40), edit rng), Marsh.new())
   activity: Activity = each(:resting, :flying(Flight.new(goose.at, vec2(1, 0), goose.at)))
-  expect doing(goose, activity, marsh) == "waiting for the others"
-  expect doing(Goose { ..goose, footing: :airborne }, activity, marsh) == "flying"
-  expect doing(Goose { ..goose, push_left: 1 }, activity, marsh) == "pushing inward"
-  expect doing(Goose { ..goose, at: vec2(66, 61) }, activity, marsh) == "afloat"
-  expect doing(Goose { ..goose, at: vec2(69.5, 62.5) }, activity, marsh) == "on the mud"
+  month: Month = each(:october, :march)
+  expect doing(goose, activity, marsh, month) == "waiting for the others"
+  expect doing(Goose { ..goose, footing: :airborne }, activity, marsh, month) == "flying"
+  expect doing(Goose { ..goose, push_left: 1 }, activity, marsh, month) == "pushing inward"
+  expect doing(Goose { ..goose, at: vec2(66, 61) }, activity, marsh, month) == "afloat"
+  expect doing(Goose { ..goose, at: vec2(69.5, 62.5) }, activity, marsh, month) == "on the mud"
 
   var watcher = copy goose
   watcher.take_fright()
-  expect doing(watcher, activity, marsh) == "keeping watch"
+  expect doing(watcher, activity, marsh, month) == "keeping watch"
+}
+
+const lawn = vec2(60, 40)
+const tall_grass = vec2(12.5, 16.5)
+
+fn marsh_with_a_lawn() -> Marsh {
+  var marsh = Marsh.new(), mower = grazer_with(0)
+  while marsh.leaf_at(lawn) > 300 { mower.bite(edit marsh.sward, patch_at(lawn), :october) }
+  marsh
+}
+
+fn caption_of(reserves: Int, at: Vec2, month: Month) -> Text {
+  Portrait.of(Goose { ..goose_with(7, reserves), at }, :grazing, marsh_with_a_lawn(), month).doing
+}
+
+test caption_of {
+  11_999, lawn, :march           => "feeding hungrily"
+  11_999, tall_grass, :march     => "feeding hungrily"
+  12_000, lawn, :march           => "cropping the lawn"
+  12_000, tall_grass, :march     => "tugging at tall grass"
+  5000, lawn, :february          => "cropping the lawn"
+  5000, lawn, :october           => "cropping the lawn"
+  5000, vec2(69.5, 62.5), :march => "on the mud"
+}
+
+test "a thin young goose feeds hungrily in March, until it looks up" {
+  var goose = Goose { ..goose_with(141, 9000), is_young: true, at: each(lawn, tall_grass) }
+  marsh = marsh_with_a_lawn()
+  seen = Portrait.of(goose, :grazing, marsh, :march)
+  expect [seen.ring, seen.doing] == ["Young goose 141", "feeding hungrily"]
+
+  goose.grazer.look_up(8)
+  expect Portrait.of(goose, :grazing, marsh, :march).doing == "keeping watch"
 }
 
 test "a goose that looked up alone is still said to watch long once the others have joined it" {
@@ -78,7 +113,7 @@ test "a goose that looked up alone is still said to watch long once the others h
   goose.grazer.look_up(0)
   goose.neighbors.cover = 8
   for _ in 0..4 * ticks_per_second { goose.grazer.tick(8, 100) }
-  seen = Portrait.of(goose, :grazing, Marsh.new())
+  seen = Portrait.of(goose, :grazing, Marsh.new(), :october)
   expect seen.doing == "keeping watch" and seen.watch == "So it watches for 5.3 s"
   expect seen.neighbors == "Had neighbors on 0 of 8 sides"
 }
@@ -111,7 +146,7 @@ test "a fright early in a long watch leaves the goose to finish it, and the tele
   goose = goose_frightened_after(1)
   expect 60 + ticks_until_neck_falls(goose) == 318  // That's 5.3 seconds.
 
-  seen = Portrait.of(goose, :grazing, Marsh.new())
+  seen = Portrait.of(goose, :grazing, Marsh.new(), :october)
   expect [seen.neighbors, seen.fright, seen.watch]
     == ["Had neighbors on 0 of 8 sides", "Frightened 0 s ago", "So it watches for 5.3 s"]
 }
@@ -120,7 +155,7 @@ test "a fright late in a long watch begins a new one, and the telescope shows th
   goose = goose_frightened_after(4)
   expect 240 + ticks_until_neck_falls(goose) == 344  // That's 5.7 seconds.
 
-  seen = Portrait.of(goose, :grazing, Marsh.new())
+  seen = Portrait.of(goose, :grazing, Marsh.new(), :october)
   expect [seen.neighbors, seen.fright, seen.watch]
     == ["Neighbors on 8 of 8 sides", "Frightened 0 s ago", "So it watches for 1.7 s"]
 }
@@ -162,7 +197,7 @@ test "whatever happens during a watch, the telescope agrees with a stopwatch" (
 
     if goose.grazer.head.watch_left == 0 { continue }
     seconds = F64(stopwatch + ticks_until_neck_falls(goose)) / 60
-    seen = Portrait.of(goose, :grazing, marsh)
+    seen = Portrait.of(goose, :grazing, marsh, :october)
     expect seen.watch == "So it watches for {seconds.to_fixed(1)} s"
     expect seen.neighbors.ends_with(" on {cover_at_start} of 8 sides")
   }
@@ -172,7 +207,7 @@ test "a goose on the bare mud around a pool isn't said to be cropping a lawn" {
   var rng = random.new(1)
   goose = Goose.new(7, vec2(69.5, 62.5), edit rng)
   expect 0 < terrain.dryness(goose.at) < terrain.mud_width
-  expect doing(goose, :grazing, Marsh.new()) == "on the mud"
+  expect doing(goose, :grazing, Marsh.new(), :october) == "on the mud"
 }
 
 // The model goes by the lie of the land and the height of the grass.
@@ -189,7 +224,7 @@ test "all over a grazed marsh, a goose's caption fits the ground, whatever its n
   for patch in 0..patch_count {
     var goose = Goose.new(7, center_of(patch), edit rng)
     goose.neighbors.cover = rng.below(9)
-    caption = Portrait.of(goose, :grazing, marsh).doing
+    caption = Portrait.of(goose, :grazing, marsh, :october).doing
     expect caption == caption_by_hand(goose.at, marsh)
     captions.add(caption)
   }
