@@ -287,3 +287,31 @@ test "in October, neither its reserves nor its youth change anything that a goos
   expect after_a_harried_minute(each(0, 12_000, 20_000), each(false, true))
     == after_a_harried_minute(20_000, false)
 }
+
+// Each goose is alone in its flock, and at every tick they both find the grass as the hungry one
+// left it. The walker follows them about, and in the end they fly to the roost.
+test "in March, a hungry goose does just what a fat one does, but for the size of its bites" {
+  var walker = Walker.new(), marsh = Marsh.new(), rng = random.new(1)
+  var hungry = Flock { geese: [goose_with(1, 0)], roost_x: 40 }
+  var fat = Flock { geese: [goose_with(1, 20_000)], roost_x: 40 }
+  var bites = 0, was_frightened = false
+  for tick in 0..60 * ticks_per_second {
+    if tick >= 25 * ticks_per_second { walker.go_to(hungry.site().center) }
+    walker.step()
+    urge: Urge = if tick < 45 * ticks_per_second { :feed } else { :roost }
+    had_eaten = (hungry.geese[0].grazer.eaten, fat.geese[0].grazer.eaten)
+    var same_marsh = copy marsh, same_rng = copy rng
+    step_near(walker, urge, edit hungry, edit marsh, edit rng, month: :march)
+    step_near(walker, urge, edit fat, edit same_marsh, edit same_rng, month: :march)
+
+    (goose, other) = (hungry.geese[0], fat.geese[0])
+    expect goose == Goose { ..other, grazer: goose.grazer }
+    expect goose.grazer.head == other.grazer.head and hungry.activity == fat.activity
+    ordinary = other.grazer.eaten - had_eaten.1
+    expect goose.grazer.eaten - had_eaten.0 == if ordinary > 0 { ordinary + 12 } else { 0 }
+    if ordinary > 0 { bites += 1 }
+    if goose.grazer.head.last_fright.strength > 0 { was_frightened = true }
+  }
+
+  expect bites > 30 and was_frightened and hungry.activity == :resting
+}

@@ -605,14 +605,7 @@ test "as the flocks shrink and grow, the reserves, the numbers and the grass all
 
 // The model keeps its own fading total of the blades that were eaten, from the grass and not from
 // the geese.
-test "the census counts just what's eaten, in a winter that has lost geese or gained them" {
-  set_time_limit(10m)
-  var world = World.opening(1)
-  if each(false, true) { walk_across_the_middle(edit world) }
-  run_until(edit world, :april)
-  world.walker.go_to(vec2(1, 85))
-  run_until(edit world, :october)
-
+fn expect_census_to_follow_the_grass(edit world: World) {
   var by_hand = world.census.edge.eaten + world.census.middle.eaten
   for _ in 0..30 * ticks_per_second {
     grazed = world.marsh.sward.grazed
@@ -624,4 +617,62 @@ test "the census counts just what's eaten, in a winter that has lost geese or ga
     by_hand += F64(world.marsh.sward.grazed - grazed)
     expect (world.census.edge.eaten + world.census.middle.eaten - by_hand).abs() < by_hand / 20
   }
+}
+
+test "the census counts just what's eaten, in a winter that has lost geese or gained them" {
+  set_time_limit(10m)
+  var world = World.opening(1)
+  if each(false, true) { walk_across_the_middle(edit world) }
+  run_until(edit world, :april)
+  world.walker.go_to(vec2(1, 85))
+  run_until(edit world, :october)
+  expect_census_to_follow_the_grass(edit world)
+}
+
+test "the census counts all of a hungry goose's bite" {
+  set_time_limit(5m)
+  var world = World.opening(1)
+  walk_across_the_middle(edit world)
+  run_until(edit world, :march)
+  run_for(edit world, 15)
+  expect_census_to_follow_the_grass(edit world)
+  expect world.geese().count(goose => goose.grazer.is_hungry(world.date.month)) > 70
+}
+
+// The model of a bite.
+fn bite_by_hand(leaf: Int, is_hungry: Bool) -> Int {
+  ordinary = if leaf < 160 { leaf / 5 } else { 32 - max(leaf - 450, 0) * 12 / 550 }
+  if is_hungry { min(ordinary + 12, leaf) } else { ordinary }
+}
+
+// This goes by what each patch lost, so it judges the bites that had no other within reach of them.
+test "in a second February and March, young and old take just the bites that the model says" {
+  set_time_limit(10m)
+  var world = World.opening(1), kinds = Set<(Month, Bool, Bool)>()
+  run_until(edit world, :april)
+  run_until(edit world, :december)
+  walk_across_the_middle(edit world, y: 42)
+  run_until(edit world, :february)
+  while world.date.month != :april {
+    (were, marsh_before) = (world.geese(), copy world.marsh)
+    world.step()
+    (geese, month) = (world.geese(), world.date.month)
+    ungrazed = grown_by_hand(marsh_before, world.tick, month)
+    bitten = world.marsh.grassy.filter(patch => world.marsh.sward.patches[patch] < ungrazed[patch])
+    eaters =
+      numbers_from(0, geese.size - 1).filter(k => geese[k].grazer.eaten > were[k].grazer.eaten)
+    for k in eaters {
+      (goose, was) = (geese[k], were[k].grazer)
+      if eaters.count(other => (geese[other].at - goose.at).length() < 4.02) > 1 { continue }
+      [patch] = bitten.filter(patch => (marsh.center_of(patch) - goose.at).length() < 2.01)
+        else panic("it didn't bite just one patch")
+      is_thin = was.reserves < 12_000
+      expect goose.grazer.eaten - was.eaten
+        == bite_by_hand(ungrazed[patch] - 200, is_thin and month == :march)
+      kinds.add((month, is_thin, goose.is_young))
+    }
+  }
+
+  // In both months, it has seen young geese and grown ones, both thin and not.
+  expect kinds.size == 8
 }
