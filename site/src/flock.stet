@@ -97,9 +97,9 @@ pub spec fn Flock.bearers(self, number: Int) -> Int {
   @geese.count(goose => goose.number == number)
 }
 
-pub spec fn Flock.only_ate_heads_down(self, before: Flock) -> Bool {
+pub spec fn Flock.only_ate_heads_down(self, before: Flock, month: Month) -> Bool {
   @geese.size == before.geese.size
-    and every number, goose in @geese { goose.only_ate_head_down(before.geese[number]) }
+    and every number, goose in @geese { goose.only_ate_head_down(before.geese[number], month) }
 }
 
 pub spec fn Flock.has_kept_own_watches(self, before: Flock, sightings: [Sighting]) -> Bool {
@@ -126,7 +126,7 @@ pub spec fn Flock.has_reckoned_reserves(self, before: Flock, is_winter: Bool) ->
 pub fn Flock.step(edit self, edit marsh: Marsh, around: Surroundings, edit rng: Rng) {
   proved require around.month.has_geese or around.urge != :feed
   claim @has_same_geese(old self) and @has_reckoned_reserves(old self, around.month.has_geese)
-  claim @only_ate_heads_down(old self)
+  claim @only_ate_heads_down(old self, around.month)
   claim @has_kept_own_watches(old self, around.sightings)
   claim @has_cut_no_watch_short(old self)
   claim marsh.sward.has_lost(@eaten() - old @eaten(), old marsh.sward)
@@ -156,7 +156,7 @@ fn Flock.begin(edit self, activity: Activity) {
 // ## On the ground
 
 fn Flock.graze(edit self, edit marsh: Marsh, habits: Habits, month: Month, edit rng: Rng) {
-  claim is_each(@geese, old @geese, has_grazed)
+  claim is_each(@geese, old @geese, (goose, before) => has_grazed(goose, before, month))
   claim marsh.sward.has_lost(@eaten() - old @eaten(), old marsh.sward)
 
   if @ticks % ticks_per_second == 1 { @steer(marsh, habits) }

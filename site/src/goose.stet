@@ -102,12 +102,12 @@ pub fn Goose.is_pushing(self) -> Bool { @push_left > 0 and not @is_watching() }
 // Whether a goose that was `before` a tick ago has had one bite at most, on the ground and with its
 // head down. A flock may be put to flight at the end of a tick, which begins a watch after the
 // bite.
-pub spec fn Goose.only_ate_head_down(self, before: Goose) -> Bool {
+pub spec fn Goose.only_ate_head_down(self, before: Goose, month: Month) -> Bool {
   (head, gain) = (@grazer.head, @grazer.eaten - before.grazer.eaten)
   is_just_flushed = @footing is :leaving(_) and head.last_fright.age == 0
   is_head_down = head.lift == 0 and (head.watch_left == 0 or is_just_flushed)
   head.has_moved_from(before.grazer.head)
-    and 0 <= gain <= grazing.best_bite
+    and 0 <= gain <= before.grazer.largest_bite(month)
     and if gain > 0 { is_head_down and before.footing == :standing }
 }
 
@@ -178,7 +178,7 @@ pub fn Goose.sighting(self) -> Sighting? {
 }
 
 pub fn Goose.graze(edit self, edit marsh: Marsh, company: Company, month: Month, edit rng: Rng) {
-  claim 0 <= @grazer.eaten - old @grazer.eaten <= grazing.best_bite
+  claim 0 <= @grazer.eaten - old @grazer.eaten <= (old @grazer).largest_bite(month)
   claim marsh.sward.has_lost(@grazer.eaten - old @grazer.eaten, old marsh.sward)
   claim identical(@grazer.head, old @grazer.head) and @is_same_bird(old self)
   claim @grazer.reserves - old @grazer.reserves == @grazer.eaten - old @grazer.eaten

@@ -36,6 +36,9 @@ fn hungry_bite_size(leaf: Leaf) -> Size { min(bite_size(leaf) + hungry_extra, le
 
 pub proof fn tender_regrowth_feeds_better_than_tall_grass(tender: Leaf, tall: Leaf) {
   claim if 160 <= tender <= 450 and tall >= 500 { bite_size(tender) > bite_size(tall) }
+  claim if 160 <= tender <= 450 and tall >= 500 {
+    hungry_bite_size(tender) > hungry_bite_size(tall)
+  }
 }
 
 // `grown` is all the grass that there has ever been, and each unit of it is still standing or was
@@ -93,12 +96,20 @@ pub fn Grazer.is_hungry(self, month: Month) -> Bool {
   month == :march and @reserves < thin_reserves
 }
 
+pub spec fn Grazer.largest_bite(self, month: Month) -> Int {
+  if month == :march and @reserves < 12_000 { 44 } else { 32 }
+}
+
 pub fn Grazer.bite(edit self, edit sward: Sward, patch: Size, month: Month) {
   require patch < sward.patches.size
   spec height = old sward.leaf(patch)
   spec extra = if month == :march and old @reserves < 12_000 { 12 } else { 0 }
   spec gain = if old @head.is_up() { 0 } else { min(bite_size(height) + extra, height) }
   claim @eaten == old @eaten + gain and @reserves == old @reserves + gain
+
+  // Only a thin goose in March gets more than an ordinary bite, and no goose that eats gets less.
+  claim if @eaten - old @eaten > bite_size(height) { month == :march and old @reserves < 12_000 }
+  claim if not @head.is_up() { @eaten - old @eaten >= bite_size(height) }
 
   // A goose never eats with its neck raised at all, and can't lower it just to take a bite.
   claim if @head.lift > 0 or @head.watch_left > 0 {

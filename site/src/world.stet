@@ -5,6 +5,7 @@ import ./calendar { Date }
 import ./census { Census }
 import ./flock { Flock, Surroundings }
 import ./goose { Goose }
+import ./grazing
 import ./habits { Habits }
 import ./lawns { Lawns }
 import ./marsh { Marsh }
@@ -98,11 +99,14 @@ pub fn World.step(edit self) {
   }
 
   claim every index, flock in @flocks { flock.has_cut_no_watch_short(before[index]) }
-  claim every index, flock in @flocks { flock.only_ate_heads_down(before[index]) }
+  claim every index, flock in @flocks { flock.only_ate_heads_down(before[index], @date.month) }
   claim every index, flock in @flocks { flock.has_same_geese(before[index]) }
   claim every index, flock in @flocks {
     flock.has_reckoned_reserves(before[index], @date.month is not :april | :summer)
   }
+
+  // Every bite is taken in the month that the world is in, so what's claimed of it holds here.
+  claim every grazing.Grazer.bite(month: month) returned _ { month == @date.month }
 
   // The outlook at the end of March stands until October, and then it comes true.
   claim if @date.month is :april | :summer { @outlook() == old @outlook() }
@@ -170,7 +174,7 @@ fn move_flocks(
   }
 
   claim every index, flock in flocks { flock.has_cut_no_watch_short(old flocks[index]) }
-  claim every index, flock in flocks { flock.only_ate_heads_down(old flocks[index]) }
+  claim every index, flock in flocks { flock.only_ate_heads_down(old flocks[index], date.month) }
   claim every index, flock in flocks { flock.has_same_geese(old flocks[index]) }
   claim every index, flock in flocks {
     flock.has_reckoned_reserves(old flocks[index], date.month.has_geese)

@@ -5,10 +5,10 @@ spec fn is_each(after: [Goose], before: [Goose], stage: fn(Goose, Goose) -> Bool
   after.size == before.size and every number, goose in after { stage(goose, before[number]) }
 }
 
-spec fn has_grazed(goose: Goose, before: Goose) -> Bool {
+spec fn has_grazed(goose: Goose, before: Goose, month: Month) -> Bool {
   identical(goose.grazer.head, before.grazer.head)
     and has_not_looked(goose, before)
-    and 0 <= goose.grazer.eaten - before.grazer.eaten <= grazing.best_bite
+    and 0 <= goose.grazer.eaten - before.grazer.eaten <= before.grazer.largest_bite(month)
     and if goose.is_watching() { goose.grazer.eaten == before.grazer.eaten }
 }
 
