@@ -55,11 +55,12 @@ These are **proved,** for every goose at every step of the world. Start with the
 - **A goose never eats while its head is up.** It gains one bite in a tick at most, and only on the ground, between watches, with its neck all the way down. A neck moves one notch at a tick, and can't fall during a watch, so it can't be dropped just for a bite. A goose may bite, with its neck down, earlier in the tick when it's put to flight. That the geese eat at all is only tested.
 - **Every bite removes exactly the grass that the goose gains,** from one patch and no other. After each step, the patches are shorter than they'd have been with no geese by just what all the geese gained, and none is taller. Growing never shortens a patch. All the grass that has ever grown is either standing or was eaten by a goose, even one that never came back. How fast it grows, and that a goose only bites what it can reach, are only tested.
 - **Roots are never eaten.** No patch ever has less than its roots.
-- **Tender regrowth feeds a goose better.** Grass that's 160 to 450 high, out of 1000, gives a larger bite than any that's 500 or more.
+- **Tender regrowth feeds a goose better.** Grass that's 160 to 450 high, out of 1000, gives a larger bite than any that's 500 or more. That's between two ordinary bites, or two hungry ones.
+- **Only a thin goose in March takes a larger bite than the ordinary one, and a hungry goose never gets less than another would from the same grass.** A goose that bites in March with under 12,000 gets 12 blades more, or all that's above the roots if that's less. Every other bite is the ordinary one. These claims are on `Grazer.bite`, in grazing.stet, and a step is proved to give it the right month. The exact sizes of ordinary bites, and that a hungry goose bites no more often and does all else as another would, are only tested.
 - **A goose decides how long to watch from its own neighbors and its last fright.** Ten times a second, it counts the sides of its own place that have a goose nearby, of either flock and not overhead. Every watch is set from its latest count, which may be five ticks old, and its own last fright. None that's due is skipped. After a watch, the wait for the next is six seconds at most. How near is nearby, which side a neighbor is on, and that only a fright or a flight begins a watch before it's due are only tested.
 - **The edge and the frightened watch longer.** With the same fright and neighbors on fewer sides, a watch is set longer. With the same neighbors, a new fright sets it longer than none, and a worse or fresher one never sets it shorter. A fright wears off in 30 seconds. Each watch is set at between half a second and nine.
 - **A goose that stays on the ground never ends a watch sooner than it decided to.** If the watch that a fright would set ends sooner than the one under way, the goose finishes the one under way. Otherwise the new one begins. Either way, that's its last fright. Flying sets the watch afresh, from take-off to landing, which is only tested.
-- **Within a winter, reserves rise only by what a goose eats, and fall only by flying.** Each tick adds just what it gained, and takes one blade if it ends in the air and has one. Reserves don't change from the last tick of March until October, which every goose begins with none. That they count from before the page opened, and change nothing that a goose does, is only tested.
+- **Within a winter, reserves rise only by what a goose eats, and fall only by flying.** Each tick adds just what it gained, and takes one blade if it ends in the air and has one. Reserves don't change from the last tick of March until October, which every goose begins with none. That they count from before the page opened, and change nothing that a goose does but a hungry one's bite, is only tested.
 - **The geese that come back are those that were promised, and at no other time does one appear or vanish.** Every note that's taken in April or summer has the counts of the last tick of March, and October begins with just that many geese, and that many young. Adding up the two flocks' fat and thin, the report's wording, and that the page shows it are only tested.
 - **Only thin geese are lost,** and a thin one only comes back to make up 30. None is passed over for a thinner one of its flock, or in a tie for a higher number. A flock brings one young goose for every two fat ones, within 120, and always has from 30 to 120. A goose comes back as it left, but grown up and with no reserves. That the change is out of sight, and that the young fly in with their flock, are only tested.
 - **A goose keeps its number, and no number is used twice.** The young take the next ones, beginning with the flock that started with 90.
