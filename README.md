@@ -50,33 +50,53 @@ Each winter decides the next one's flocks.
 
 ## Its rules
 
-These are **proved,** for every goose at every step of the world. Start with the claims on `World.step`, in world.stet. The compiler also checks that the running page can't take a bite, move a head, change a goose's reserves, bring a flock back, grow grass or count a walk outside that step.
+These are **proved,** for every goose at every tick. A tick is one step of the world, and there are 60 in a second. The proofs are about the world. That the page draws it and shows its figures is only tested. No proof says that a step can't panic: indexes and the ranges of numbers are checked at run time wherever they aren't proved.
 
-- **A goose never eats while its head is up.** It gains one bite in a tick at most, and only on the ground, between watches, with its neck all the way down. A neck moves one notch at a tick, and can't fall during a watch, so it can't be dropped just for a bite. A goose may bite, with its neck down, earlier in the tick when it's put to flight. That the geese eat at all is only tested.
-- **Every bite removes exactly the grass that the goose gains,** from one patch and no other. After each step, the patches are shorter than they'd have been with no geese by just what all the geese gained, and none is taller. Growing never shortens a patch. All the grass that has ever grown is either standing or was eaten by a goose, even one that never came back. How fast it grows, and that a goose only bites what it can reach, are only tested.
-- **Roots are never eaten.** No patch ever has less than its roots.
-- **Tender regrowth feeds a goose better.** Grass that's 160 to 450 high, out of 1000, gives a larger bite than any that's 500 or more. That's between two ordinary bites, or two hungry ones.
-- **Only a thin goose in March takes a larger bite than the ordinary one, and a hungry goose never gets less than another would from the same grass.** A goose that bites in March with under 12,000 gets 12 blades more, or all that's above the roots if that's less. Every other bite is the ordinary one. These claims are on `Grazer.bite`, in grazing.stet, and a step is proved to give it the right month. The exact sizes of ordinary bites, and that a hungry goose bites no more often and does all else as another would, are only tested.
-- **A goose decides how long to watch from its own neighbors and its last fright.** Ten times a second, it counts the sides of its own place that have a goose nearby, of either flock and not overhead. Every watch is set from its latest count, which may be five ticks old, and its own last fright. None that's due is skipped. After a watch, the wait for the next is six seconds at most. How near is nearby, which side a neighbor is on, and that only a fright or a flight begins a watch before it's due are only tested.
-- **The edge and the frightened watch longer.** With the same fright and neighbors on fewer sides, a watch is set longer. With the same neighbors, a new fright sets it longer than none, and a worse or fresher one never sets it shorter. A fright wears off in 30 seconds. Each watch is set at between half a second and nine.
-- **A goose that stays on the ground never ends a watch sooner than it decided to.** If the watch that a fright would set ends sooner than the one under way, the goose finishes the one under way. Otherwise the new one begins. Either way, that's its last fright. Flying sets the watch afresh, from take-off to landing, which is only tested.
-- **Within a winter, reserves rise only by what a goose eats, and fall only by flying.** Each tick adds just what it gained, and takes one blade if it ends in the air and has one. Reserves don't change from the last tick of March until October, which every goose begins with none. That they count from before the page opened, and change nothing that a goose does but a hungry one's bite, is only tested.
-- **The geese that come back are those that were promised, and at no other time does one appear or vanish.** Every note that's taken in April or summer has the counts of the last tick of March, and October begins with just that many geese, and that many young. Adding up the two flocks' fat and thin, the report's wording, and that the page shows it are only tested.
-- **Only thin geese are lost,** and a thin one only comes back to make up 30. None is passed over for a thinner one of its flock, or in a tie for a higher number. A flock brings one young goose for every two fat ones, within 120, and always has from 30 to 120. A goose comes back as it left, but grown up and with no reserves. That the change is out of sight, and that the young fly in with their flock, are only tested.
+### Eating
+
+That the geese eat at all, how often and where they bite, the exact size of an ordinary bite, and how fast grass grows are only tested.
+
+- **A goose never eats while its head is up.** It eats only on the ground, between watches, with its neck all the way down. A neck moves one notch at a tick and can't fall during a watch, so it can't be dropped just for a bite. A goose may take a last bite, with its neck still down, in the tick when it's put to flight.
+- **Every bite removes exactly the grass that the goose gains,** from one patch and no other. Nothing else shortens the grass. All that has ever grown is either standing or was eaten by a goose, even one that never came back.
+- **Roots are never eaten.**
+- **Tender regrowth feeds a goose better.** Grass that's 160 to 450 high, out of 1000, gives a larger bite than any that's 500 or more. That compares two ordinary bites, or two hungry ones.
+- **Only a thin goose in March takes a larger bite.** It gets 12 blades more, or all that's above the roots if that's less. So it never gets less than another would from the same grass.
+- **No goose gains more in a tick than the largest bite,** which is 32 blades, or 44 if it's hungry.
+
+### Watching
+
+- **A goose decides how long to watch from its own neighbors and its last fright.** Ten times a second, it counts how many of its eight sides have a goose nearby, of either flock and not in the air. Each watch is set from that fright and its latest count, which may be five ticks old. How near is nearby, and which side a neighbor is on, are only tested.
+- **The edge and the frightened watch longer.** Other things being equal, a watch is set longer with neighbors on fewer sides, and longer after a new fright than after none. A worse or fresher fright never sets it shorter, and a fright wears off in 30 seconds. Each watch is set at between half a second and nine.
+- **No watch that's due is skipped.** After it, the next is due in six seconds at most. That a new goose's first comes soon, and that only a fright or a flight begins one early, are only tested.
+- **A goose never ends a watch sooner than it decided to, unless its flock flies.** A fright begins a new watch, unless the one under way would last longer. That a goose's watch is set afresh from when its flock takes off until it lands is only tested.
+
+### From one winter to the next
+
+- **Within a winter, reserves rise only by what a goose eats, and fall only by flying,** at one blade for each tick in the air. They don't change from the end of March until October, when every goose begins with none. That what a goose ate before the page opened counts, and that reserves change nothing that a goose does but a hungry one's bite, are only tested.
+- **Only thin geese are lost,** and a thin one only comes back to make up 30. None is passed over for a thinner one of its flock, or in a tie for a higher number. A goose comes back as it left, but grown up and with no reserves.
+- **A flock always has 30 to 120 geese.** It brings one young goose for every two fat ones, as far as there's room.
+- **Geese appear and vanish only as October begins.** That this is out of sight, and that the young fly in with their flock, are only tested.
 - **A goose keeps its number, and no number is used twice.** The young take the next ones, beginning with the flock that started with 90.
-- **The geese's fear of a place never grows in April or summer,** wherever you walk. That it goes on fading then, and grows from October to March by day and night, is only tested.
-- **Ground is near your usual walks just when you've been near it for a minute of this winter.** The count is blank when the page opens, and begins again with each winter. Every tick from October to March adds to all the patches within 15 paces of the walker, and no others. A patch is usual once it has a minute. Where each patch lies is only tested.
-- **Keeping that count changes nothing that a goose or the grass does.** Whatever the count holds, a step comes out the same in everything but the count itself and the report's figures.
-- **The report's lawns are those of the last tick of March.** The months come in order, and every note that's taken in April or summer has that tick's figures, wherever you walk and however seldom notes are taken. Each figure is the share of its own ground that's lawn, rounded down, and has its right place in the sentence. That says "You had no usual walks." just when no grass is usual. Which ground is grassy, how short a lawn is, and that the page takes notes and shows the sentence are only tested.
+- **The geese's fear of a place never grows in April or summer,** wherever you walk. That it fades, and that it grows in winter by day and night, are only tested.
 
-It's also proved that **while one finger or pointer is drawing a route, no other can restart it, add to it or end it.** That's in steering.stet. That the page passes on the right pointer, and leaves a Ctrl-click alone, is only tested.
+### The report
 
-No proof says that a step can't panic. Indexes and the ranges of numbers are **checked at run time** wherever they aren't proved.
+- **The report is of the last tick of March.** Its lawns and its counts of geese stay the same through April and summer, wherever you walk.
+- **October begins with just as many geese, and as many young, as the report promised.** Its totals of the geese that left, and of the fat and the thin, are proved for each flock. Adding those up, and the wording about the geese, are only tested.
+- **Ground is near your usual walks just when you've been within 15 paces of it for a minute of this winter.** The count is blank when the page opens, and begins again each October. Keeping it changes nothing that a goose or the grass does.
+- **Each figure for lawns is the share of its own ground that's lawn,** rounded down, and has its right place in the sentence. The report says "You had no usual walks." just when no grass is near them. Where each patch lies, which are grassy, and how short a lawn is are only tested.
 
-These are **only tested** too:
+### Drawing a route
+
+- **While one finger or pointer is drawing a route, no other finger or pointer can restart it, add to it or end it.** An arrow key can: it throws the route away. That a drag draws the route at all, that the page tells pointers apart, and that it leaves a Ctrl-click alone are only tested.
+
+To read the claims, start with `World.step` in world.stet. Those on a bite are in grazing.stet, on the report in notebook.stet, and on drawing in steering.stet. The compiler also checks that the running page can't take a bite, move a head, change a goose's reserves, bring a flock back, grow grass or count a walk outside that step.
+
+### Only tested
 
 - Judging how frightening the walker is, passing the alarm on in a wave, and when a flock takes off or stays afloat.
 - Geese at the edge watch more and eat less on average, and push their way to the middle.
+- A hungry goose bites no more often than another, and does all else as another would.
 - Flocks return to their lawns, ground that's walked stays rough, and a worn path heals in summer.
 - Walking, steering by the keys, flying, the length of the year, and when the geese roost and migrate.
 - The report's count of the times that you put them to flight, the figures for the edge and the middle, what the telescope says, and which goose it follows.
