@@ -226,6 +226,38 @@ test "Shift and the arrow keys draw a route, and the walker comes back along it"
   expect shows_walker(tab, vec2(36, 73))
 }
 
+fn shows_dots(tab: BrowserTab, places: [Vec2]) -> List<Bool> {
+  places.map(at => is_white(color_of(tab, at)))
+}
+
+test "a route outlasts the repeats of an arrow once Shift is up, and a fresh arrow ends it" {
+  set_time_limit(12m)
+  tab = open_marsh()
+  dots = [vec2(55, 85), vec2(70, 85), vec2(85, 85)]
+  tab.key_down("shift")
+  tab.key_down("right")
+  for _ in 0..40 { tab.key_repeat("right") }
+  tab.key_up("shift")
+  for _ in 0..each(1, 20) { tab.key_repeat("right") }
+  tab.key_up("right")
+  let_pass(tab, 6s)
+  expect shows_dots(tab, dots) == [true, true, true] and shows_walker(tab, vec2(72, 85))
+
+  tab.key_down("left")
+  let_pass(tab, 2s)
+  expect shows_dots(tab, dots) == [false, false, false] and shows_walker(tab, vec2(68, 85))
+
+  // Each repeat is good for four paces more.
+  for _ in 0..3 {
+    tab.key_repeat("left")
+    wait(1s)
+  }
+
+  tab.key_up("left")
+  let_pass(tab, 1s)
+  expect shows_walker(tab, vec2(56, 85))
+}
+
 test "an arrow key that's part of one of the browser's shortcuts leaves the route alone" {
   set_time_limit(12m)
   tab = open_marsh()
