@@ -25,7 +25,13 @@ claim never uses Head.look_up except [World.step]
 claim never uses Sward.grow except [World.step, World.new]
 claim never uses Walks.count except [World.step]
 
-// Nor does anything add to a route behind the steering's back.
+// Nor does anything replace a route or add to it behind the steering's back.
+claim never uses Walker.begin_route except [
+  Steering.press,
+  Steering.walk_by_key,
+  Steering.draw_by_key,
+]
+
 claim never uses Walker.add_to_route except [Steering.move, Steering.draw_by_key]
 
 view Page() {

@@ -165,6 +165,6 @@ pub fn press_key(event: KeyEvent) {
   if event.shift {
     @steering.draw_by_key(edit @world.walker, way, event.repeat)
   } else {
-    @steering.walk_by_key(edit @world.walker, way)
+    @steering.walk_by_key(edit @world.walker, way, event.repeat)
   }
 }

@@ -50,13 +50,24 @@ pub fn Steering.release(edit self, edit walker: Walker, pointer: Int) {
   walker.end_route()
 }
 
-pub fn Steering.walk_by_key(edit self, edit walker: Walker, way: Vec2) {
+// Whether the route that there was `before` is all still there. One place alone is only somewhere
+// to stand.
+spec fn has_kept_route(walker: Walker, before: Walker) -> Bool {
+  size = before.route.size
+  size == 1 or (walker.route.size >= size and identical(walker.route[..size], before.route[..]))
+}
+
+pub fn Steering.walk_by_key(edit self, edit walker: Walker, way: Vec2, is_repeat: Bool) {
+  claim if is_repeat { has_kept_route(walker, old walker) }
+
   @drawn_to = none
   walker.go_to(walker.at + way * paces_per_key)
 }
 
 // The route begins where the walker is, and is paced as it grows, so no key has to end it.
 pub fn Steering.draw_by_key(edit self, edit walker: Walker, way: Vec2, is_repeat: Bool) {
+  claim if is_repeat { has_kept_route(walker, old walker) }
+
   if @drawn_to is none { walker.go_to(walker.at) }
   paces: F32 = if is_repeat { paces_per_repeat } else { paces_per_key }
   place = within_bounds((@drawn_to else walker.at) + way * paces)

@@ -21,7 +21,7 @@ test "after a walk or a tap, the keys begin a new route" {
   var steering = Steering.new(), walker = Walker.new()
   steering.draw_by_key(edit walker, up, false)
   if each(true, false) {
-    steering.walk_by_key(edit walker, left)
+    steering.walk_by_key(edit walker, left, false)
   } else {
     steering.press(edit walker, 1, vec2(36, 85))
     steering.release(edit walker, 1)
