@@ -5,7 +5,7 @@ Two flocks of barnacle geese spend the winter on a salt marsh. Short regrowth fe
 Each month passes as one day, and a year takes ten minutes. The geese roost on the estuary at night and fly north in April. The lawns grow over in summer, and then another winter begins, with the geese that come back and their young. Nothing is saved, so a reload begins a new marsh.
 
 - **Tap** to walk somewhere and stand there, or use the arrow keys. Go too close, and a grazing flock takes off. Standing still worries them less. A roosting flock takes fright but stays afloat, since the water is its refuge.
-- **Drag** to draw a route, or hold Shift with the arrow keys. You'll pace it until you choose another. A press with the right button, or with Ctrl held, is left to the browser.
+- **Drag** to draw a route, or hold Shift with the arrow keys. You'll pace it until you choose another, by a new tap, drag or press of an arrow. The repeats of a held arrow never end it. A press with the right button, or with Ctrl held, is left to the browser.
 - **Point at a goose,** or click the telescope, to follow one bird, and see its reserves and why it watches as long as it does. During a watch, you see how long it decided on, and the neighbors that it had then. A goose that would be eating, but whose flock isn't grazing, is "waiting for the others".
 - **Where they fear you** hatches the ground that the geese mistrust. **Hurry the winter** runs it five times as fast.
 

@@ -240,12 +240,14 @@ test "a route outlasts the repeats of an arrow once Shift is up, and a fresh arr
   tab.key_up("shift")
   for _ in 0..each(1, 20) { tab.key_repeat("right") }
   tab.key_up("right")
+
+  // The walker has gone a little under 30 paces, since each dot costs part of a tick.
   let_pass(tab, 6s)
-  expect shows_dots(tab, dots) == [true, true, true] and shows_walker(tab, vec2(72, 85))
+  expect shows_dots(tab, dots) == [true, true, true] and shows_walker(tab, vec2(71.3, 85))
 
   tab.key_down("left")
   let_pass(tab, 2s)
-  expect shows_dots(tab, dots) == [false, false, false] and shows_walker(tab, vec2(68, 85))
+  expect shows_dots(tab, dots) == [false, false, false] and shows_walker(tab, vec2(67.3, 85))
 
   // Each repeat is good for four paces more.
   for _ in 0..3 {
@@ -255,7 +257,7 @@ test "a route outlasts the repeats of an arrow once Shift is up, and a fresh arr
 
   tab.key_up("left")
   let_pass(tab, 1s)
-  expect shows_walker(tab, vec2(56, 85))
+  expect shows_walker(tab, vec2(55.3, 85))
 }
 
 test "an arrow key that's part of one of the browser's shortcuts leaves the route alone" {

@@ -59,7 +59,11 @@ spec fn has_kept_route(walker: Walker, before: Walker) -> Bool {
 
 pub fn Steering.walk_by_key(edit self, edit walker: Walker, way: Vec2, is_repeat: Bool) {
   claim if is_repeat { has_kept_route(walker, old walker) }
+  claim if not is_repeat or old walker.route.size == 1 {
+    identical(walker.route[..], [within_bounds(old walker.at + way * 4)][..])
+  }
 
+  if is_repeat and walker.has_route() { return }
   @drawn_to = none
   walker.go_to(walker.at + way * paces_per_key)
 }
@@ -68,7 +72,11 @@ pub fn Steering.walk_by_key(edit self, edit walker: Walker, way: Vec2, is_repeat
 pub fn Steering.draw_by_key(edit self, edit walker: Walker, way: Vec2, is_repeat: Bool) {
   claim if is_repeat { has_kept_route(walker, old walker) }
 
-  if @drawn_to is none { walker.go_to(walker.at) }
+  if @drawn_to is none {
+    if is_repeat and walker.has_route() { return }
+    walker.go_to(walker.at)
+  }
+
   paces: F32 = if is_repeat { paces_per_repeat } else { paces_per_key }
   place = within_bounds((@drawn_to else walker.at) + way * paces)
   @drawn_to = place

@@ -32,6 +32,26 @@ test "after a walk or a tap, the keys begin a new route" {
   expect walker.route == [vec2(40, 85), vec2(36, 85)]
 }
 
+test "a held arrow keeps the walker walking, and draws from there once Shift is added" {
+  var steering = Steering.new(), walker = Walker.new()
+  for repeats in 0..4 * 30 {
+    steering.walk_by_key(edit walker, left, repeats > 0)
+    for _ in 0..2 { walker.step() }
+  }
+
+  expect (walker.at - vec2(20, 85)).length() < 0.01
+  for _ in 0..4 { steering.draw_by_key(edit walker, left, true) }
+  expect walker.route.size == 2 and walker.route[0] == walker.at
+}
+
+test "if Shift is let go and taken up again, a held arrow goes on with the same route" {
+  var steering = Steering.new(), walker = Walker.new()
+  steering.draw_by_key(edit walker, left, false)
+  steering.walk_by_key(edit walker, left, true)
+  for _ in 0..3 { steering.draw_by_key(edit walker, left, true) }
+  expect walker.route == [vec2(40, 85), vec2(36, 85), vec2(33, 85)]
+}
+
 test "a drag is drawn in full and then paced, though another finger comes and goes" {
   var steering = Steering.new(), walker = Walker.new()
   steering.press(edit walker, 1, vec2(40, 80))

@@ -52,6 +52,9 @@ pub fn Walker.go_to(edit self, at: Vec2) {
   @end_route()
 }
 
+// Whether there's a route to pace, and not just somewhere to stand.
+pub fn Walker.has_route(self) -> Bool { @route.size > 1 }
+
 pub fn Walker.is_wading(self) -> Bool { terrain.dryness(@at) < 0 }
 
 pub fn Walker.step(edit self) {
