@@ -260,6 +260,28 @@ test "a route outlasts the repeats of an arrow once Shift is up, and a fresh arr
   expect shows_walker(tab, vec2(55.3, 85))
 }
 
+test "an arrow in the middle of a drag does nothing, even if it's still repeating afterward" {
+  set_time_limit(12m)
+  tab = open_marsh()
+  dots = [vec2(10, 75), vec2(20, 75), vec2(40, 75)]
+  choices: List<List<Text>> = [["up"], ["shift", "up"]]
+  for keys in choices {
+    for repeats in [0, 5] {
+      point_to(tab, dots[0])
+      tab.pointer_down()
+      point_to(tab, dots[1])
+      for key in keys { tab.key_down(key) }
+      point_to(tab, dots[2])
+      tab.pointer_up()
+      for _ in 0..repeats { tab.key_repeat("up") }
+      for key in keys { tab.key_up(key) }
+
+      let_pass(tab, 200ms)
+      expect shows_dots(tab, dots) == [true, true, true]
+    }
+  }
+}
+
 test "an arrow key that's part of one of the browser's shortcuts leaves the route alone" {
   set_time_limit(12m)
   tab = open_marsh()
