@@ -58,8 +58,9 @@ spec fn has_kept_route(walker: Walker, before: Walker) -> Bool {
 }
 
 pub fn Steering.walk_by_key(edit self, edit walker: Walker, way: Vec2, is_repeat: Bool) {
+  claim if old @drawing is not none { identical(walker, old walker) and identical(self, old self) }
   claim if is_repeat { has_kept_route(walker, old walker) }
-  claim if not is_repeat or old walker.route.size == 1 {
+  claim if old @drawing is none and (not is_repeat or old walker.route.size == 1) {
     identical(walker.route[..], [within_bounds(old walker.at + way * 4)][..])
   }
 
@@ -70,6 +71,7 @@ pub fn Steering.walk_by_key(edit self, edit walker: Walker, way: Vec2, is_repeat
 
 // The route begins where the walker is, and is paced as it grows, so no key has to end it.
 pub fn Steering.draw_by_key(edit self, edit walker: Walker, way: Vec2, is_repeat: Bool) {
+  claim if old @drawing is not none { identical(walker, old walker) and identical(self, old self) }
   claim if is_repeat { has_kept_route(walker, old walker) }
 
   if @drawn_to is none {

@@ -65,3 +65,37 @@ test "a drag is drawn in full and then paced, though another finger comes and go
   for _ in 0..3 * 60 { walker.step() }
   expect (walker.at - vec2(40, 80)).length() < 0.5
 }
+
+type Way = up | down | left | right
+data Arrow { way: Way, has_shift: Bool, is_repeat: Bool }
+
+fn strike(arrow: Arrow, edit steering: Steering, edit walker: Walker) {
+  way = [up, -up, left, -left][Int(arrow.way)]
+  if arrow.has_shift {
+    steering.draw_by_key(edit walker, way, arrow.is_repeat)
+  } else {
+    steering.walk_by_key(edit walker, way, arrow.is_repeat)
+  }
+}
+
+test "a drag's route is as it would be with no keys, whatever is pressed in it or repeats after" (
+  before: List<Arrow>,
+  during: [List<Arrow>; 3],
+  after: List<Arrow>,
+) {
+  places = [vec2(10, 75), vec2(20, 75), vec2(40, 75)]
+  var steering = Steering.new(), walker = Walker.new()
+  for arrow in before { strike(arrow, edit steering, edit walker) }
+  steering.press(edit walker, 1, places[0])
+  for k, at in places {
+    steering.move(edit walker, 1, at)
+    for arrow in during[k] { strike(arrow, edit steering, edit walker) }
+  }
+
+  steering.release(edit walker, 1)
+  for arrow in after {
+    strike(Arrow { ..arrow, is_repeat: true }, edit steering, edit walker)
+  }
+
+  expect walker.route == places
+}
