@@ -5,7 +5,7 @@ Two flocks of barnacle geese spend the winter on a salt marsh. Short regrowth fe
 Each month passes as one day, and a year takes ten minutes. The geese roost on the estuary at night and fly north in April. The lawns grow over in summer, and then another winter begins, with the geese that come back and their young. Nothing is saved, so a reload begins a new marsh.
 
 - **Tap** to walk somewhere and stand there, or use the arrow keys. Go too close, and a grazing flock takes off. Standing still worries them less. A roosting flock takes fright but stays afloat, since the water is its refuge.
-- **Drag** to draw a route, or hold Shift with the arrow keys. You'll pace it until you choose another, by a new tap, drag or press of an arrow. The repeats of a held arrow never end it. A press with the right button, or with Ctrl held, is left to the browser.
+- **Drag** to draw a route, or hold Shift with the arrow keys. You'll pace it until you choose another, by a new tap, drag or press of an arrow. The repeats of a held arrow never end it, and the arrows do nothing during a drag. A press with the right button, or with Ctrl held, is left to the browser.
 - **Point at a goose,** or click the telescope, to follow one bird, and see its reserves and why it watches as long as it does. During a watch, you see how long it decided on, and the neighbors that it had then. A goose that would be eating, but whose flock isn't grazing, is "waiting for the others".
 - **Where they fear you** hatches the ground that the geese mistrust. **Hurry the winter** runs it five times as fast.
 
@@ -88,7 +88,8 @@ That the geese eat at all, how often and where they bite, the exact size of an o
 
 ### Drawing a route
 
-- **While one finger or pointer is drawing a route, no other finger or pointer can restart it, add to it or end it.** An arrow key can: it throws the route away. That a drag draws the route at all, that the page tells pointers apart, and that it leaves a Ctrl-click alone are only tested.
+- **While one finger or pointer is drawing a route, no other finger or pointer, and no arrow key, can restart it, add to it or end it.** That a drag draws the route at all, that the page tells pointers apart, and that it leaves a Ctrl-click alone are only tested.
+- **The repeats of a held arrow never take a dot from a route,** with or without Shift. A tap's one place isn't a route. Outside a drag, a fresh plain arrow always sends you four paces on, within the marsh, and so does a repeat if you have no route. That Shift and an arrow draw at all, and that the page tells a repeat from a press, are only tested.
 
 To read the claims, start with `World.step` in world.stet. Those on a bite are in grazing.stet, on the report in notebook.stet, and on drawing in steering.stet. The compiler also checks that the running page can't take a bite, move a head, change a goose's reserves, bring a flock back, grow grass or count a walk outside that step.
 
@@ -98,7 +99,7 @@ To read the claims, start with `World.step` in world.stet. Those on a bite are i
 - Geese at the edge watch more and eat less on average, and push their way to the middle.
 - A hungry goose bites no more often than another, and does all else as another would.
 - Flocks return to their lawns, ground that's walked stays rough, and a worn path heals in summer.
-- Walking, steering by the keys, flying, the length of the year, and when the geese roost and migrate.
+- Walking, drawing by the keys, flying, the length of the year, and when the geese roost and migrate.
 - The report's count of the times that you put them to flight, the figures for the edge and the middle, what the telescope says, and which goose it follows.
 - The picture. Page tests look in it for the geese, their necks and bellies, the young, the walker, lawns, rough grass, the worn path, night and weather.
 - That on a phone, upright or on its side, the cards keep clear of each other and of anywhere that the walker can stand. Ten sizes are tried, from 320 by 480 up.

@@ -64,7 +64,7 @@ pub fn Steering.walk_by_key(edit self, edit walker: Walker, way: Vec2, is_repeat
     identical(walker.route[..], [within_bounds(old walker.at + way * 4)][..])
   }
 
-  if is_repeat and walker.has_route() { return }
+  if @drawing is not none or (is_repeat and walker.has_route()) { return }
   @drawn_to = none
   walker.go_to(walker.at + way * paces_per_key)
 }
@@ -74,6 +74,7 @@ pub fn Steering.draw_by_key(edit self, edit walker: Walker, way: Vec2, is_repeat
   claim if old @drawing is not none { identical(walker, old walker) and identical(self, old self) }
   claim if is_repeat { has_kept_route(walker, old walker) }
 
+  if @drawing is not none { return }
   if @drawn_to is none {
     if is_repeat and walker.has_route() { return }
     walker.go_to(walker.at)
