@@ -11,13 +11,18 @@ import ./world { World }
 with test_tabs
 
 fn open_marsh() -> BrowserTab {
+  tab = open_undrawn()
+  let_pass(tab, 400ms)
+  tab
+}
+
+fn open_undrawn() -> BrowserTab {
   tab = open_blank_tab()
   tab.add_gpu()
   tab.resize(960, 600)
   tab.set_frame_rate(5)
   tab.visit("/")
   tab.set_gpu_drawing(false)
-  let_pass(tab, 400ms)
   tab
 }
 
@@ -477,6 +482,34 @@ test "the telescope shows the goose that's pointed at, and moves on when it's cl
   tab.click("Watch another goose")
   wait(200ms)
   expect tab.has_text(css(".portrait h2"), "Goose 14, ")
+}
+
+test "pointing at a head or a body chooses that goose, and pointing at grass chooses none" {
+  set_time_limit(12m)
+  cases: List<(F64, F64, Text)> = [
+    (472, 426, "Goose 33, keeping watch"),
+    (467, 437, "Goose 33, keeping watch"),
+    (470, 420, "Goose 88, cropping the lawn"),
+    (405, 332, "Goose 55, keeping watch"),
+    (200, 450, "Goose 1, cropping the lawn"),
+  ]
+  (x, y, heading) = cases[each(0..5)]
+  tab = open_undrawn()
+  wait(400ms)
+  tab.point_at(css("#marsh"), x, y)
+  wait(200ms)
+  expect tab.texts(css(".portrait h2")) == [heading]
+}
+
+test "pointing at a young goose's raised head chooses it, and not the goose behind" {
+  set_time_limit(30m)
+  tab = open_undrawn()
+  wait(400ms)
+  tab.click("Hurry the winter")
+  wait(122s)
+  tab.point_at(css("#marsh"), 678, 454)
+  wait(200ms)
+  expect tab.has_text(css(".portrait h2"), "Young goose 148, ")
 }
 
 test "the telescope says that a goose is waiting while the rest of its flock lands" {
