@@ -119,30 +119,25 @@ fn draw(canvas: HTMLCanvasElement) {
 pub fn toggle_hurry() { @is_hurrying = not @is_hurrying }
 pub fn toggle_unease() { @shows_unease = not @shows_unease }
 
-fn ground_under(event: PointerEvent) -> Vec2 {
+// The picture that the pointer is over, and its place in that picture.
+fn under(event: PointerEvent) -> (View, Vec2) {
   pixels = vec2(F32(event.width), F32(event.height)).max(vec2(1, 1))
   view = View.of_marsh(pixels, @focus_x)
-  view.ground_at(view.camera.top_left + vec2(F32(event.x), F32(event.y)) * view.pixel)
+  (view, view.camera.top_left + vec2(F32(event.x), F32(event.y)) * view.pixel)
 }
 
 pub fn press(event: PointerEvent) {
   // Another button may open a menu, which would swallow its release. So may Ctrl, on a Mac.
   if event.button != 0 or event.ctrl { return }
-  @steering.press(edit @world.walker, event.id, ground_under(event))
+  (view, place) = under(event)
+  @steering.press(edit @world.walker, event.id, view.ground_at(place))
 }
 
 pub fn move(event: PointerEvent) {
-  at = ground_under(event)
-  @steering.move(edit @world.walker, event.id, at)
-  if @steering.drawing is none { watch_goose_at(at) }
-}
-
-// A goose's body is drawn over the ground a little way behind its feet.
-fn watch_goose_at(at: Vec2) {
-  var nearest: F32 = 2
-  for goose in @world.geese() {
-    distance = (goose.at - vec2(0, 1.4) - at).length()
-    if distance < nearest and goose.altitude == 0 { (nearest, @watched) = (distance, goose.number) }
+  (view, place) = under(event)
+  @steering.move(edit @world.walker, event.id, view.ground_at(place))
+  if @steering.drawing is none {
+    @watched = telescope.pointed_at(place, @world.geese(), view) else @watched
   }
 }
 

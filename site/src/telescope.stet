@@ -1,5 +1,7 @@
 // Which goose the telescope is trained on.
+import shading { Vec2, vec2 }
 import ./goose { Goose }
+import ./picture/view { View }
 
 // A stride takes the telescope to another part of the marsh. It's a prime.
 const stride = 53
@@ -12,6 +14,22 @@ pub fn next_after(number: Int, geese: [Goose]) -> Int {
   // A stride that divides the count would come round before each goose had had its turn.
   step = if geese.size % stride == 0 { 1 } else { stride }
   geese[(place_of(number, geese) + step) % geese.size].number
+}
+
+// The number of the goose that's chosen by pointing at this place in the picture.
+pub fn pointed_at(place: Vec2, geese: [Goose], view: View) -> Int? {
+  nearest_to(view.ground_at(place), geese)
+}
+
+// A goose's body is drawn over the ground a little way behind its feet.
+fn nearest_to(at: Vec2, geese: [Goose]) -> Int? {
+  var nearest: F32 = 2, number: Int? = none
+  for goose in geese {
+    distance = (goose.at - vec2(0, 1.4) - at).length()
+    if distance < nearest and goose.altitude == 0 { (nearest, number) = (distance, goose.number) }
+  }
+
+  number
 }
 
 fn place_of(number: Int, geese: [Goose]) -> Size {

@@ -1,5 +1,6 @@
 import random
-import shading { Vec2 }
+import ./helpers { crowds_of_a_year, noon, views }
+import ./picture/goose_figure
 
 fn geese_numbered(numbers: [Int]) -> List<Goose> {
   var rng = random.new(1)
@@ -25,4 +26,43 @@ test "however many geese there are, clicking shows each of them before any comes
 
     expect shown.sorted() == numbers
   }
+}
+
+// A near miss chooses the nearest goose that's down, if its body is within two paces on the ground.
+fn near_miss(at: Vec2, geese: [Goose]) -> Int? {
+  geese
+    .filter(goose => goose.altitude == 0)
+    .map(goose => (goose.number, (goose.at - vec2(0, 1.4) - at).length()))
+    .filter(((_, distance)) => distance < 2)
+    .min_by(((_, distance)) => distance)
+    .map(((number, _)) => number)
+}
+
+test "all year, pointing chooses the goose that was painted last there, unless it's in the air" {
+  set_time_limit(5m)
+  var rng = random.new(1), kinds = Set<Text>()
+  for turn, geese in crowds_of_a_year() {
+    (view, figures) = (views[turn % views.size], goose_figure.far_to_near(geese))
+    for goose in geese {
+      for _ in 0..4 {
+        offset = vec2(F32(rng.float()) * 4 - 2, F32(rng.float()) * -3.5 + 1)
+        place = view.project(goose.at, altitude: goose.altitude) + offset
+        chosen = pointed_at(place, geese, view)
+        painted = figures.filter(figure => figure.color_at(place, view, noon).a > 0.1)
+        if painted.last() is some(front) {
+          // On an outline, either will do.
+          if front.color_at(place, view, noon).a < 0.9 { continue }
+          is_flying = goose_for(front.number, geese).altitude > 0
+          expect chosen == if is_flying { none } else { some(front.number) }
+          kinds.add("{is_flying} {painted.size > 1}")
+        } else {
+          expect chosen == near_miss(view.ground_at(place), geese)
+          kinds.add("missed {chosen is none}")
+        }
+      }
+    }
+  }
+
+  // Those are geese down and flying, alone and overlapping, and misses near and far.
+  expect kinds.size == 6
 }

@@ -26,6 +26,7 @@ const draft = 0.5
 // `ripple` runs from 0.0 to 1.0 just after a fright, and `wingbeat` is an angle. `belly` runs
 // from 0.0 to 1.0 as the reserves grow, and `size` is 1.0 for a grown goose.
 pub data GooseFigure {
+  number: Int,
   at: Vec2,
   facing: F32,
   pose: Pose,
@@ -40,6 +41,7 @@ pub data GooseFigure {
 pub fn GooseFigure.of(goose: Goose) -> GooseFigure {
   size: F32 = if goose.is_young { young_size } else { 1 }
   GooseFigure {
+    number: goose.number,
     at: goose.at,
     facing: goose.facing,
     pose: Pose.of(goose),
@@ -50,6 +52,11 @@ pub fn GooseFigure.of(goose: Goose) -> GooseFigure {
     belly: belly_for(goose.grazer.reserves),
     size,
   }
+}
+
+// The order in which geese are drawn, so each covers those before it.
+pub fn far_to_near(geese: [Goose]) -> List<GooseFigure> {
+  geese.map(GooseFigure.of).sorted_by(goose => goose.at.y + goose.altitude * 4)
 }
 
 // A belly fills out fastest between thin and fat, where the difference matters.

@@ -1,14 +1,12 @@
-import ../calendar { Date }
-import ../helpers { goose_with }
+import ../helpers { goose_with, noon }
 
 // The pixels of a goose at noon, at the size that it has on the marsh in a window of 960 by 600.
 fn pixels_of(goose: Goose) -> List<Rgba> {
   view = View.of_marsh(vec2(960, 600), 60)
-  light = Light.new(0, Date { ticks: 60 * 60 }, Vec2.zero())
   (figure, corner) = (GooseFigure.of(goose), view.project(goose.at) - vec2(2, 3))
   List
     .filled_by(32 * 32, k => corner + vec2(F32(k % 32), F32(k / 32)) / 8)
-    .map(place => figure.color_at(place, view, light))
+    .map(place => figure.color_at(place, view, noon))
     .filter(color => color.a > 0.5)
 }
 

@@ -5,7 +5,7 @@ import graphics { Frame, RenderPass }
 import shading { black }
 import ../world { World }
 import ./chart
-import ./goose_figure { GooseFigure }
+import ./goose_figure
 import ./ground
 import ./landmarks
 import ./light { Light }
@@ -43,9 +43,7 @@ pub fn draw(canvas: HTMLCanvasElement, world: World, view: View, marked: Marks) 
 }
 
 fn draw_geese(edit pass: RenderPass, world: World, view: View, light: Light) {
-  geese = gpu.Buffer.of(
-    world.geese().map(GooseFigure.of).sorted_by(goose => goose.at.y + goose.altitude * 4)
-  )
+  geese = gpu.Buffer.of(goose_figure.far_to_near(world.geese()))
   pass.draw_quads(
     geese,
     :premultiplied,
