@@ -1,6 +1,7 @@
 // Which goose the telescope is trained on.
 import shading { Vec2, vec2 }
 import ./goose { Goose }
+import ./picture/goose_figure { far_to_near, in_front_at }
 import ./picture/view { View }
 
 // A stride takes the telescope to another part of the marsh. It's a prime.
@@ -16,12 +17,15 @@ pub fn next_after(number: Int, geese: [Goose]) -> Int {
   geese[(place_of(number, geese) + step) % geese.size].number
 }
 
-// The number of the goose that's chosen by pointing at this place in the picture.
+// The number of the goose that's chosen by pointing at this place in the picture. One that's in
+// the air can't be chosen, and nor can what it hides.
 pub fn pointed_at(place: Vec2, geese: [Goose], view: View) -> Int? {
-  nearest_to(view.ground_at(place), geese)
+  figures = far_to_near(geese)
+  seen = in_front_at(place, figures, view) else return nearest_to(view.ground_at(place), geese)
+  if seen.altitude > 0 { none } else { seen.number }
 }
 
-// A goose's body is drawn over the ground a little way behind its feet.
+// A near miss counts. A goose's body is drawn over the ground a little way behind its feet.
 fn nearest_to(at: Vec2, geese: [Goose]) -> Int? {
   var nearest: F32 = 2, number: Int? = none
   for goose in geese {

@@ -17,6 +17,7 @@ const young_size = 0.74
 const buff = rgb(0.85, 0.58, 0.35)
 const umber = rgb(0.04, 0.016, 0.004)
 
+const quad_radius = 1.9
 const ripple_ticks = 45
 const wingbeat_ticks = 22
 
@@ -63,10 +64,24 @@ pub fn far_to_near(geese: [Goose]) -> List<GooseFigure> {
 fn belly_for(reserves: Size) -> F32 { smoothstep(0, 26_000, F32(reserves)).powi(2) }
 
 pub fn GooseFigure.quad(self, view: View) -> Quad {
-  Quad.square(view.project(@at, altitude: @altitude + 1), 1.9)
+  Quad.square(view.project(@at, altitude: @altitude + 1), quad_radius)
 }
 
 pub fn GooseFigure.color_at(self, place: Vec2, view: View, light: Light) -> Rgba {
+  @unlit_at(place, view) * light.falling_on(@at).opaque()
+}
+
+// The goose that's seen at this place in the picture, of figures that run from far to near.
+pub fn in_front_at(place: Vec2, figures: [GooseFigure], view: View) -> read GooseFigure? {
+  figures.last_where(figure => figure.covers(place, view))
+}
+
+// Most geese are nowhere near, so they needn't be painted to find out.
+fn GooseFigure.covers(self, place: Vec2, view: View) -> Bool {
+  abs(place.x - @at.x) < quad_radius and @unlit_at(place, view).a > 0.5
+}
+
+fn GooseFigure.unlit_at(self, place: Vec2, view: View) -> Rgba {
   at = (place - view.project(@at, altitude: @altitude)) * vec2(@facing, -1) / @size
   var paint = Paint { size: view.pixel / @size }
   if @altitude > 0 { @paint_open_wing(edit paint, at - vec2(0.25, 0.1), 0.5) }
@@ -76,7 +91,7 @@ pub fn GooseFigure.color_at(self, place: Vec2, view: View, light: Light) -> Rgba
   if @altitude > 0 { @paint_open_wing(edit paint, at, 1.3) }
   above_water = if @altitude < 0 { coverage(draft - at.y, paint.size) } else { 1 }
   if @size < 1 { paint.color = browned(paint.color) }
-  paint.lit_by(light.falling_on(@at)) * above_water
+  paint.color * above_water
 }
 
 // The color is premultiplied. White turns to buff, and black to dark brown.
