@@ -484,6 +484,44 @@ test "the telescope shows the goose that's pointed at, and moves on when it's cl
   expect tab.has_text(css(".portrait h2"), "Goose 14, ")
 }
 
+fn is_gold(color: TestColor) -> Bool { color.r > 240 and color.b < 100 }
+
+// Looks up from a goose's feet for the first gold, and gives it in paces forward and up.
+fn pin_tip(tab: BrowserTab, canvas: Str, feet: (F64, F64), pixels_to_a_pace: F64) -> (F64, F64) {
+  for row in 6..32 {
+    for column in -10..=10 {
+      (forward, up) = (F64(column) / 10, F64(row) / 10)
+      (x, y) = (feet.0 + forward * pixels_to_a_pace, feet.1 - up * pixels_to_a_pace)
+      if is_gold(tab.color_at(css(canvas), x, y)) { return (forward, up) }
+    }
+  }
+
+  panic("no pin")
+}
+
+// Goose 1 faces right. Its back is a pace high, and the pin's very tip is too fine to be pure gold.
+fn expect_pin_on_back(tab: BrowserTab, goose: Goose) {
+  on_marsh = pin_tip(tab, "#marsh", on_screen(goose.at), 8)
+  expect -0.9 <= on_marsh.0 <= 0.2 and 0.9 <= on_marsh.1 <= 1.45
+  in_eyepiece = pin_tip(tab, "#eyepiece", (84, 114), 30)
+  expect -0.9 <= in_eyepiece.0 <= 0.2 and 0.9 <= in_eyepiece.1 <= 1.3
+}
+
+test "the pin touches the back of the goose that's followed, and leaves its raised face clear" {
+  set_time_limit(12m)
+  tab = open_marsh()
+  var world = twin_world(0)
+  expect tab.texts(css(".portrait h2")) == ["Goose 1, cropping the lawn"]
+  expect_pin_on_back(tab, world.geese()[0])
+
+  let_pass(tab, 1400ms)
+  for _ in 0..84 { world.step() }
+  expect tab.texts(css(".portrait h2")) == ["Goose 1, keeping watch"]
+  expect_pin_on_back(tab, world.geese()[0])
+  expect is_white(color_on(tab, world.geese()[0], 0.68, 2))
+  expect is_white(tab.color_at(css("#eyepiece"), 84 + 20, 114 - 59))
+}
+
 test "pointing at a head or a body chooses that goose, and pointing at grass chooses none" {
   set_time_limit(12m)
   cases: List<(F64, F64, Text)> = [
