@@ -95,11 +95,7 @@ fn draw(canvas: HTMLCanvasElement) {
   geese = @world.geese()
   goose = telescope.goose_for(@watched, geese)
   @watched = goose.number
-  marks = Marks {
-    watched: view.project(goose.at, altitude: goose.altitude + 1),
-    shows_unease: @shows_unease,
-  }
-
+  marks = Marks { watched: @watched, shows_unease: @shows_unease }
   scene.draw(canvas, @world, view, marks)
 
   (activity, month) = (@world.flock_of(@watched).activity, @world.date.month)
@@ -110,7 +106,8 @@ fn draw(canvas: HTMLCanvasElement) {
   }
 
   if @portrait is not none and @eyepiece is some(eyepiece) {
-    scene.draw(eyepiece, @world, view.close_up(marks.watched, F32(eyepiece.width)), marks)
+    middle = view.project(goose.at, altitude: goose.altitude + 1)
+    scene.draw(eyepiece, @world, view.close_up(middle, F32(eyepiece.width)), marks)
   }
 }
 

@@ -3,6 +3,7 @@ import gpu
 import graphics { RenderPass, Texture }
 import shading { Quad, Rgb, Rgba, Vec2, abs, fract, rgb, smoothstep, vec2 }
 import ./chart
+import ./goose_figure { GooseFigure }
 import ./shapes { Paint, ellipse, limb }
 import ./view { View, coverage }
 
@@ -11,8 +12,8 @@ const chalk = rgb(0.9, 0.85, 0.7)
 const gold = rgb(1, 0.62, 0.08)
 const madder = rgb(0.4, 0.02, 0.07)
 
-// `watched` is the place in the picture of the goose that the telescope follows.
-pub data Marks { watched: Vec2, shows_unease: Bool }
+// `watched` is the number of the goose that the telescope follows.
+pub data Marks { watched: Int, shows_unease: Bool }
 
 pub fn draw_route(edit pass: RenderPass, route: [Vec2], view: View) {
   pass.draw_quads(
@@ -23,18 +24,26 @@ pub fn draw_route(edit pass: RenderPass, route: [Vec2], view: View) {
   )
 }
 
-pub fn draw_pin_over(edit pass: RenderPass, goose: Vec2, view: View) {
-  length = view.camera.size.y.sqrt() * 0.12
+// `geese` run from far to near.
+pub fn draw_pin(edit pass: RenderPass, number: Int, geese: [GooseFigure], view: View) {
   pass.draw_quads(
-    gpu.Buffer.of([goose - vec2(0, 1.4)]),
+    gpu.Buffer.of([pin_tip(number, geese, view)]),
     :premultiplied,
-    tip => Quad.square(tip, length * 2),
-    (pixel, tip) => outlined(
-      limb(pixel.position_2d(), tip, tip - vec2(0, length), 0, length / 2),
-      gold,
-      view,
-    ),
+    tip => Quad.square(tip, pin_length(view) * 2),
+    (pixel, tip) => pin_at(pixel.position_2d(), tip, view),
   )
+}
+
+fn pin_tip(number: Int, geese: [GooseFigure], view: View) -> Vec2 {
+  goose = geese.first_where(figure => figure.number == number) else panic("no such goose")
+  view.project(goose.at, altitude: max(goose.altitude, 0) + 2.4)
+}
+
+fn pin_length(view: View) -> F32 { view.camera.size.y.sqrt() * 0.12 }
+
+fn pin_at(place: Vec2, tip: Vec2, view: View) -> Rgba {
+  length = pin_length(view)
+  outlined(limb(place, tip, tip - vec2(0, length), 0, length / 2), gold, view)
 }
 
 fn outlined(shape: F32, color: Rgb, view: View) -> Rgba {

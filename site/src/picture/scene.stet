@@ -5,7 +5,7 @@ import graphics { Frame, RenderPass }
 import shading { black }
 import ../world { World }
 import ./chart
-import ./goose_figure
+import ./goose_figure { GooseFigure }
 import ./ground
 import ./landmarks
 import ./light { Light }
@@ -20,6 +20,7 @@ pub fn draw(canvas: HTMLCanvasElement, world: World, view: View, marked: Marks) 
   var frame = Frame.new(canvas)
   light = Light.new(world.seconds(), world.date, world.walker.at)
   grass = chart.render(edit frame, world.marsh, world.habits)
+  geese = goose_figure.far_to_near(world.geese())
   frame.render_to_screen(black, (edit pass) => {
     pass.camera = view.camera
     pass.fill(pixel => {
@@ -36,14 +37,14 @@ pub fn draw(canvas: HTMLCanvasElement, world: World, view: View, marked: Marks) 
     if marked.shows_unease { marks.draw_unease(edit pass, grass, view) }
     marks.draw_route(edit pass, world.walker.route, view)
     walker_figure.draw(edit pass, world.walker, view, light)
-    draw_geese(edit pass, world, view, light)
+    draw_geese(edit pass, geese, view, light)
     snow.draw(edit pass, light)
-    marks.draw_pin_over(edit pass, marked.watched, view)
+    marks.draw_pin(edit pass, marked.watched, geese, view)
   })
 }
 
-fn draw_geese(edit pass: RenderPass, world: World, view: View, light: Light) {
-  geese = gpu.Buffer.of(goose_figure.far_to_near(world.geese()))
+fn draw_geese(edit pass: RenderPass, figures: [GooseFigure], view: View, light: Light) {
+  geese = gpu.Buffer.of(figures)
   pass.draw_quads(
     geese,
     :premultiplied,
