@@ -476,8 +476,7 @@ test "the telescope shows the goose that's pointed at, and moves on when it's cl
   breast_x = 84 + F64(goose.facing) * 16
   expect is_white(tab.color_at(css("#eyepiece"), 84, 98))
   expect is_black(tab.color_at(css("#eyepiece"), breast_x, 92))
-  pin = tab.color_at(css("#eyepiece"), 84, 34)
-  expect pin.r > 240 and pin.b < 100
+  expect is_gold(tab.color_at(css("#eyepiece"), 84 - F64(goose.facing) * 10, 72))
 
   tab.click("Watch another goose")
   wait(200ms)

@@ -1,6 +1,6 @@
 // A barnacle goose, seen from the side. In a figure, x runs toward the bill and y up from the feet.
 import math { tau }
-import shading { Quad, Rgb, Rgba, Vec2, abs, black, direction, fract, rgb, sin, smoothstep, vec2 }
+import shading { Quad, Rgb, Rgba, Vec2, abs, black, direction, fract, mix, rgb, sin, smoothstep, vec2 }
 import ../goose { Goose }
 import ./light { Light }
 import ./pose { Pose }
@@ -105,14 +105,33 @@ fn GooseFigure.paint_legs(self, edit paint: Paint, at: Vec2) {
   }
 }
 
+// The body is laid out around its middle, and leans about that.
+const body_middle = vec2(0, 0.72)
+fn GooseFigure.lean(self) -> F32 { @pose.pitch - @step * 0.03 }
+
+// The folded wing lies along the back, and tapers from its root to its tip.
+fn GooseFigure.wing_root(self) -> Vec2 { vec2(0.08, 0.15 + @belly * 0.17) }
+const wing_tip = vec2(-0.86, 0.24)
+const wing_root_radius = 0.25
+const wing_tip_radius = 0.035
+
+// A place in the picture that's just inside the outline of the back. `along` runs from 0.0 at the
+// shoulders to 1.0 at the tail.
+pub fn GooseFigure.back_at(self, along: F32, view: View) -> Vec2 {
+  radius = mix(wing_root_radius, wing_tip_radius, along)
+  on_wing = @wing_root().mix(wing_tip, along) + vec2(0, radius - 0.02)
+  at = body_middle + on_wing.rotate(direction(@lean()))
+  view.project(@at, altitude: @altitude) + at * vec2(@facing, -1) * @size
+}
+
 fn GooseFigure.paint_body(self, edit paint: Paint, place: Vec2) {
-  at = (place - vec2(0, 0.72)).rotate(direction(@step * 0.03 - @pose.pitch))
+  at = (place - body_middle).rotate(direction(-@lean()))
   rump = limb(at, vec2(-0.3, 0), vec2(-0.85, 0.1), 0.31, 0.08)
   girth = vec2(0.66, 0.33) + vec2(0.2, 0.3) * @belly
   trunk = min(ellipse(at, vec2(0, 0.03 - @belly * 0.11), girth), rump)
   breast = max(trunk, 0.36 - at.x - at.y * 0.15)
   tail = limb(at, vec2(-0.8, 0.11), vec2(-1.08, 0.15), 0.09, 0.025)
-  folded_wing = limb(at, vec2(0.08, 0.15 + @belly * 0.17), vec2(-0.86, 0.24), 0.25, 0.035)
+  folded_wing = limb(at, @wing_root(), wing_tip, wing_root_radius, wing_tip_radius)
   paint.add(tail, soot)
   paint.add(trunk, snow * (0.62 + smoothstep(-0.4, -0.1, at.y) * 0.38))
   paint.add(breast - 0.01, soot)

@@ -3,7 +3,7 @@ import gpu
 import graphics { RenderPass, Texture }
 import shading { Quad, Rgb, Rgba, Vec2, abs, fract, rgb, smoothstep, vec2 }
 import ./chart
-import ./goose_figure { GooseFigure }
+import ./goose_figure { GooseFigure, in_front_at }
 import ./shapes { Paint, ellipse, limb }
 import ./view { View, coverage }
 
@@ -11,6 +11,9 @@ const outline = rgb(0.05, 0.025, 0.01)
 const chalk = rgb(0.9, 0.85, 0.7)
 const gold = rgb(1, 0.62, 0.08)
 const madder = rgb(0.4, 0.02, 0.07)
+
+// How far along a goose's back the pin may go. Any further forward, and it could hide the face.
+const pin_places: [F32; 5] = [0.5, 0.6, 0.7, 0.8, 0.9]
 
 // `watched` is the number of the goose that the telescope follows.
 pub data Marks { watched: Int, shows_unease: Bool }
@@ -34,9 +37,11 @@ pub fn draw_pin(edit pass: RenderPass, number: Int, geese: [GooseFigure], view: 
   )
 }
 
+// The tip takes the first of its places that no other goose hides, if there is one.
 fn pin_tip(number: Int, geese: [GooseFigure], view: View) -> Vec2 {
   goose = geese.first_where(figure => figure.number == number) else panic("no such goose")
-  view.project(goose.at, altitude: max(goose.altitude, 0) + 2.4)
+  places = pin_places.map(along => goose.back_at(along, view))
+  places.first_where(place => in_front_at(place, geese, view)?.number == number) else places[0]
 }
 
 fn pin_length(view: View) -> F32 { view.camera.size.y.sqrt() * 0.12 }
