@@ -1,9 +1,10 @@
 // These tests open the page on a GPU, and look at what it draws.
-import shading { Vec2, vec2 }
+import shading { Vec2, direction, vec2 }
 import test_tabs { BrowserTab, TestColor, css, open_blank_tab, open_tab, wait }
 
 import ./goose { Goose }
 import ./marsh
+import ./picture/goose_figure { GooseFigure, far_to_near, in_front_at }
 import ./picture/view { View }
 import ./portrait { Portrait }
 import ./world { World }
@@ -126,6 +127,54 @@ test "by March the fat have bellies that hang low, and in October the young are 
   expect grown.count(goose => is_pale(color_on(tab, goose, -0.1, 0.3))) < grown.size / 4
   expect grown.count(goose => is_buff(color_on(tab, goose, -0.1, 0.52))) < grown.size / 10
   expect young.count(goose => is_buff(color_on(tab, goose, -0.1, 0.42))) > young.size / 2
+}
+
+// The four pixels around a point of a goose's figure, whatever its size.
+fn colors_around(tab: BrowserTab, goose: GooseFigure, point: Vec2) -> List<TestColor> {
+  at = goose.at + vec2(point.x * goose.facing * goose.size, 0)
+  (x, y) = on_screen(at, altitude: point.y * goose.size)
+  [(-0.5, -0.5), (0.5, -0.5), (-0.5, 0.5), (0.5, 0.5)].map(
+    ((right, down)) => tab.color_at(css("#marsh"), x + right, y + down)
+  )
+}
+
+fn is_brown(color: TestColor) -> Bool { 75 < color.r < 140 and color.r > color.g + 20 }
+
+// No blade of straw is as pale as `is_white` asks, or as dark as `is_black` does.
+test "in tall grass, each young goose shows a white face and belly, a dark neck and a brown back" {
+  set_time_limit(30m)
+  tab = open_undrawn()
+  wait(1s)
+  tab.click("Hurry the winter")
+  let_pass(tab, 119s)
+  var world = World.opening(1)
+  for _ in 0..596 * 60 { world.step() }
+
+  (geese, view) = (far_to_near(world.geese()), View.of_marsh(vec2(960, 600), 60))
+  var young_seen = 0
+  for goose in geese {
+    face = goose.pose.head + vec2(0.08, -0.025).rotate(direction(goose.pose.bill_angle))
+    (neck, belly, back) =
+      (goose.pose.nape.mix(vec2(0.48, 0.76), 0.5), vec2(-0.1, 0.55), vec2(-0.1, 0.92))
+    is_clear = [face, neck, belly, back].all(point => {
+      place = view.project(goose.at) + point * vec2(goose.facing, -1) * goose.size
+      in_front_at(place, geese, view)?.number == goose.number
+    })
+
+    if not is_clear { continue }
+
+    is_young = goose.number > 140
+    if is_young {
+      young_seen += 1
+      expect colors_around(tab, goose, face).any(is_white)
+      expect colors_around(tab, goose, belly).any(is_white)
+      expect colors_around(tab, goose, neck).any(is_black)
+    }
+
+    expect (colors_around(tab, goose, back).count(is_brown) >= 2) == is_young
+  }
+
+  expect geese.size == 165 and young_seen >= 20
 }
 
 // The places that were rough at first, but are now mown all around, and have no goose near them.
