@@ -1,6 +1,8 @@
 // A barnacle goose, seen from the side. In a figure, x runs toward the bill and y up from the feet.
 import math { tau }
-import shading { Quad, Rgb, Rgba, Vec2, abs, black, direction, fract, mix, rgb, sin, smoothstep, vec2 }
+import shading {
+  Quad, Rgb, Rgba, Vec2, abs, black, direction, fract, mix, rgb, sin, smoothstep, vec2,
+}
 import ../goose { Goose }
 import ./light { Light }
 import ./pose { Pose }

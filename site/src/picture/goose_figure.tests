@@ -27,3 +27,58 @@ test "a young goose is smaller and browner than a grown one with the same reserv
   expect young.all(color => color.r > color.g > color.b)
   expect grown.count(color => color.r > color.b * 1.5) == 0
 }
+
+// Straw, rusty straw, the thatch between the tufts, stubble and lush lawn.
+const grasses = [
+  rgb(0.68, 0.52, 0.22), rgb(0.5, 0.25, 0.09), rgb(0.2, 0.16, 0.05), rgb(0.19, 0.3, 0.06),
+  rgb(0.05, 0.19, 0.05),
+]
+
+// How far a goose's pixels are from the color of the grass behind it, on average, as a screen
+// shows them.
+fn contrast(goose: Goose, grass: Rgb) -> F32 {
+  (pixels, behind) = (pixels_of(goose), grass * noon.falling_on(goose.at))
+  total = pixels.sum(color => {
+    gap = (color.rgb() + behind * (1 - color.a)).to_srgb() - behind.to_srgb()
+    abs(gap.r) + abs(gap.g) + abs(gap.b)
+  })
+
+  total / F32(pixels.size)
+}
+
+type Stance = grazing | pushing | watching
+
+fn goose_in(pose: Stance, reserves: Int) -> Goose {
+  var goose = goose_with(1, reserves)
+  match pose {
+    :grazing => {}
+    :pushing => goose.push_left = 100
+    :watching => {
+      goose.grazer.look_up(0)
+      for _ in 0..20 { goose.grazer.tick(0, 100) }
+    }
+  }
+
+  goose
+}
+
+test "against any grass, a young goose stands out about as much as a grown one" {
+  goose = goose_in(each(:grazing, :pushing, :watching), each(0, 16_000, 26_000))
+  for grass in grasses {
+    expect contrast(Goose { ..goose, is_young: true }, grass) > contrast(goose, grass) * 0.9
+  }
+}
+
+// The point is measured forward and up from the feet.
+fn color_on(goose: GooseFigure, point: Vec2) -> Rgba {
+  view = View.of_marsh(vec2(960, 600), 60)
+  goose.color_at(view.project(goose.at) + point * vec2(goose.facing, -1) * goose.size, view, noon)
+}
+
+test "young or grown, a goose has a white face and a dark neck" {
+  goose = Goose { ..goose_in(each(:grazing, :pushing, :watching), 0), is_young: each(false, true) }
+  figure = GooseFigure.of(goose)
+  cheek = figure.pose.head + vec2(0.08, -0.025).rotate(direction(figure.pose.bill_angle))
+  (face, neck) = (color_on(figure, cheek), color_on(figure, figure.pose.nape))
+  expect min(face.r, min(face.g, face.b)) > 0.6 and max(neck.r, max(neck.g, neck.b)) < 0.03
+}
