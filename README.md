@@ -37,7 +37,7 @@ Each winter decides the next one's flocks.
 - Reserves stay as they are from the last moment of March until October. They change nothing that a goose does, with one exception: a hungry goose's bite, below.
 - A goose that leaves with 20,000 or more is **fat,** and one with under 12,000 is **thin.** Its belly fills out as it goes, and the telescope has a bar with both marks.
 - Each flock is settled separately. Every goose that isn't thin comes back. If that's fewer than 30, the thin ones with the most reserves make up 30, the lower number first in a tie. The others are gone for good.
-- A flock brings one young goose for every two fat ones, rounded down, but only as many as keep it within 120. The young are smaller and browner for one winter, and otherwise like any other goose.
+- A flock brings one young goose for every two fat ones, rounded down, but only as many as keep it within 120. The young are smaller for one winter, with dark brown backs in place of gray, and otherwise like any other goose. Their white faces and bellies and dark necks stand out from any grass.
 - The flocks change out of sight, as October begins, to just what April's report promised. A window that's over four times as wide as it's tall gets margins, to keep the north out of sight. A goose keeps its number for life. The young take the next numbers never yet used, beginning with the flock that started with 90.
 - The telescope stays on its goose over the summer. If that one doesn't come back, it moves to the lowest number that does, in either flock. Clicking it shows every goose before any comes round again.
 
@@ -102,7 +102,7 @@ To read the claims, start with `World.step` in world.stet. Those on a bite are i
 - Flocks return to their lawns, ground that's walked stays rough, and a worn path heals in summer.
 - Walking, drawing by the keys, flying, the length of the year, and when the geese roost and migrate.
 - The report's count of the times that you put them to flight, the figures for the edge and the middle, what the telescope says, and which goose it follows. Pointing and the pin are checked against the painted geese, in crowds from a whole year.
-- The picture. Page tests look in it for the geese, their necks and bellies, the young, the walker, lawns, rough grass, the worn path, night and weather.
+- The picture. Page tests look in it for the geese, their necks and bellies, the young in tall grass and on lawn, the pin, the walker, lawns, rough grass, the worn path, night and weather.
 - That on a phone, upright or on its side, the cards keep clear of each other and of anywhere that the walker can stand. Ten sizes are tried, from 320 by 480 up.
 
 ## The code

@@ -102,7 +102,7 @@ test "geese are drawn where they stand, and only those that are watching have th
 }
 
 fn is_pale(color: TestColor) -> Bool { min(color.r, color.b) > 130 }
-fn is_buff(color: TestColor) -> Bool { color.r > 170 and color.r > color.b + 45 }
+fn is_brown(color: TestColor) -> Bool { 75 < color.r < 140 and color.r > color.g + 20 }
 
 // Its head is down, and it has lawn all around, so that the grass behind it can't pass for
 // feathers.
@@ -125,8 +125,8 @@ test "by March the fat have bellies that hang low, and in October the young are 
   (young, grown) =
     (geese.filter(goose => goose.is_young), geese.filter(goose => not goose.is_young))
   expect grown.count(goose => is_pale(color_on(tab, goose, -0.1, 0.3))) < grown.size / 4
-  expect grown.count(goose => is_buff(color_on(tab, goose, -0.1, 0.52))) < grown.size / 10
-  expect young.count(goose => is_buff(color_on(tab, goose, -0.1, 0.42))) > young.size / 2
+  expect grown.count(goose => is_brown(color_on(tab, goose, -0.1, 0.92))) < grown.size / 10
+  expect young.count(goose => is_brown(color_on(tab, goose, -0.1, 0.68))) > young.size / 2
 }
 
 // The four pixels around a point of a goose's figure, whatever its size.
@@ -137,8 +137,6 @@ fn colors_around(tab: BrowserTab, goose: GooseFigure, point: Vec2) -> List<TestC
     ((right, down)) => tab.color_at(css("#marsh"), x + right, y + down)
   )
 }
-
-fn is_brown(color: TestColor) -> Bool { 75 < color.r < 140 and color.r > color.g + 20 }
 
 // No blade of straw is as pale as `is_white` asks, or as dark as `is_black` does.
 test "in tall grass, each young goose shows a white face and belly, a dark neck and a brown back" {

@@ -9,15 +9,26 @@ import ./pose { Pose }
 import ./shapes { Paint, ellipse, limb }
 import ./view { View, coverage }
 
-const soot = rgb(0.008, 0.009, 0.014)
 const cream = rgb(0.95, 0.9, 0.78)
-const snow = rgb(0.85, 0.86, 0.86)
-const slate = rgb(0.2, 0.24, 0.31)
 
-// A young goose is this much of the size of a grown one, and its feathers are tinged with brown.
+// `dark` is for the neck, breast, tail and legs, and `pale` for the belly and the feathers' tips.
+data Feathers { dark: Rgb, pale: Rgb, wing: Rgb }
+
+const grown_feathers = Feathers {
+  dark: rgb(0.008, 0.009, 0.014),
+  pale: rgb(0.85, 0.86, 0.86),
+  wing: rgb(0.2, 0.24, 0.31),
+}
+
+// The brown is far darker than straw, and the belly far paler, so tall grass can't hide them.
+const young_feathers = Feathers {
+  dark: rgb(0.005, 0.003, 0.002),
+  pale: rgb(1, 0.97, 0.94),
+  wing: rgb(0.11, 0.032, 0.007),
+}
+
+// A young goose is this much of the size of a grown one.
 const young_size = 0.74
-const buff = rgb(0.85, 0.58, 0.35)
-const umber = rgb(0.04, 0.016, 0.004)
 
 const quad_radius = 1.9
 const ripple_ticks = 45
@@ -92,18 +103,18 @@ fn GooseFigure.unlit_at(self, place: Vec2, view: View) -> Rgba {
   @paint_neck_and_head(edit paint, at)
   if @altitude > 0 { @paint_open_wing(edit paint, at, 1.3) }
   above_water = if @altitude < 0 { coverage(draft - at.y, paint.size) } else { 1 }
-  if @size < 1 { paint.color = browned(paint.color) }
   paint.color * above_water
 }
 
-// The color is premultiplied. White turns to buff, and black to dark brown.
-fn browned(color: Rgba) -> Rgba { color * buff.opaque() + umber.with_alpha(0) * color.a }
+fn GooseFigure.feathers(self) -> Feathers {
+  if @size < 1 { young_feathers } else { grown_feathers }
+}
 
 fn GooseFigure.paint_legs(self, edit paint: Paint, at: Vec2) {
   for leg in 0..2 {
     foot = vec2(@step * (F32(leg) - 0.5) * 0.44, 0.03)
     shin = limb(at, vec2(foot.x * 0.3, 0.45), foot, 0.04, 0.03)
-    paint.add(min(shin, limb(at, foot, foot + vec2(0.16, 0), 0.03, 0.025)), soot)
+    paint.add(min(shin, limb(at, foot, foot + vec2(0.16, 0), 0.03, 0.025)), @feathers().dark)
   }
 }
 
@@ -134,10 +145,11 @@ fn GooseFigure.paint_body(self, edit paint: Paint, place: Vec2) {
   breast = max(trunk, 0.36 - at.x - at.y * 0.15)
   tail = limb(at, vec2(-0.8, 0.11), vec2(-1.08, 0.15), 0.09, 0.025)
   folded_wing = limb(at, @wing_root(), wing_tip, wing_root_radius, wing_tip_radius)
-  paint.add(tail, soot)
-  paint.add(trunk, snow * (0.62 + smoothstep(-0.4, -0.1, at.y) * 0.38))
-  paint.add(breast - 0.01, soot)
-  paint.add(folded_wing, plumage(at, paint.size))
+  feathers = @feathers()
+  paint.add(tail, feathers.dark)
+  paint.add(trunk, feathers.pale * (0.62 + smoothstep(-0.4, -0.1, at.y) * 0.38))
+  paint.add(breast - 0.01, feathers.dark)
+  paint.add(folded_wing, feathers.folded_wing_at(at, paint.size))
 }
 
 // The tip lags behind the wrist, which makes the wing look supple.
@@ -145,18 +157,19 @@ fn GooseFigure.paint_open_wing(self, edit paint: Paint, at: Vec2, brightness: F3
   shoulder = vec2(0, 0.88)
   wrist = shoulder + vec2(0.12, sin(@wingbeat) * 0.8)
   tip = wrist + vec2(-0.65, sin(@wingbeat - 0.6) * 0.9)
-  paint.add(limb(at, wrist, tip, 0.27, 0.04), slate.mix(soot, 0.75) * brightness)
-  paint.add(limb(at, shoulder, wrist, 0.33, 0.27), slate * brightness)
+  feathers = @feathers()
+  paint.add(limb(at, wrist, tip, 0.27, 0.04), feathers.wing.mix(feathers.dark, 0.75) * brightness)
+  paint.add(limb(at, shoulder, wrist, 0.33, 0.27), feathers.wing * brightness)
 }
 
 // Each row of feathers darkens toward a pale tip. From afar the rows would shimmer, so they blur.
-fn plumage(at: Vec2, pixel: F32) -> Rgb {
+fn Feathers.folded_wing_at(self, at: Vec2, pixel: F32) -> Rgb {
   row = fract((-at.x + (at.y - 0.2).powi(2) * 2) * 5.5)
-  slate
-    .mix(soot, smoothstep(0.35, 0.7, row))
-    .mix(snow, smoothstep(0.14, 0.02, abs(row - 0.85)))
-    .mix(slate, smoothstep(0.02, 0.12, pixel))
-    .mix(soot, smoothstep(-0.55, -0.75, at.x))
+  @wing
+    .mix(@dark, smoothstep(0.35, 0.7, row))
+    .mix(@pale, smoothstep(0.14, 0.02, abs(row - 0.85)))
+    .mix(@wing, smoothstep(0.02, 0.12, pixel))
+    .mix(@dark, smoothstep(-0.55, -0.75, at.x))
 }
 
 fn GooseFigure.paint_neck_and_head(self, edit paint: Paint, at: Vec2) {
@@ -167,9 +180,9 @@ fn GooseFigure.paint_neck_and_head(self, edit paint: Paint, at: Vec2) {
   skull = ellipse(face, vec2(0.03, 0), vec2(0.24, 0.18))
   bill = limb(face, vec2(0.22, -0.02), vec2(0.39, -0.04), 0.07, 0.025)
   eye_stripe = limb(face, vec2(0.1, 0.03), vec2(0.25, 0), 0.03, 0.014)
-  paint.add(min(neck, min(skull, bill)), soot)
+  paint.add(min(neck, min(skull, bill)), @feathers().dark)
   paint.add(ellipse(face, vec2(0.08, -0.025), vec2(0.175, 0.145)), cream)
-  paint.add(eye_stripe, soot, opacity: smoothstep(0.1, 0.03, paint.size))
+  paint.add(eye_stripe, @feathers().dark, opacity: smoothstep(0.1, 0.03, paint.size))
 }
 
 pub fn GooseFigure.shadow_quad(self, view: View) -> Quad {
