@@ -585,6 +585,20 @@ test "pointing at a head or a body chooses that goose, and pointing at grass cho
   expect tab.texts(css(".portrait h2")) == [heading]
 }
 
+test "a finger chooses no goose, even one that's left down after another has drawn a route" {
+  set_time_limit(12m)
+  tab = open_undrawn()
+  wait(400ms)
+  tab.finger_down(css("#marsh"), 200, 450)
+  tab.finger_down(css("#marsh"), 300, 450, finger: 2)
+  tab.finger_move(css("#marsh"), 467, 437)
+  tab.finger_up()
+  tab.finger_move(css("#marsh"), 467, 437, finger: 2)
+  tab.finger_up(finger: 2)
+  wait(200ms)
+  expect tab.texts(css(".portrait h2")) == ["Goose 1, cropping the lawn"]
+}
+
 test "pointing at a young goose's raised head chooses it, and not the goose behind" {
   set_time_limit(30m)
   tab = open_undrawn()
