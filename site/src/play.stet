@@ -133,7 +133,7 @@ pub fn press(event: PointerEvent) {
 pub fn move(event: PointerEvent) {
   (view, place) = under(event)
   @steering.move(edit @world.walker, event.id, view.ground_at(place))
-  if @steering.drawing is none {
+  if @steering.drawing is none and not event.touch {
     @watched = telescope.pointed_at(place, @world.geese(), view) else @watched
   }
 }
