@@ -5,8 +5,8 @@ Two flocks of barnacle geese spend the winter on a salt marsh. Short regrowth fe
 Each month passes as one day, and a year takes ten minutes. The geese roost on the estuary at night and fly north in April. The lawns grow over in summer, and then another winter begins, with the geese that come back and their young. Nothing is saved, so a reload begins a new marsh.
 
 - **Tap** to walk somewhere and stand there, or use the arrow keys. Go too close, and a grazing flock takes off. Standing still worries them less. A roosting flock takes fright but stays afloat, since the water is its refuge.
-- **Drag** to draw a route, or hold Shift with the arrow keys. You'll pace it until you choose another, by a new tap, drag or press of an arrow. The repeats of a held arrow never end it, and the arrows do nothing during a drag. A press with the right button, or with Ctrl held, is left to the browser.
-- **Point at a goose,** or click the telescope, to follow one bird, and see its reserves and why it watches as long as it does. Any part of it that you can see will do, and where geese overlap you get the one in front. With no goose under the pointer, you get the nearest whose body is within two paces, if there is one. During a watch, you see how long it decided on, and the neighbors that it had then. A goose that would be eating, but whose flock isn't grazing, is "waiting for the others".
+- **Drag** to draw a route, or hold Shift with the arrow keys. You'll pace it until you choose another, by a new tap, drag or press of an arrow. The repeats of a held arrow never end it, and the arrows do nothing during a drag. Shift and an arrow go on from the end of the last route that the keys drew, until a plain arrow, a tap or a drag ends it. A press with the right button, or with Ctrl held, is left to the browser.
+- **Point at a goose,** or click the telescope, to follow one bird, and see its reserves and why it watches as long as it does. Any part of it that you can see will do, and where geese overlap you get the one in front. With no goose under the pointer, you get the nearest whose body is within two paces, if there is one. A goose in the air can't be pointed at, and nor can what it hides. A finger only walks. During a watch, you see how long it decided on, and the neighbors that it had then. A goose that would be eating, but whose flock isn't grazing, is "waiting for the others".
 - **The gold pin** touches the back of the goose that's followed, on the marsh and in the eyepiece, and keeps clear of its face. If another goose hides that spot, the pin moves toward the tail. If they hide all of it, as they may in the air, the pin stays where the back is.
 - **Where they fear you** hatches the ground that the geese mistrust. **Hurry the winter** runs it five times as fast.
 
@@ -18,13 +18,13 @@ It's written in Stet, and needs a browser that has WebGPU.
 
 ## Your usual walks
 
-In April, a report says how much of the marsh is lawn near your usual walks, and how much elsewhere.
+In April, a report says how much of the marsh is lawn near your usual walks, and how much elsewhere. It lasts through April and summer, so a hurry shortens it too.
 
 - Ground is near your usual walks if you were within 15 paces of it for a minute or more, in all, during that winter. That's measured to the middle of each square pace.
 - Walking and standing count alike, by day or night. Separate visits add up, and October counts as much as March.
 - Time is the marsh's own, and the report is of the last moment of March, so hurrying the winter changes nothing.
 - A winter runs from the start of October, or from the page's opening, to the end of March. April, summer and earlier winters don't count.
-- If no grassy ground qualifies, there's nothing to compare, and the report says "You had no usual walks."
+- If no grassy ground qualifies, there's nothing to compare, and the report says "You had no usual walks." A route may be so long that no ground gets its minute.
 
 The geese's own memory of you fades, so the hatching may show other ground.
 
@@ -97,7 +97,7 @@ To read the claims, start with `World.step` in world.stet. Those on a bite are i
 ### Only tested
 
 - Judging how frightening the walker is, passing the alarm on in a wave, and when a flock takes off or stays afloat.
-- Geese at the edge watch more and eat less on average, and push their way to the middle.
+- Geese at the edge watch more and eat less on average, and push their way to the middle. In a flock that's chased, the middle may watch a little more than the edge.
 - A hungry goose bites no more often than another, and does all else as another would.
 - Flocks return to their lawns, ground that's walked stays rough, and a worn path heals in summer.
 - Walking, drawing by the keys, flying, the length of the year, and when the geese roost and migrate.
@@ -107,6 +107,6 @@ To read the claims, start with `World.step` in world.stet. Those on a bite are i
 
 ## The code
 
-It's all in site/src. Start with world.stet, which steps the marsh, the walker and the flocks on the CPU. migration.stet settles who comes back. picture/scene.stet draws them, with no images, since every shape is cut out by a shader. play.stet joins the two and hands the input to steering.stet, and app.stet is the page.
+It's all in site/src. Start with world.stet, which steps the marsh, the walker and the flocks on the CPU. migration.stet settles who comes back. picture/scene.stet draws them, with no images, since every shape is cut out by a shader. play.stet joins the two and hands the input to steering.stet and telescope.stet, and app.stet is the page.
 
 Of Stet's page parts, it uses tooltips. It leaves out the standard look, which is for documents and forms, and shortcuts, since the arrow keys steer the walker and there are no commands to list.
