@@ -7,7 +7,7 @@ Each month passes as one day, and a year takes ten minutes. The geese roost on t
 - **Tap** to walk somewhere and stand there, or use the arrow keys. Go too close, and a grazing flock takes off. Standing still worries them less. A roosting flock takes fright but stays afloat, since the water is its refuge.
 - **Drag** to draw a route, or hold Shift with the arrow keys. You'll pace it until you choose another, by a new tap, drag or press of an arrow. The repeats of a held arrow never end it, and the arrows do nothing during a drag. Shift and an arrow go on from the end of the last route that the keys drew, until a plain arrow, a tap or a drag ends it. A press with the right button, or with Ctrl held, is left to the browser.
 - **Point at a goose,** or click the telescope, to follow one bird, and see its reserves and why it watches as long as it does. Any part of it that you can see will do, and where geese overlap you get the one in front. With no goose under the pointer, you get the nearest whose body is within two paces, if there is one. A goose in the air can't be pointed at, and nor can what it hides. A finger only walks. During a watch, you see how long it decided on, and the neighbors that it had then. A goose that would be eating, but whose flock isn't grazing, is "waiting for the others".
-- **The gold pin** touches the back of the goose that's followed, on the marsh and in the eyepiece, and keeps clear of its face. If another goose hides that spot, the pin moves toward the tail. If they hide all of it, as they may in the air, the pin stays where the back is.
+- **The gold pin** touches the back of the goose that's followed, on the marsh and in the eyepiece, and keeps clear of its face. If another goose hides that spot, the pin moves toward the tail. If others hide everything from there to the tail, as they may in the air, the pin is drawn over them.
 - **Where they fear you** hatches the ground that the geese mistrust. **Hurry the winter** runs it five times as fast.
 
 It's written in Stet, and needs a browser that has WebGPU.
