@@ -32,8 +32,9 @@ pub fn numbers_from(first: Int, last: Int) -> List<Int> {
 pub const noon = Light.new(0, Date { ticks: 60 * 60 }, Vec2.zero())
 
 // The ticket's window, a large one, a very wide one and a phone.
-pub const views: List<View> = [vec2(960, 600), vec2(2560, 1440), vec2(1200, 300), vec2(360, 740)]
-  .map(pixels => View.of_marsh(pixels, 60))
+pub const views: List<View> = [
+  vec2(960, 600), vec2(2560, 1440), vec2(1200, 300), vec2(360, 740),
+].map(pixels => View.of_marsh(pixels, 60))
 
 // The geese as they graze, take off, fly, roost, grow fat, and come back with their young.
 pub fn crowds_of_a_year() -> List<List<Goose>> {
