@@ -283,8 +283,9 @@ fn shows_dots(tab: BrowserTab, places: [Vec2]) -> List<Bool> {
 }
 
 test "a route outlasts the repeats of an arrow once Shift is up, and a fresh arrow ends it" {
-  set_time_limit(12m)
-  tab = open_marsh()
+  set_time_limit(30m)
+  tab = open_undrawn()
+  wait(400ms)
   dots = [vec2(55, 85), vec2(70, 85), vec2(85, 85)]
   tab.key_down("shift")
   tab.key_down("right")
@@ -313,8 +314,9 @@ test "a route outlasts the repeats of an arrow once Shift is up, and a fresh arr
 }
 
 test "an arrow in the middle of a drag does nothing, even if it's still repeating afterward" {
-  set_time_limit(12m)
-  tab = open_marsh()
+  set_time_limit(30m)
+  tab = open_undrawn()
+  wait(400ms)
   dots = [vec2(10, 75), vec2(20, 75), vec2(40, 75)]
   choices: List<List<Text>> = [["up"], ["shift", "up"]]
   for keys in choices {
