@@ -3,6 +3,7 @@ import shading { Vec2, direction, vec2 }
 import test_tabs { BrowserTab, TestColor, css, open_blank_tab, open_tab, wait }
 
 import ./goose { Goose }
+import ./helpers { lay_route, percent_lawn, roaming_places }
 import ./marsh
 import ./picture/goose_figure { GooseFigure, far_to_near, in_front_at }
 import ./picture/view { View }
@@ -433,10 +434,6 @@ fn shows_snow(tab: BrowserTab) -> Bool {
     .any(at => color_of(tab, at, altitude: 0.25).r > 150)
 }
 
-fn percent_lawn(world: World) -> Int {
-  100 * world.marsh.grassy.count(patch => world.marsh.is_lawn(patch)) / world.marsh.grassy.size
-}
-
 test "the year brings night, frost, snow, flowers and a report on the winter" {
   set_time_limit(30m)
   tab = open_marsh()
@@ -489,11 +486,7 @@ test "the report tells a viewer who kept moving on that they had no usual walks"
   tab = open_marsh()
   var twin = twin_world(0)
   tab.click("Hurry the winter")
-  places = [
-    vec2(1, 85), vec2(40, 85), vec2(80, 85), vec2(119, 85), vec2(119, 47), vec2(80, 47),
-    vec2(40, 47), vec2(1, 47), vec2(1, 9), vec2(40, 9), vec2(80, 9), vec2(119, 9),
-  ]
-  for at in places {
+  for at in roaming_places {
     draw_route(tab, [at])
     wait(42s / 5)
     twin.walker.go_to(where_tap_lands(at))
@@ -687,9 +680,7 @@ test "if its goose doesn't come back, the telescope moves to the lowest number t
   var twin = twin_world(0)
   (start, end) = (vec2(3, 40), vec2(117, 40))
   draw_route(tab, [start, end])
-  twin.walker.begin_route(where_tap_lands(start))
-  twin.walker.extend_route(where_tap_lands(end))
-  twin.walker.end_route()
+  lay_route(edit twin.walker, [start, end].map(where_tap_lands))
   for _ in 0..600 * 60 { twin.step() }
 
   back = twin.geese().map(goose => goose.number)

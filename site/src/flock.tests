@@ -1,9 +1,9 @@
-import ./goose { Footing }
-import ./grazing { Grazer }
-import ./helpers { goose_with, grazer_with, numbers_from }
-import ./marsh { patch_at }
+import ./goose { Footing, ticks_per_bite }
+import ./helpers {
+  goose_about_to_bite, goose_with, grazer_with, lawn, marsh_with_a_lawn, numbers_from, pool,
+  tall_grass,
+}
 import ./portrait { Portrait }
-import ./vigilance { Head }
 
 fn step_near(
   walker: Walker,
@@ -50,29 +50,11 @@ test "being put to flight is the worst of frights, even for geese that never saw
   )
 }
 
-const lawn = vec2(52.5, 42.5)
-const tall_grass = vec2(12.5, 16.5)
-const pool = vec2(66, 61)
-
-fn marsh_with_a_lawn() -> Marsh {
-  var marsh = Marsh.new(), mower = Grazer.new(Head.new(1000))
-  while not marsh.is_lawn(patch_at(lawn)) { mower.bite(edit marsh.sward, patch_at(lawn), :october) }
-  marsh
-}
-
-// The first goose has its head down, and a bite due. If they're flying, the other is still aloft.
+// The first goose has a bite due at the next tick. If they're flying, the other is still aloft.
 fn pair_at(at: Vec2, activity: Activity) -> Flock {
   var rng = random.new(1)
   var flock = Flock.new(1, 2, at, edit rng)
-  flock.geese[0] = Goose {
-    number: 1,
-    grazer: Grazer.new(Head.new(1000)),
-    at,
-    clock: 12,
-    patience: 1000,
-    facing: 1,
-  }
-
+  flock.geese[0] = Goose { ..goose_about_to_bite(at), clock: ticks_per_bite - 1 }
   flock.activity = activity
   if activity is :flying(_) {
     (flock.geese[1].footing, flock.geese[1].altitude) = (:airborne, 2)

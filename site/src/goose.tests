@@ -1,12 +1,5 @@
 import shading { vec2 }
-
-const rough_grass = vec2(12.5, 16.5)
-const pool = vec2(66, 61)
-
-// Its head is down, and a bite is due.
-fn goose_about_to_bite(at: Vec2) -> Goose {
-  Goose { number: 1, grazer: Grazer.new(Head.new(1000)), at, clock: 0, patience: 1000, facing: 1 }
-}
+import ./helpers { goose_about_to_bite, pool, tall_grass }
 
 fn gain_from_grazing(take goose: Goose) -> Int {
   var marsh = Marsh.new(), rng = random.new(1)
@@ -17,7 +10,7 @@ fn gain_from_grazing(take goose: Goose) -> Int {
 }
 
 test "a goose gets a bite unless it's watching, pushing or afloat" {
-  var goose = goose_about_to_bite(rough_grass)
+  var goose = goose_about_to_bite(tall_grass)
   expect gain_from_grazing(goose) == 20
   expect gain_from_grazing(Goose { ..goose, push_left: 100, neighbors: Neighbors { cover: 3 } })
     == 0

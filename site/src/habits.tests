@@ -1,4 +1,5 @@
 import shading { vec2 }
+import ./helpers { lay_route }
 
 fn pass(edit habits: Habits, edit walker: Walker, seconds: Int, month: Month = :october) {
   for tick in 0..seconds * ticks_per_second {
@@ -9,9 +10,7 @@ fn pass(edit habits: Habits, edit walker: Walker, seconds: Int, month: Month = :
 
 test "unease builds up along a route with each stroll, and fades once it's given up" {
   var habits = Habits.new(), walker = Walker.new()
-  walker.begin_route(vec2(40, 20))
-  walker.extend_route(vec2(40, 80))
-  walker.end_route()
+  lay_route(edit walker, [vec2(40, 20), vec2(40, 80)])
   pass(edit habits, edit walker, 12)
   expect 0.1 < habits.unease_at(vec2(45, 50)) < 0.35
 

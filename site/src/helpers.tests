@@ -1,12 +1,41 @@
+// What the tests of several modules share.
 import random
 import shading { Vec2, vec2 }
 import ./calendar { Date }
 import ./goose { Goose }
 import ./grazing { Grazer, Sward }
+import ./marsh { Marsh, patch_at }
 import ./picture/light { Light }
 import ./picture/view { View }
 import ./vigilance { Head }
+import ./walker { Walker }
 import ./world { World }
+
+pub fn numbers_from(first: Int, last: Int) -> List<Int> {
+  List.filled_by(last - first + 1, k => first + k)
+}
+
+// ## Places
+
+pub const lawn = vec2(52.5, 42.5)
+pub const tall_grass = vec2(12.5, 16.5)
+pub const mud = vec2(69.5, 62.5)
+pub const pool = vec2(66, 61)
+
+// A new marsh is rough all over. In this one, the patch at `lawn` is just short enough to count.
+pub fn marsh_with_a_lawn() -> Marsh {
+  var marsh = Marsh.new(), mower = grazer_with(0)
+  while marsh.leaf_at(lawn) > 550 { mower.bite(edit marsh.sward, patch_at(lawn), :october) }
+  marsh
+}
+
+// With 42 seconds for each of these, no ground has the walker near it for a minute.
+pub const roaming_places: List<Vec2> = [
+  vec2(1, 85), vec2(40, 85), vec2(80, 85), vec2(119, 85), vec2(119, 47), vec2(80, 47),
+  vec2(40, 47), vec2(1, 47), vec2(1, 9), vec2(40, 9), vec2(80, 9), vec2(119, 9),
+]
+
+// ## Geese
 
 // Reserves only come from grass, so this one eats until it has enough, and burns what's over.
 pub fn grazer_with(reserves: Int) -> Grazer {
@@ -25,13 +54,32 @@ pub fn goose_with(number: Int, reserves: Int) -> Goose {
   Goose { ..Goose.new(number, vec2(60, 40), edit rng), grazer: grazer_with(reserves) }
 }
 
-pub fn numbers_from(first: Int, last: Int) -> List<Int> {
-  List.filled_by(last - first + 1, k => first + k)
+// Its head is down, and its clock is at a bite.
+pub fn goose_about_to_bite(at: Vec2) -> Goose {
+  Goose { number: 1, grazer: grazer_with(0), at, clock: 0, patience: 1000, facing: 1 }
 }
+
+// ## The world
+
+pub fn lay_route(edit walker: Walker, places: [Vec2]) {
+  walker.begin_route(places[0])
+  for at in places[1..] { walker.extend_route(at) }
+  walker.end_route()
+}
+
+pub fn run_for(edit world: World, time: Duration) {
+  for _ in 0..time * 60 / 1s { world.step() }
+}
+
+pub fn percent_lawn(world: World) -> Int {
+  100 * world.marsh.grassy.count(patch => world.marsh.is_lawn(patch)) / world.marsh.grassy.size
+}
+
+// ## Pictures
 
 pub const noon = Light.new(0, Date { ticks: 60 * 60 }, Vec2.zero())
 
-// The ticket's window, a large one, a very wide one and a phone.
+// A window of an ordinary size, a large one, a very wide one and a phone.
 pub const views: List<View> = [
   vec2(960, 600), vec2(2560, 1440), vec2(1200, 300), vec2(360, 740),
 ].map(pixels => View.of_marsh(pixels, 60))

@@ -1,3 +1,5 @@
+import ./helpers { pool, tall_grass }
+
 test "a patch's center is in that patch" (patch: Patch) {
   expect patch_at(center_of(patch)) == patch
 }
@@ -10,16 +12,15 @@ test "a new marsh is mostly grass, and has no lawn" {
 
 test "grass grows on the land, and not in a pool" {
   var marsh = Marsh.new()
-  (land, pool) = (vec2(12, 16), vec2(66, 61))
-  before = marsh.leaf_at(land)
+  before = marsh.leaf_at(tall_grass)
   for tick in 0..10 * ticks_per_second { marsh.grow(tick) }
-  expect marsh.leaf_at(land) == before + 10
+  expect marsh.leaf_at(tall_grass) == before + 10
   expect marsh.leaf_at(pool) == 0
 }
 
 test "grass is lawn until it's taller than 550" {
   var marsh = Marsh.new()
-  bare = patch_at(vec2(66, 61))
+  bare = patch_at(pool)
   marsh.sward.grow(bare, 550)
   expect marsh.is_lawn(bare)
 

@@ -1,5 +1,6 @@
 import shading { Vec2, vec2 }
 import ./flock { Flock }
+import ./helpers { lay_route, roaming_places }
 import ./vigilance { ticks_per_second }
 
 // What the viewer does, and how many of the marsh's seconds after the page opened.
@@ -12,10 +13,7 @@ fn make_moves(edit world: World, moves: [Move], tick: Int) {
     match move {
       :tap(second, at) if tick == second * ticks_per_second => world.walker.go_to(at)
       :back_to_wall(second) if tick == second * ticks_per_second => {
-        world.walker.begin_route(vec2(55, 85))
-        world.walker.extend_route(vec2(105, 85))
-        world.walker.extend_route(vec2(15, 85))
-        world.walker.end_route()
+        lay_route(edit world.walker, [vec2(55, 85), vec2(105, 85), vec2(15, 85)])
       }
       else => {}
     }
@@ -83,13 +81,8 @@ test "one winter's usual walks don't count in the next" {
   expect_lawn(april_notes([:tap(0, mid_marsh), :back_to_wall(545)], winter: 2), 34, 0, 38)
 }
 
-// A new place every 42 seconds, so that no ground has the walker near it for a minute.
 fn roaming() -> List<Move> {
-  places = [
-    vec2(1, 85), vec2(40, 85), vec2(80, 85), vec2(119, 85), vec2(119, 47), vec2(80, 47),
-    vec2(40, 47), vec2(1, 47), vec2(1, 9), vec2(40, 9), vec2(80, 9), vec2(119, 9),
-  ]
-  List.filled_by(places.size, k => Move.tap(k * 42, places[k]))
+  List.filled_by(roaming_places.size, k => Move.tap(k * 42, roaming_places[k]))
 }
 
 test "a viewer who keeps moving on has no usual walks" {

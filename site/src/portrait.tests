@@ -1,7 +1,7 @@
 import random
 import shading { Vec2, vec2 }
 import ./flight { Flight }
-import ./helpers { goose_with, grazer_with }
+import ./helpers { goose_with, lawn, marsh_with_a_lawn, mud, pool, tall_grass }
 import ./marsh { center_of, patch_count }
 import ./terrain
 import ./vigilance { Cover, Fear }
@@ -49,7 +49,7 @@ test "a portrait says what a goose is doing" {
   month: Month = each(:october, :march)
   expect doing(Goose { ..goose, footing: :airborne }, :grazing, marsh, month) == "flying"
   expect doing(Goose { ..goose, push_left: 1 }, :grazing, marsh, month) == "pushing inward"
-  expect doing(Goose { ..goose, at: vec2(66, 61) }, :grazing, marsh, month) == "afloat"
+  expect doing(Goose { ..goose, at: pool }, :grazing, marsh, month) == "afloat"
 
   for _ in 0..25 {
     goose.grazer.bite(edit marsh.sward, patch_at(goose.at), :october)
@@ -66,21 +66,12 @@ test "if its flock isn't grazing, a goose is waiting, unless there's something e
   expect doing(goose, activity, marsh, month) == "waiting for the others"
   expect doing(Goose { ..goose, footing: :airborne }, activity, marsh, month) == "flying"
   expect doing(Goose { ..goose, push_left: 1 }, activity, marsh, month) == "pushing inward"
-  expect doing(Goose { ..goose, at: vec2(66, 61) }, activity, marsh, month) == "afloat"
-  expect doing(Goose { ..goose, at: vec2(69.5, 62.5) }, activity, marsh, month) == "on the mud"
+  expect doing(Goose { ..goose, at: pool }, activity, marsh, month) == "afloat"
+  expect doing(Goose { ..goose, at: mud }, activity, marsh, month) == "on the mud"
 
   var watcher = copy goose
   watcher.take_fright()
   expect doing(watcher, activity, marsh, month) == "keeping watch"
-}
-
-const lawn = vec2(60, 40)
-const tall_grass = vec2(12.5, 16.5)
-
-fn marsh_with_a_lawn() -> Marsh {
-  var marsh = Marsh.new(), mower = grazer_with(0)
-  while marsh.leaf_at(lawn) > 300 { mower.bite(edit marsh.sward, patch_at(lawn), :october) }
-  marsh
 }
 
 fn caption_of(reserves: Int, at: Vec2, month: Month) -> Text {
@@ -88,13 +79,13 @@ fn caption_of(reserves: Int, at: Vec2, month: Month) -> Text {
 }
 
 test caption_of {
-  11_999, lawn, :march           => "feeding hungrily"
-  11_999, tall_grass, :march     => "feeding hungrily"
-  12_000, lawn, :march           => "cropping the lawn"
-  12_000, tall_grass, :march     => "tugging at tall grass"
-  5000, lawn, :february          => "cropping the lawn"
-  5000, lawn, :october           => "cropping the lawn"
-  5000, vec2(69.5, 62.5), :march => "on the mud"
+  11_999, lawn, :march       => "feeding hungrily"
+  11_999, tall_grass, :march => "feeding hungrily"
+  12_000, lawn, :march       => "cropping the lawn"
+  12_000, tall_grass, :march => "tugging at tall grass"
+  5000, lawn, :february      => "cropping the lawn"
+  5000, lawn, :october       => "cropping the lawn"
+  5000, mud, :march          => "on the mud"
 }
 
 test "a thin young goose feeds hungrily in March, until it looks up" {
@@ -205,7 +196,7 @@ test "whatever happens during a watch, the telescope agrees with a stopwatch" (
 
 test "a goose on the bare mud around a pool isn't said to be cropping a lawn" {
   var rng = random.new(1)
-  goose = Goose.new(7, vec2(69.5, 62.5), edit rng)
+  goose = Goose.new(7, mud, edit rng)
   expect 0 < terrain.dryness(goose.at) < terrain.mud_width
   expect doing(goose, :grazing, Marsh.new(), :october) == "on the mud"
 }

@@ -1,7 +1,7 @@
 import shading { Vec2 }
 import ./calendar { Month }
 import ./grazing { Grass }
-import ./helpers { numbers_from }
+import ./helpers { lay_route, numbers_from, percent_lawn, run_for }
 import ./telescope
 import ./vigilance { ticks_per_second }
 
@@ -12,28 +12,25 @@ fn quiet_world(seed: Int) -> World {
   world
 }
 
-fn run_for(edit world: World, seconds: Int) {
-  for _ in 0..seconds * ticks_per_second { world.step() }
-}
-
 fn percent_lawn_around(world: World, at: Vec2) -> Int {
   near = world.marsh.grassy.filter(patch => (marsh.center_of(patch) - at).length() < 9)
   100 * near.count(patch => world.marsh.is_lawn(patch)) / near.size
 }
 
-data Tally { ticks: F64 = 0, watched: F64 = 0, eaten: F64 = 0 }
+// What the census only samples, this counts at every tick.
+data ExactCount { ticks: F64 = 0, watched: F64 = 0, eaten: F64 = 0 }
 
-// Tallies what the geese do while they're at the edge, and while they're in the middle.
-fn edge_and_middle(edit world: World, seconds: Int) -> (Tally, Tally) {
-  var edge = Tally {}, middle = Tally {}
+// Counts what the geese do while they're at the edge, and while they're in the middle.
+fn edge_and_middle(edit world: World, seconds: Int) -> (ExactCount, ExactCount) {
+  var edge = ExactCount {}, middle = ExactCount {}
   for _ in 0..seconds * ticks_per_second {
     before = world.geese()
     world.step()
     for index, goose in world.geese() {
-      edit tally = if goose.is_at_edge() { edge } else { middle }
-      tally.ticks += 1
-      if goose.is_watching() { tally.watched += 1 }
-      tally.eaten += F64(goose.grazer.eaten - before[index].grazer.eaten)
+      edit count = if goose.is_at_edge() { edge } else { middle }
+      count.ticks += 1
+      if goose.is_watching() { count.watched += 1 }
+      count.eaten += F64(goose.grazer.eaten - before[index].grazer.eaten)
     }
   }
 
@@ -57,11 +54,11 @@ test "geese at the edge watch more and eat less than those in the middle" {
 test "most geese at the edge get a turn in the middle" {
   set_time_limit(2m)
   var world = quiet_world(1)
-  run_for(edit world, 1)
+  run_for(edit world, 1s)
   var waiting = world.geese().map(goose => goose.neighbors.cover <= 5)
   at_first = waiting.count(is_waiting => is_waiting)
   for _ in 0..50 {
-    run_for(edit world, 1)
+    run_for(edit world, 1s)
     for index, goose in world.geese() {
       site = world.flocks[if index < 90 { 0 } else { 1 }].site()
       if (goose.at - site.center).length() < site.radius * 0.6 { waiting[index] = false }
@@ -74,7 +71,7 @@ test "most geese at the edge get a turn in the middle" {
 test "a flock mows a lawn where it stands, and leaves the far corner rough" {
   set_time_limit(2m)
   var world = quiet_world(1)
-  run_for(edit world, 40)
+  run_for(edit world, 40s)
 
   // Geese leave the toughest tufts for last, so a young lawn isn't all short.
   expect percent_lawn_around(world, vec2(52, 42)) > 75
@@ -107,7 +104,7 @@ test "heads rise in a wave, from the walker's side of a flock to the far side" {
 
 test "a walker who keeps their distance frightens nobody" {
   var world = quiet_world(1)
-  run_for(edit world, 15)
+  run_for(edit world, 15s)
   expect world.geese().all(goose => goose.grazer.head.last_fright.strength == 0)
 }
 
@@ -115,10 +112,10 @@ test "a flock that's walked into flies off, and settles far from the walker" {
   set_time_limit(2m)
   var world = World.new(1)
   world.walker.go_to(vec2(52, 42))
-  run_for(edit world, 9)
+  run_for(edit world, 9s)
   expect world.flocks[0].flushes == 1 and world.flocks[0].geese.all(goose => goose.altitude > 1)
 
-  run_for(edit world, 10)
+  run_for(edit world, 10s)
   expect world.flocks[0].activity == :grazing
   expect world.flocks[0].geese.all(
     goose => goose.altitude == 0 and (goose.at - world.walker.at).length() > 14
@@ -128,7 +125,7 @@ test "a flock that's walked into flies off, and settles far from the walker" {
 test "once lawns have had time to regrow, flocks fly back to them far more than chance would have it" {
   set_time_limit(2m)
   var world = quiet_world(each(1, 2)), landings = List<Int>()
-  run_for(edit world, 200)
+  run_for(edit world, 200s)
   for _ in 0..160 * ticks_per_second {
     was_down = world.flocks.map(flock => flock.activity is not :flying(_))
     world.step()
@@ -139,8 +136,7 @@ test "once lawns have had time to regrow, flocks fly back to them far more than 
     }
   }
 
-  lawn = world.marsh.grassy.count(patch => world.marsh.is_lawn(patch))
-  by_chance = 100 * lawn / world.marsh.grassy.size
+  by_chance = percent_lawn(world)
   expect landings.size >= 5 and landings.sum() / landings.size > by_chance * 3 / 2
 }
 
@@ -152,7 +148,7 @@ test "the geese sleep on the water, leave in April, and come back to a marsh tha
   set_time_limit(5m)
   var world = World.new(1)
   run_until(edit world, :november)
-  run_for(edit world, 3)
+  run_for(edit world, 3s)
   expect world.geese().all(goose => goose.is_afloat())
 
   run_until(edit world, :summer)
@@ -160,7 +156,7 @@ test "the geese sleep on the water, leave in April, and come back to a marsh tha
 
   run_until(edit world, :october)
   expect not world.marsh.grassy.any(patch => world.marsh.is_lawn(patch))
-  run_for(edit world, 25)
+  run_for(edit world, 25s)
   expect world.flocks.all(flock => flock.activity == :grazing)
 }
 
@@ -212,9 +208,7 @@ test "over a winter, the side that's walked stays rough and the other becomes la
   set_time_limit(5m)
   (walked_x, quiet_x) = each((28, 92), (92, 28))
   var world = World.new(1)
-  world.walker.begin_route(vec2(F32(walked_x), 75))
-  world.walker.extend_route(vec2(F32(walked_x), 10))
-  world.walker.end_route()
+  lay_route(edit world.walker, [vec2(F32(walked_x), 75), vec2(F32(walked_x), 10)])
   run_until(edit world, :april)
 
   lawns = world.marsh.grassy.filter(patch => world.marsh.is_lawn(patch)).map(marsh.center_of)
@@ -384,12 +378,9 @@ test "the census agrees with a count that's made at every tick" {
 // Sends the walker to stand somewhere, or to pace between a few places that are close together.
 fn wander(edit walker: Walker, edit rng: Rng) {
   start = vec2(F32(rng.float()) * 140 - 10, F32(rng.float()) * 100 - 5)
-  walker.begin_route(start)
-  for _ in 0..rng.below(3) {
-    walker.extend_route(start + vec2(F32(rng.float()), F32(rng.float())) * 40 - 20)
-  }
-
-  walker.end_route()
+  nearby =
+    List.filled_by(rng.below(3), _ => start + vec2(F32(rng.float()), F32(rng.float())) * 40 - 20)
+  lay_route(edit walker, [start] + nearby)
 }
 
 // The model has a stopwatch on every seventh patch, and a calendar of its own: the page opens 20
@@ -421,8 +412,8 @@ fn run_to_end_of_march(edit world: World) {
   while not world.date.is_last_tick_of_winter() { world.step() }
 }
 
-// These figures are from before any goose could be hungry.
-test "a winter that's left alone goes as it always did until March, when one goose is hungry" {
+// These figures were recorded from a run, so they show any change in what the geese eat.
+test "a winter that's left alone has one hungry goose in March, and ends with 35% lawn" {
   set_time_limit(5m)
   var world = World.opening(1)
   run_until(edit world, :march)
@@ -433,8 +424,8 @@ test "a winter that's left alone goes as it always did until March, when one goo
   expect world.lawns_left == Lawns { percent: 35, percent_near_walks: 0, percent_elsewhere: 39 }
 }
 
-// So are these.
-test "a winter in which no goose is hungry goes as it always did" {
+// With no goose hungry, these recorded figures depend on ordinary bites alone.
+test "if the walker keeps to a corner all winter, no goose is ever hungry" {
   set_time_limit(5m)
   var world = World.opening(1)
   world.walker.go_to(vec2(1, 85))
@@ -489,7 +480,7 @@ test "a viewer who touches nothing gets 25 young, who fly in with their flocks a
   expect flock_sizes(world) == [111, 54]
   expect world.flocks.map(young_in) == [numbers_from(141, 161), numbers_from(162, 165)]
 
-  run_for(edit world, 30)
+  run_for(edit world, 30s)
   for goose in world.geese() {
     site = world.flock_of(goose.number).site()
     expect goose.at.x > 0 and (goose.at - site.center).length() < 1.5 * site.radius
@@ -516,16 +507,14 @@ test "geese that are left in peace fill both flocks to 120, and no further" {
 
   expect flock_sizes(world) == [120, 120]
   run_until(edit world, :november)
-  run_for(edit world, 3)
+  run_for(edit world, 3s)
   expect world.geese().all(goose => goose.is_afloat())
   _ = see_out_winter(edit world)
   expect flock_sizes(world).all(size => size <= 120)
 }
 
 fn walk_across_the_middle(edit world: World, y: F32 = 40) {
-  world.walker.begin_route(vec2(3, y))
-  world.walker.extend_route(vec2(117, y))
-  world.walker.end_route()
+  lay_route(edit world.walker, [vec2(3, y), vec2(117, y)])
 }
 
 test "a route across the middle leaves 45 geese thin, and hunger saves goose 1 but not goose 4" {
@@ -634,7 +623,7 @@ test "the census counts all of a hungry goose's bite" {
   var world = World.opening(1)
   walk_across_the_middle(edit world)
   run_until(edit world, :march)
-  run_for(edit world, 15)
+  run_for(edit world, 15s)
   expect_census_to_follow_the_grass(edit world)
   expect world.geese().count(goose => goose.grazer.is_hungry(world.date.month)) > 70
 }
