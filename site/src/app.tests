@@ -1,9 +1,9 @@
 // These tests open the page on a GPU, and look at what it draws.
-import shading { Vec2, direction, vec2 }
+import shading { Vec2, vec2 }
 import test_tabs { BrowserTab, TestColor, css, open_blank_tab, open_tab, wait }
 
 import ./goose { Goose }
-import ./helpers { lay_route, percent_lawn, roaming_places }
+import ./helpers { face_of, lay_route, locate, percent_lawn, place_on, roaming_places, run_for }
 import ./marsh
 import ./picture/goose_figure { GooseFigure, far_to_near, in_front_at }
 import ./picture/view { View }
@@ -12,19 +12,17 @@ import ./world { World }
 
 with test_tabs
 
-fn open_marsh() -> BrowserTab {
-  tab = open_undrawn()
-  let_pass(tab, 400ms)
-  tab
-}
-
-fn open_undrawn() -> BrowserTab {
+// Leaves the page 0.4 seconds after it opened. A test that looks at that moment's picture has to
+// ask for it to be drawn.
+fn open_marsh(is_drawn: Bool = false, has_touch_screen: Bool = false) -> BrowserTab {
   tab = open_blank_tab()
   tab.add_gpu()
+  if has_touch_screen { tab.add_touch_screen() }
   tab.resize(960, 600)
   tab.set_frame_rate(5)
   tab.visit("/")
   tab.set_gpu_drawing(false)
+  if is_drawn { let_pass(tab, 400ms) } else { wait(400ms) }
   tab
 }
 
@@ -54,21 +52,28 @@ fn is_green(color: TestColor) -> Bool { color.g > color.r + 15 and color.g > col
 fn is_black(color: TestColor) -> Bool { max(color.r, color.g) < 75 }
 fn is_white(color: TestColor) -> Bool { min(color.r, color.b) > 170 }
 
-// The page's world, this many seconds after `open_marsh`. It says where to look for things.
-fn twin_world(seconds: Int) -> World {
+// The page's world, if it's left alone for this much of the marsh's time since the page opened. It
+// says where to look for things.
+fn twin_at(time: Duration) -> World {
   var world = World.opening(1)
-  for _ in 0..24 + seconds * 60 { world.step() }
+  run_for(edit world, time)
   world
 }
 
-// The color at a point of a goose's figure, measured forward and up from its feet.
-fn color_on(tab: BrowserTab, goose: Goose, forward: F32, up: F32) -> TestColor {
-  color_of(tab, goose.at + vec2(forward * goose.facing, 0), altitude: up)
+// Where a point of a goose's figure is in the window.
+fn pixel_on(goose: Goose, point: Vec2) -> (F64, F64) {
+  (ground, altitude) = locate(GooseFigure.of(goose), point)
+  on_screen(ground, altitude: altitude)
+}
+
+fn color_on(tab: BrowserTab, goose: Goose, point: Vec2) -> TestColor {
+  (x, y) = pixel_on(goose, point)
+  tab.color_at(css("#marsh"), x, y)
 }
 
 test "the first screen has sky, sea, a pool, rough grass, a lighthouse and a boat" {
   set_time_limit(12m)
-  tab = open_marsh()
+  tab = open_marsh(is_drawn: true)
   expect is_blue(color_of(tab, vec2(60, -15), altitude: 16))
   expect is_blue(color_of(tab, vec2(60, -4)))
   expect is_blue(color_of(tab, vec2(66, 61)))
@@ -85,21 +90,22 @@ fn grain_at(tab: BrowserTab, at: Vec2) -> Int {
 
 test "rough grass is drawn as separate blades" {
   set_time_limit(12m)
-  expect grain_at(open_marsh(), vec2(30, 76)) > 5
+  expect grain_at(open_marsh(is_drawn: true), vec2(30, 76)) > 5
 }
 
 test "geese are drawn where they stand, and only those that are watching have their necks up" {
   set_time_limit(12m)
   tab = open_marsh()
   let_pass(tab, 3s)
-  geese = twin_world(3).geese()
+  geese = twin_at(3.4s).geese()
   watching = geese.filter(goose => goose.grazer.head.lift == 10)
   grazing = geese.filter(goose => not goose.is_watching())
 
   // In a flock, a few birds are partly hidden by others.
-  expect geese.count(goose => is_white(color_on(tab, goose, -0.1, 0.52))) > geese.size * 3 / 4
-  expect watching.count(goose => is_black(color_on(tab, goose, 0.53, 1.3))) > watching.size * 3 / 4
-  expect grazing.count(goose => is_black(color_on(tab, goose, 0.53, 1.3))) < grazing.size / 4
+  expect geese.count(goose => is_white(color_on(tab, goose, vec2(-0.1, 0.52)))) > geese.size * 3 / 4
+  expect watching.count(goose => is_black(color_on(tab, goose, vec2(0.53, 1.3))))
+    > watching.size * 3 / 4
+  expect grazing.count(goose => is_black(color_on(tab, goose, vec2(0.53, 1.3)))) < grazing.size / 4
 }
 
 fn is_pale(color: TestColor) -> Bool { min(color.r, color.b) > 130 }
@@ -117,23 +123,22 @@ test "by March the fat have bellies that hang low, and in October the young are 
   tab = open_marsh()
   tab.click("Hurry the winter")
   let_pass(tab, 96s)
-  fat = twin_world(480).geese().filter(goose => goose.grazer.reserves >= 20_000)
-  expect fat.count(goose => is_pale(color_on(tab, goose, -0.1, 0.3))) > fat.size * 3 / 4
+  fat = twin_at(480.4s).geese().filter(goose => goose.grazer.reserves >= 20_000)
+  expect fat.count(goose => is_pale(color_on(tab, goose, vec2(-0.1, 0.3)))) > fat.size * 3 / 4
 
   let_pass(tab, 28s)
-  world = twin_world(620)
+  world = twin_at(620.4s)
   geese = world.geese().filter(goose => is_cropping(goose, world))
   (young, grown) =
     (geese.filter(goose => goose.is_young), geese.filter(goose => not goose.is_young))
-  expect grown.count(goose => is_pale(color_on(tab, goose, -0.1, 0.3))) < grown.size / 4
-  expect grown.count(goose => is_brown(color_on(tab, goose, -0.1, 0.92))) < grown.size / 10
-  expect young.count(goose => is_brown(color_on(tab, goose, -0.1, 0.68))) > young.size / 2
+  expect grown.count(goose => is_pale(color_on(tab, goose, vec2(-0.1, 0.3)))) < grown.size / 4
+  expect grown.count(goose => is_brown(color_on(tab, goose, vec2(-0.1, 0.92)))) < grown.size / 10
+  expect young.count(goose => is_brown(color_on(tab, goose, vec2(-0.1, 0.92)))) > young.size / 2
 }
 
-// The four pixels around a point of a goose's figure, whatever its size.
-fn colors_around(tab: BrowserTab, goose: GooseFigure, point: Vec2) -> List<TestColor> {
-  at = goose.at + vec2(point.x * goose.facing * goose.size, 0)
-  (x, y) = on_screen(at, altitude: point.y * goose.size)
+// The four pixels around a point of a goose's figure.
+fn colors_around(tab: BrowserTab, goose: Goose, point: Vec2) -> List<TestColor> {
+  (x, y) = pixel_on(goose, point)
   [(-0.5, -0.5), (0.5, -0.5), (-0.5, 0.5), (0.5, 0.5)].map(
     ((right, down)) => tab.color_at(css("#marsh"), x + right, y + down)
   )
@@ -142,23 +147,21 @@ fn colors_around(tab: BrowserTab, goose: GooseFigure, point: Vec2) -> List<TestC
 // No blade of straw is as pale as `is_white` asks, or as dark as `is_black` does.
 test "in tall grass, each young goose shows a white face and belly, a dark neck and a brown back" {
   set_time_limit(30m)
-  tab = open_undrawn()
-  wait(1s)
+  tab = open_marsh()
+  wait(600ms)
   tab.click("Hurry the winter")
   let_pass(tab, 119s)
-  var world = World.opening(1)
-  for _ in 0..596 * 60 { world.step() }
 
-  (geese, view) = (far_to_near(world.geese()), View.of_marsh(vec2(960, 600), 60))
+  geese = twin_at(596s).geese()
+  (figures, view) = (far_to_near(geese), View.of_marsh(vec2(960, 600), 60))
   var young_seen = 0
   for goose in geese {
-    face = goose.pose.head + vec2(0.08, -0.025).rotate(direction(goose.pose.bill_angle))
-    (neck, belly, back) =
-      (goose.pose.nape.mix(vec2(0.48, 0.76), 0.5), vec2(-0.1, 0.55), vec2(-0.1, 0.92))
-    is_clear = [face, neck, belly, back].all(point => {
-      place = view.project(goose.at) + point * vec2(goose.facing, -1) * goose.size
-      in_front_at(place, geese, view)?.number == goose.number
-    })
+    figure = GooseFigure.of(goose)
+    (face, neck) = (face_of(figure), figure.pose.nape.mix(vec2(0.48, 0.76), 0.5))
+    (belly, back) = (vec2(-0.1, 0.55), vec2(-0.1, 0.92))
+    is_clear = [face, neck, belly, back].all(
+      point => in_front_at(place_on(figure, point, view), figures, view)?.number == goose.number
+    )
 
     if not is_clear { continue }
 
@@ -178,7 +181,7 @@ test "in tall grass, each young goose shows a white face and belly, a dark neck 
 
 // The places that were rough at first, but are now mown all around, and have no goose near them.
 fn empty_lawns(world: World) -> List<Vec2> {
-  (geese, before) = (world.geese(), twin_world(0).marsh)
+  (geese, before) = (world.geese(), twin_at(0.4s).marsh)
   around = [
     vec2(-2, -2), vec2(2, -2), vec2(0, 0), vec2(1, 0), vec2(2, 0), vec2(0, 2), vec2(1, 1),
     vec2(-2, 2), vec2(2, 2),
@@ -197,8 +200,8 @@ fn is_smooth(tab: BrowserTab, at: Vec2) -> Bool {
 
 test "a smooth green lawn appears where a flock has been" {
   set_time_limit(12m)
-  tab = open_marsh()
-  lawns = empty_lawns(twin_world(80))
+  tab = open_marsh(is_drawn: true)
+  lawns = empty_lawns(twin_at(80.4s))
   expect not is_green(color_of(tab, lawns[0]))
 
   let_pass(tab, 80s)
@@ -219,6 +222,28 @@ fn draw_route(tab: BrowserTab, places: [Vec2]) {
   tab.pointer_up()
 }
 
+fn tap(tab: BrowserTab, at: Vec2) { draw_route(tab, [at]) }
+
+// A goose's body is drawn over the ground a little way behind its feet.
+fn point_to_goose(tab: BrowserTab, goose: Goose) { point_to(tab, goose.at - vec2(0, 1.4)) }
+
+fn put_finger(tab: BrowserTab, at: Vec2, finger: Int = 1) {
+  (x, y) = on_screen(at)
+  tab.finger_down(css("#marsh"), x, y, finger: finger)
+}
+
+fn slide_finger(tab: BrowserTab, to: Vec2) {
+  (x, y) = on_screen(to)
+  tab.finger_move(css("#marsh"), x, y)
+}
+
+// The `time` is by the viewer's clock, and five times as much passes on the marsh.
+fn hurry_for(tab: BrowserTab, time: Duration) {
+  tab.click("Hurry the winter")
+  wait(time)
+  tab.click("Hurry the winter")
+}
+
 fn shows_walker(tab: BrowserTab, at: Vec2) -> Bool {
   coat = color_of(tab, at, altitude: 2)
   coat.r > 2 * coat.g and coat.r > 120
@@ -226,10 +251,10 @@ fn shows_walker(tab: BrowserTab, at: Vec2) -> Bool {
 
 test "the walker goes to a tap, ignores a right click, and steps aside for an arrow key" {
   set_time_limit(12m)
-  tab = open_marsh()
+  tab = open_marsh(is_drawn: true)
   expect shows_walker(tab, vec2(42, 85)) and not shows_walker(tab, vec2(25, 75))
 
-  draw_route(tab, [vec2(25, 75)])
+  tap(tab, vec2(25, 75))
   let_pass(tab, 5s)
   expect shows_walker(tab, vec2(25, 75))
 
@@ -246,7 +271,7 @@ test "a route that's dragged out is dotted on the marsh, and the walker comes ba
   tab = open_marsh()
   draw_route(tab, [vec2(41, 75), vec2(31, 75), vec2(21, 75)])
   let_pass(tab, 9s)
-  expect is_white(color_of(tab, vec2(31, 75))) and is_white(color_of(tab, vec2(21, 75)))
+  expect shows_dots(tab, [vec2(31, 75), vec2(21, 75)]) == [true, true]
   expect shows_walker(tab, vec2(36, 75))
 
   // In time the route is worn down to dark earth.
@@ -261,13 +286,13 @@ test "a second finger doesn't spoil the route that the first is drawing" {
   set_time_limit(12m)
   tab = open_marsh()
   (start, end, stray) = (vec2(45, 75), vec2(21, 75), vec2(80, 72))
-  tab.finger_down(css("#marsh"), on_screen(start).0, on_screen(start).1)
-  tab.finger_down(css("#marsh"), on_screen(stray).0, on_screen(stray).1, finger: 2)
+  put_finger(tab, start)
+  put_finger(tab, stray, finger: 2)
   tab.finger_up(finger: 2)
-  tab.finger_move(css("#marsh"), on_screen(end).0, on_screen(end).1)
+  slide_finger(tab, end)
   tab.finger_up()
   let_pass(tab, 200ms)
-  expect [start, end, stray].map(at => is_white(color_of(tab, at))) == [true, true, false]
+  expect shows_dots(tab, [start, end, stray]) == [true, true, false]
 }
 
 test "Shift and the arrow keys draw a route, and the walker comes back along it" {
@@ -275,7 +300,7 @@ test "Shift and the arrow keys draw a route, and the walker comes back along it"
   tab = open_marsh()
   for arrow in ["up", "up", "up", "left", "left", "left"] { tab.press("shift+{arrow}") }
   let_pass(tab, 6s)
-  expect is_white(color_of(tab, vec2(30, 73))) and is_white(color_of(tab, vec2(42, 77)))
+  expect shows_dots(tab, [vec2(30, 73), vec2(42, 77)]) == [true, true]
   expect shows_walker(tab, vec2(36, 73))
 }
 
@@ -285,8 +310,7 @@ fn shows_dots(tab: BrowserTab, places: [Vec2]) -> List<Bool> {
 
 test "a route outlasts the repeats of an arrow once Shift is up, and a fresh arrow ends it" {
   set_time_limit(30m)
-  tab = open_undrawn()
-  wait(400ms)
+  tab = open_marsh()
   dots = [vec2(55, 85), vec2(70, 85), vec2(85, 85)]
   tab.key_down("shift")
   tab.key_down("right")
@@ -316,8 +340,7 @@ test "a route outlasts the repeats of an arrow once Shift is up, and a fresh arr
 
 test "an arrow in the middle of a drag does nothing, even if it's still repeating afterward" {
   set_time_limit(30m)
-  tab = open_undrawn()
-  wait(400ms)
+  tab = open_marsh()
   dots = [vec2(10, 75), vec2(20, 75), vec2(40, 75)]
   choices: List<List<Text>> = [["up"], ["shift", "up"]]
   for keys in choices {
@@ -346,7 +369,7 @@ test "an arrow key that's part of one of the browser's shortcuts leaves the rout
   }
 
   let_pass(tab, 200ms)
-  expect is_white(color_of(tab, vec2(31, 75))) and is_white(color_of(tab, vec2(21, 75)))
+  expect shows_dots(tab, [vec2(31, 75), vec2(21, 75)]) == [true, true]
 }
 
 test "a Ctrl-click leaves the route to be paced, and a plain click afterward ends it" {
@@ -354,15 +377,15 @@ test "a Ctrl-click leaves the route to be paced, and a plain click afterward end
   tab = open_marsh()
   draw_route(tab, [vec2(41, 75), vec2(31, 75), vec2(21, 75)])
   tab.key_down("ctrl")
-  draw_route(tab, [vec2(46, 72)])
+  tap(tab, vec2(46, 72))
   tab.key_up("ctrl")
   let_pass(tab, 9s)
-  expect is_white(color_of(tab, vec2(31, 75))) and is_white(color_of(tab, vec2(21, 75)))
+  expect shows_dots(tab, [vec2(31, 75), vec2(21, 75)]) == [true, true]
   expect shows_walker(tab, vec2(36, 75))
 
-  draw_route(tab, [vec2(46, 72)])
+  tap(tab, vec2(46, 72))
   let_pass(tab, 4s)
-  expect shows_walker(tab, vec2(46, 72)) and not is_white(color_of(tab, vec2(21, 75)))
+  expect shows_walker(tab, vec2(46, 72)) and shows_dots(tab, [vec2(21, 75)]) == [false]
 }
 
 test "whichever keys are held, a drag draws a route just when Ctrl wasn't held as it began" {
@@ -384,27 +407,26 @@ test "whichever keys are held, a drag draws a route just when Ctrl wasn't held a
     for key in keys + ["ctrl"] { tab.key_up(key) }
 
     let_pass(tab, 200ms)
-    expect [end, strays[0], strays[1]].map(at => is_white(color_of(tab, at)))
-      == [true, false, false]
+    expect shows_dots(tab, [end, strays[0], strays[1]]) == [true, false, false]
   }
 }
 
 test "a ring of light spreads from each goose that raises the alarm" {
   set_time_limit(12m)
-  var world = twin_world(0), frames = 0
+  var world = twin_at(0.4s), frames = 0
   world.walker.go_to(vec2(62, 72))
   while world.flocks[0].geese.count(has_just_called) < 10 {
-    for _ in 0..12 { world.step() }
+    run_for(edit world, 200ms)
     frames += 1
   }
 
   tab = open_marsh()
-  draw_route(tab, [vec2(62, 72)])
+  tap(tab, vec2(62, 72))
   let_pass(tab, 200ms * frames)
   callers = world.flocks[0].geese.filter(has_just_called)
   ringed = callers.count(goose => {
     radius = 0.21 + F32(goose.grazer.head.last_fright.age) * 0.0218
-    color_on(tab, goose, 0, -radius).r > 150
+    color_of(tab, goose.at, altitude: -radius).r > 150
   })
 
   // Some rings are hidden by the geese in front.
@@ -416,14 +438,14 @@ fn has_just_called(goose: Goose) -> Bool { goose.grazer.head.last_fright.age is 
 test "a flock that's put to flight is drawn in the air" {
   set_time_limit(12m)
   tab = open_marsh()
-  draw_route(tab, [vec2(52, 42)])
+  tap(tab, vec2(52, 42))
   let_pass(tab, 9s)
 
-  var world = twin_world(0)
+  var world = twin_at(0.4s)
   world.walker.go_to(vec2(52, 42))
-  for _ in 0..9 * 60 { world.step() }
+  run_for(edit world, 9s)
   fliers = world.geese().filter(goose => goose.altitude > 4)[..20]
-  expect fliers.count(goose => is_black(color_on(tab, goose, 0.6, goose.altitude + 0.76))) >= 15
+  expect fliers.count(goose => is_black(color_on(tab, goose, vec2(0.6, 0.76)))) >= 15
 }
 
 // Flakes stand out against the dark shore on the far side of the estuary, away from the lighthouse.
@@ -436,7 +458,7 @@ fn shows_snow(tab: BrowserTab) -> Bool {
 
 test "the year brings night, frost, snow, flowers and a report on the winter" {
   set_time_limit(30m)
-  tab = open_marsh()
+  tab = open_marsh(is_drawn: true)
   margin = List.filled_by(40, k => vec2(F32(k) * 3 + 1, 76))
   blue_in_autumn = margin.sum(at => color_of(tab, at).b) / 40
   expect not shows_snow(tab)
@@ -457,7 +479,7 @@ test "the year brings night, frost, snow, flowers and a report on the winter" {
   colors = margin.map(at => color_of(tab, at))
   expect colors.count(is_green) > 15 and colors.any(color => color.b > color.g)
 
-  lawn = percent_lawn(twin_world(499))
+  lawn = percent_lawn(twin_at(499.4s))
   expect tab.texts(css(".date")) == ["Summer"]
   expect tab.has_text(
     css(".report"),
@@ -484,10 +506,10 @@ fn where_tap_lands(at: Vec2) -> Vec2 {
 test "the report tells a viewer who kept moving on that they had no usual walks" {
   set_time_limit(30m)
   tab = open_marsh()
-  var twin = twin_world(0)
+  var twin = twin_at(0.4s)
   tab.click("Hurry the winter")
   for at in roaming_places {
-    draw_route(tab, [at])
+    tap(tab, at)
     wait(42s / 5)
     twin.walker.go_to(where_tap_lands(at))
     for _ in 0..42 * 60 {
@@ -505,11 +527,11 @@ test "the report tells a viewer who kept moving on that they had no usual walks"
 test "the telescope shows the goose that's pointed at, and moves on when it's clicked" {
   set_time_limit(12m)
   tab = open_marsh()
-  goose = twin_world(0).geese()[100]
-  point_to(tab, goose.at - vec2(0, 1.4))
+  goose = twin_at(0.4s).geese()[100]
+  point_to_goose(tab, goose)
   let_pass(tab, 200ms)
   expect tab.has_text(css(".portrait h2"), "Goose 101, ")
-  seen = Portrait.of(goose, :grazing, twin_world(0).marsh, :october)
+  seen = Portrait.of(goose, :grazing, twin_at(0.4s).marsh, :october)
   lines = tab.texts(css(".portrait p"))
   expect lines[..3] == [seen.neighbors, seen.fright, seen.watch]
     and lines[3].ends_with("blades eaten")
@@ -550,16 +572,15 @@ fn expect_pin_on_back(tab: BrowserTab, goose: Goose) {
 
 test "the pin touches the back of the goose that's followed, and leaves its raised face clear" {
   set_time_limit(12m)
-  tab = open_marsh()
-  var world = twin_world(0)
+  tab = open_marsh(is_drawn: true)
   expect tab.texts(css(".portrait h2")) == ["Goose 1, cropping the lawn"]
-  expect_pin_on_back(tab, world.geese()[0])
+  expect_pin_on_back(tab, twin_at(0.4s).geese()[0])
 
   let_pass(tab, 1400ms)
-  for _ in 0..84 { world.step() }
+  goose = twin_at(1.8s).geese()[0]
   expect tab.texts(css(".portrait h2")) == ["Goose 1, keeping watch"]
-  expect_pin_on_back(tab, world.geese()[0])
-  expect is_white(color_on(tab, world.geese()[0], 0.68, 2))
+  expect_pin_on_back(tab, goose)
+  expect is_white(color_on(tab, goose, vec2(0.68, 2)))
   expect is_white(tab.color_at(css("#eyepiece"), 84 + 20, 114 - 59))
 }
 
@@ -573,8 +594,7 @@ test "pointing at a head or a body chooses that goose, and pointing at grass cho
     (200, 450, "Goose 1, cropping the lawn"),
   ]
   (x, y, heading) = cases[each(0..5)]
-  tab = open_undrawn()
-  wait(400ms)
+  tab = open_marsh()
   tab.point_at(css("#marsh"), x, y)
   wait(200ms)
   expect tab.texts(css(".portrait h2")) == [heading]
@@ -582,8 +602,7 @@ test "pointing at a head or a body chooses that goose, and pointing at grass cho
 
 test "a finger chooses no goose, even one that's left down after another has drawn a route" {
   set_time_limit(12m)
-  tab = open_undrawn()
-  wait(400ms)
+  tab = open_marsh()
   tab.finger_down(css("#marsh"), 200, 450)
   tab.finger_down(css("#marsh"), 300, 450, finger: 2)
   tab.finger_move(css("#marsh"), 467, 437)
@@ -596,8 +615,7 @@ test "a finger chooses no goose, even one that's left down after another has dra
 
 test "pointing at a young goose's raised head chooses it, and not the goose behind" {
   set_time_limit(30m)
-  tab = open_undrawn()
-  wait(400ms)
+  tab = open_marsh()
   tab.click("Hurry the winter")
   wait(122s)
   tab.point_at(css("#marsh"), 678, 454)
@@ -608,12 +626,10 @@ test "pointing at a young goose's raised head chooses it, and not the goose behi
 test "the telescope says that a goose is waiting while the rest of its flock lands" {
   set_time_limit(12m)
   tab = open_marsh()
-  point_to(tab, twin_world(0).geese()[70].at - vec2(0, 1.4))
+  point_to_goose(tab, twin_at(0.4s).geese()[70])
 
   // At 341 seconds, this goose is down and has finished its watch. The other flock is grazing.
-  tab.click("Hurry the winter")
-  wait(68s)
-  tab.click("Hurry the winter")
+  hurry_for(tab, 68s)
   wait(600ms)
   expect tab.texts(css(".portrait h2")) == ["Goose 71, waiting for the others"]
 
@@ -624,12 +640,10 @@ test "the telescope says that a goose is waiting while the rest of its flock lan
 test "in March, the telescope says that a thin goose is feeding hungrily until it has 12,000" {
   set_time_limit(12m)
   tab = open_marsh()
-  point_to(tab, twin_world(0).geese()[14].at - vec2(0, 1.4))
+  point_to_goose(tab, twin_at(0.4s).geese()[14])
 
   // This is the one goose that's thin in March, and at 427 seconds it's at its breakfast.
-  tab.click("Hurry the winter")
-  wait(85s)
-  tab.click("Hurry the winter")
+  hurry_for(tab, 85s)
   wait(2s)
   expect tab.texts(css(".portrait h2")) == ["Goose 15, feeding hungrily"]
   expect tab.has_text(css(".portrait"), "Reserves: 11,715 blades")
@@ -645,7 +659,7 @@ test "the telescope gives a goose's reserves, on a bar with marks for thin and f
 
   // By now it's flying, so it has less than it has eaten.
   wait(60s)
-  reserves = twin_world(60).geese()[0].grazer.reserves
+  reserves = twin_at(60.4s).geese()[0].grazer.reserves
   expect tab.texts(css(".portrait p"))
     == ["7,220 blades eaten", "Reserves: {reserves.with_commas()} blades"]
   expect tab.texts(css(".thin, .fat")) == ["thin", "fat"]
@@ -663,13 +677,13 @@ test "the telescope gives a goose's reserves, on a bar with marks for thin and f
 test "the telescope stays on its goose over the summer, and the young can be pointed at" {
   set_time_limit(30m)
   tab = open_marsh()
-  point_to(tab, twin_world(0).geese()[100].at - vec2(0, 1.4))
+  point_to_goose(tab, twin_at(0.4s).geese()[100])
   tab.click("Hurry the winter")
   wait(122s)
   expect tab.has_text(css(".portrait h2"), "Goose 101, ")
 
-  young = twin_world(610).geese().filter(goose => goose.is_young)
-  point_to(tab, young[0].at - vec2(0, 1.4))
+  young = twin_at(610.4s).geese().filter(goose => goose.is_young)
+  point_to_goose(tab, young[0])
   wait(200ms)
   expect tab.has_text(css(".portrait h2"), "Young goose 141, ")
 }
@@ -677,15 +691,15 @@ test "the telescope stays on its goose over the summer, and the young can be poi
 test "if its goose doesn't come back, the telescope moves to the lowest number that does" {
   set_time_limit(30m)
   tab = open_marsh()
-  var twin = twin_world(0)
+  var twin = twin_at(0.4s)
   (start, end) = (vec2(3, 40), vec2(117, 40))
   draw_route(tab, [start, end])
   lay_route(edit twin.walker, [start, end].map(where_tap_lands))
-  for _ in 0..600 * 60 { twin.step() }
+  run_for(edit twin, 600s)
 
   back = twin.geese().map(goose => goose.number)
-  gone = twin_world(0).geese().last_where(goose => not back.has(goose.number)) else panic("none")
-  point_to(tab, gone.at - vec2(0, 1.4))
+  gone = twin_at(0.4s).geese().last_where(goose => not back.has(goose.number)) else panic("none")
+  point_to_goose(tab, gone)
   tab.click("Hurry the winter")
   wait(200ms)
   expect tab.has_text(css(".portrait h2"), "Goose {gone.number}, ")
@@ -700,9 +714,8 @@ test "the notes give the month, and how the edge and the middle spend their time
   tab = open_marsh()
   let_pass(tab, 20s)
 
-  // The notes were last taken 1200 ticks after the page opened.
-  var world = World.opening(1)
-  for _ in 0..1200 { world.step() }
+  // The notes were last taken 20 seconds after the page opened.
+  world = twin_at(20s)
   (edge, middle) = (world.census.edge, world.census.middle)
   expect tab.texts(css(".date"))
     == ["October of winter 1 · 140 geese · {percent_lawn(world)}% lawn"]
@@ -715,7 +728,7 @@ test "the notes give the month, and how the edge and the middle spend their time
 test "the buttons hurry the winter, and hatch the ground that the geese fear" {
   set_time_limit(12m)
   tab = open_marsh()
-  draw_route(tab, [vec2(20, 74)])
+  tap(tab, vec2(20, 74))
   tab.click("Hurry the winter")
   let_pass(tab, 26s)
   expect tab.has_text(css(".date"), "November") and not is_hatched(tab, vec2(24, 74))
@@ -734,7 +747,7 @@ fn is_hatched(tab: BrowserTab, at: Vec2) -> Bool {
 test "the winter goes on from where it was when a lost GPU comes back" {
   set_time_limit(12m)
   tab = open_marsh()
-  draw_route(tab, [vec2(25, 75)])
+  tap(tab, vec2(25, 75))
   let_pass(tab, 5s)
   tab.lose_gpu(missing_for: 1s)
   let_pass(tab, 5s)
@@ -775,13 +788,8 @@ fn expect_room_on_phones(tab: BrowserTab) {
 
 test "on any phone, neither the telescope nor the report overlaps a card or hides the walker" {
   set_time_limit(30m)
-  tab = open_blank_tab()
-  tab.add_gpu()
-  tab.add_touch_screen()
-  tab.set_frame_rate(5)
-  tab.visit("/")
-  tab.set_gpu_drawing(false)
-  wait(1s)
+  tab = open_marsh(has_touch_screen: true)
+  wait(600ms)
   expect tab.count(css(".portrait p")) == 5
   expect_room_on_phones(tab)
 

@@ -1,10 +1,11 @@
 // What the tests of several modules share.
 import random
-import shading { Vec2, vec2 }
+import shading { Vec2, direction, vec2 }
 import ./calendar { Date }
 import ./goose { Goose }
 import ./grazing { Grazer, Sward }
 import ./marsh { Marsh, patch_at }
+import ./picture/goose_figure { GooseFigure }
 import ./picture/light { Light }
 import ./picture/view { View }
 import ./vigilance { Head }
@@ -83,6 +84,23 @@ pub const noon = Light.new(0, Date { ticks: 60 * 60 }, Vec2.zero())
 pub const views: List<View> = [
   vec2(960, 600), vec2(2560, 1440), vec2(1200, 300), vec2(360, 740),
 ].map(pixels => View.of_marsh(pixels, 60))
+
+// A point of a figure is measured forward and up from the feet, as if the goose were full-grown.
+// This gives the ground that the point is over, and its altitude.
+pub fn locate(goose: GooseFigure, point: Vec2) -> (Vec2, F32) {
+  (goose.at + vec2(point.x * goose.facing * goose.size, 0), goose.altitude + point.y * goose.size)
+}
+
+// Where a view shows that point.
+pub fn place_on(goose: GooseFigure, point: Vec2, view: View) -> Vec2 {
+  (ground, altitude) = locate(goose, point)
+  view.project(ground, altitude: altitude)
+}
+
+// The point that's in the middle of the white face, or `aside` from there as the head is held.
+pub fn face_of(goose: GooseFigure, aside: Vec2 = Vec2.zero()) -> Vec2 {
+  goose.pose.head + (vec2(0.08, -0.025) + aside).rotate(direction(goose.pose.bill_angle))
+}
 
 // The geese as they graze, take off, fly, roost, grow fat, and come back with their young.
 pub fn crowds_of_a_year() -> List<List<Goose>> {

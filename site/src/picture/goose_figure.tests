@@ -1,12 +1,23 @@
-import ../helpers { goose_with, noon }
+import ../helpers { face_of, goose_with, noon, place_on, pool }
+
+const window = View.of_marsh(vec2(960, 600), 60)
+
+// Other tests find the parts of a goose from its figure, so they rely on this.
+test "a figure has its goose's place, facing and altitude, and a young one is 0.74 of the size" {
+  (is_young, size) = each<(Bool, F32)>((false, 1), (true, 0.74))
+  goose = Goose { ..goose_with(1, 0), is_young, facing: each(-1, 1), altitude: each(0, 5) }
+  figure = GooseFigure.of(goose)
+  expect (figure.at, figure.facing, figure.altitude) == (goose.at, goose.facing, goose.altitude)
+  expect figure.size == size
+  expect GooseFigure.of(Goose { ..goose, at: pool, altitude: 0 }).altitude == -size / 2
+}
 
 // The pixels of a goose at noon, at the size that it has on the marsh in a window of 960 by 600.
 fn pixels_of(goose: Goose) -> List<Rgba> {
-  view = View.of_marsh(vec2(960, 600), 60)
-  (figure, corner) = (GooseFigure.of(goose), view.project(goose.at) - vec2(2, 3))
+  (figure, corner) = (GooseFigure.of(goose), window.project(goose.at) - vec2(2, 3))
   List
     .filled_by(32 * 32, k => corner + vec2(F32(k % 32), F32(k / 32)) / 8)
-    .map(place => figure.color_at(place, view, noon))
+    .map(place => figure.color_at(place, window, noon))
     .filter(color => color.a > 0.5)
 }
 
@@ -69,16 +80,10 @@ test "against any grass, a young goose stands out about as much as a grown one" 
   }
 }
 
-// The point is measured forward and up from the feet.
-fn color_on(goose: GooseFigure, point: Vec2) -> Rgba {
-  view = View.of_marsh(vec2(960, 600), 60)
-  goose.color_at(view.project(goose.at) + point * vec2(goose.facing, -1) * goose.size, view, noon)
-}
-
 test "young or grown, a goose has a white face and a dark neck" {
   goose = Goose { ..goose_in(each(:grazing, :pushing, :watching), 0), is_young: each(false, true) }
   figure = GooseFigure.of(goose)
-  cheek = figure.pose.head + vec2(0.08, -0.025).rotate(direction(figure.pose.bill_angle))
-  (face, neck) = (color_on(figure, cheek), color_on(figure, figure.pose.nape))
+  face = figure.color_at(place_on(figure, face_of(figure), window), window, noon)
+  neck = figure.color_at(place_on(figure, figure.pose.nape, window), window, noon)
   expect min(face.r, min(face.g, face.b)) > 0.6 and max(neck.r, max(neck.g, neck.b)) < 0.03
 }

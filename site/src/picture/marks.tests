@@ -1,11 +1,5 @@
-import shading { direction }
 import ../goose { Goose }
-import ../helpers { crowds_of_a_year, goose_with, noon, views }
-
-// The place in the picture of a point of a figure, measured forward and up from its feet.
-fn place_on(goose: GooseFigure, forward: F32, up: F32, view: View) -> Vec2 {
-  view.project(goose.at, altitude: goose.altitude) + vec2(forward * goose.facing, -up) * goose.size
-}
+import ../helpers { crowds_of_a_year, face_of, goose_with, noon, place_on, views }
 
 fn is_painted(goose: GooseFigure, place: Vec2, view: View) -> Bool {
   goose.color_at(place, view, noon).a > 0.5
@@ -15,7 +9,7 @@ fn is_painted(goose: GooseFigure, place: Vec2, view: View) -> Bool {
 fn height_of_back(goose: GooseFigure, forward: F32, view: View) -> F32 {
   (folded, sharp) = (GooseFigure { ..goose, altitude: 0 }, View { ..view, pixel: 0.01 })
   var up: F32 = 1.6
-  while up > 0 and not is_painted(folded, place_on(folded, forward, up, sharp), sharp) {
+  while up > 0 and not is_painted(folded, place_on(folded, vec2(forward, up), sharp), sharp) {
     up -= 0.01
   }
 
@@ -23,23 +17,21 @@ fn height_of_back(goose: GooseFigure, forward: F32, view: View) -> F32 {
 }
 
 fn expect_tip_on_back(tip: Vec2, goose: GooseFigure, view: View) {
-  from_feet = (tip - place_on(goose, 0, 0, view)) * vec2(goose.facing, -1) / goose.size
+  from_feet = (tip - place_on(goose, Vec2.zero(), view)) * vec2(goose.facing, -1) / goose.size
   expect -1 < from_feet.x < 0.2
   expect -0.12 < from_feet.y - height_of_back(goose, from_feet.x, view) < 0.02
 }
 
 fn expect_face_clear(tip: Vec2, goose: GooseFigure, view: View) {
   for way in [vec2(0, 0), vec2(1, 0), vec2(-1, 0), vec2(0, 1), vec2(0, -1)] {
-    face =
-      goose.pose.head + (vec2(0.08, -0.025) + way * 0.15).rotate(direction(goose.pose.bill_angle))
-    expect pin_at(place_on(goose, face.x, face.y, view), tip, view).a < 0.25
+    expect pin_at(place_on(goose, face_of(goose, aside: way * 0.15), view), tip, view).a < 0.25
   }
 }
 
 // Whether some stretch of the back, behind the shoulders, has none of these others near it.
 fn shows_its_back(goose: GooseFigure, in_front: [GooseFigure], view: View) -> Bool {
   [-0.45, -0.6, -0.75].any(forward => {
-    place = place_on(goose, F32(forward), height_of_back(goose, F32(forward), view), view)
+    place = place_on(goose, vec2(F32(forward), height_of_back(goose, F32(forward), view)), view)
     in_front.all(other => other.color_at(place, View { ..view, pixel: 0.25 }, noon).a == 0)
   })
 }
