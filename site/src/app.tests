@@ -91,6 +91,11 @@ pub fn shows_walker(tab: BrowserTab, at: Vec2) -> Bool {
   coat.r > 2 * coat.g and coat.r > 120
 }
 
+// The coat reaches half a pace to either side of the walker.
+pub fn shows_walker_within_a_pace(tab: BrowserTab, at: Vec2) -> Bool {
+  [-0.5, 0.0, 0.5].any(aside => shows_walker(tab, at + vec2(F32(aside), 0)))
+}
+
 pub fn shows_dots(tab: BrowserTab, places: [Vec2]) -> List<Bool> {
   places.map(at => is_white(color_of(tab, at)))
 }

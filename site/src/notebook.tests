@@ -1,6 +1,7 @@
 import shading { Vec2, vec2 }
 import ./flock { Flock }
 import ./helpers { lay_route, roaming_places }
+import ./report
 import ./vigilance { ticks_per_second }
 
 // What the viewer does, and how many of the marsh's seconds after the page opened.
@@ -124,6 +125,22 @@ test "the report is of the last moment of March, whenever notes were taken befor
       expect reported(notes) == reported(notebooks[notebooks.size - 1])
     }
   }
+}
+
+test "a viewer who touches nothing sees the lawns and the flocks grow over four winters" {
+  set_time_limit(10m)
+  second = april_notes([], winter: 2)
+  expect second.lawns == Lawns { percent: 35, percent_near_walks: 0, percent_elsewhere: 38 }
+  expect report.on_leaving(second.outlook) == "Of 165 geese, 2 left fat and 0 thin."
+  expect report.on_returning(second.outlook) == "166 will be back in October, 1 of them young."
+
+  third = april_notes([], winter: 3)
+  expect third.lawns == Lawns { percent: 39, percent_near_walks: 0, percent_elsewhere: 43 }
+  expect third.outlook is Outlook { geese: 166, fat: 36, returning: 183, young: 17, .. }
+
+  fourth = april_notes([], winter: 4)
+  expect fourth.lawns == Lawns { percent: 42, percent_near_walks: 0, percent_elsewhere: 47 }
+  expect fourth.outlook is Outlook { geese: 183, fat: 15, returning: 188, young: 5, .. }
 }
 
 // Only being put to flight gives every goose a fright at the very end of a tick.

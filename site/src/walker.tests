@@ -35,3 +35,18 @@ test "a walker who is sent into the sky stops at the shore" {
   walk_for(edit walker, 30)
   expect is_near(walker, 1, 4)
 }
+
+fn seconds_to_cross_at(y: F32) -> Text {
+  var walker = Walker { at: vec2(56, y), route: [vec2(76, y)] }, ticks = 0
+  while walker.at != vec2(76, y) {
+    walker.step()
+    ticks += 1
+  }
+
+  (F64(ticks) / 60).to_fixed(1)
+}
+
+test "the walker wades at half speed, so twenty paces take longer through a pool" {
+  expect seconds_to_cross_at(70) == "4.0"
+  expect seconds_to_cross_at(61) == "5.4"
+}

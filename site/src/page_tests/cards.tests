@@ -12,6 +12,13 @@ fn is_hatched(tab: BrowserTab, at: Vec2) -> Bool {
     .any(color => color.r > color.g + 45)
 }
 
+type Card = telescope | report
+
+// The month in the notes, and which of the two cards are showing.
+fn month_and_cards(tab: BrowserTab) -> (Text, List<Card>) {
+  (tab.texts(css(".date em"))[0], Card.all.filter(card => tab.is_visible(css(".{card.name}"))))
+}
+
 test "the notes give the month, and how the edge and the middle spend their time" {
   set_time_limit(12m)
   tab = open_marsh()
@@ -39,6 +46,48 @@ test "the buttons hurry the winter, and hatch the ground that the geese fear" {
   tab.click("Where they fear you")
   let_pass(tab, 200ms)
   expect is_hatched(tab, vec2(24, 74)) and not is_hatched(tab, vec2(70, 76))
+}
+
+test "a second press ends the hurry" {
+  set_time_limit(12m)
+  tab = open_marsh()
+  tab.click("Hurry the winter")
+  wait(19s)
+  expect tab.attribute("Hurry the winter", "aria-pressed") == "true"
+
+  tab.click("Hurry the winter")
+  expect tab.attribute("Hurry the winter", "aria-pressed") == "false"
+  wait(4s)
+  expect tab.texts(css(".date em")) == ["October"]
+  wait(2s)
+  expect tab.texts(css(".date em")) == ["November"]
+}
+
+// The report here is the example in README.md.
+test "the report appears once the telescope's goose is out of sight, and goes as October begins" {
+  set_time_limit(30m)
+  tab = open_marsh()
+  wait(600ms)
+  tab.click("Hurry the winter")
+  wait((505s - 1s) / 5)
+  expect month_and_cards(tab) == ("April", [:telescope])
+
+  wait((512s - 505s) / 5)
+  expect month_and_cards(tab) == ("April", [:report])
+  expect tab.texts(css(".report h2, .report p")) == [
+    "The geese have gone north",
+    "They left 35% of the marsh as lawn: 0% of the ground near your usual walks, and 39% of the rest.",
+    "You never put them to flight.",
+    "Of 140 geese, 51 left fat and 0 thin.",
+    "Fat geese bring young, and thin ones seldom return.",
+    "165 will be back in October, 25 of them young.",
+  ]
+
+  wait((581s - 512s) / 5)
+  expect month_and_cards(tab) == ("October", [])
+
+  wait((587s - 581s) / 5)
+  expect month_and_cards(tab) == ("October", [:telescope])
 }
 
 test "the report tells a viewer who kept moving on that they had no usual walks" {

@@ -3,7 +3,7 @@ import shading { vec2 }
 import test_tabs { css, wait }
 import ../app {
   color_of, draw_route, grain_at, is_tawny, let_pass, open_marsh, point_to, put_finger, shows_dots,
-  shows_walker, slide_finger, tap,
+  shows_walker, shows_walker_within_a_pace, slide_finger, tap,
 }
 
 with test_tabs
@@ -56,6 +56,21 @@ test "a second finger doesn't spoil the route that the first is drawing" {
   expect shows_dots(tab, [start, end, stray]) == [true, true, false]
 }
 
+test "a touch that's cancelled leaves its route to be paced, and the arrows work again" {
+  set_time_limit(12m)
+  tab = open_marsh()
+  put_finger(tab, vec2(41, 75))
+  slide_finger(tab, vec2(21, 75))
+  tab.cancel_touch()
+  let_pass(tab, 9s)
+  expect shows_dots(tab, [vec2(21, 75)]) == [true] and shows_walker_within_a_pace(tab, vec2(35, 75))
+
+  tab.press("left")
+  let_pass(tab, 2s)
+  expect shows_dots(tab, [vec2(21, 75)]) == [false]
+  expect shows_walker_within_a_pace(tab, vec2(31, 75))
+}
+
 test "a Ctrl-click leaves the route to be paced, and a plain click afterward ends it" {
   set_time_limit(12m)
   tab = open_marsh()
@@ -104,6 +119,20 @@ test "Shift and the arrow keys draw a route, and the walker comes back along it"
   let_pass(tab, 6s)
   expect shows_dots(tab, [vec2(30, 73), vec2(42, 77)]) == [true, true]
   expect shows_walker(tab, vec2(36, 73))
+}
+
+test "a minute later, Shift and an arrow still go on from the end of the route that the keys drew" {
+  set_time_limit(12m)
+  tab = open_marsh()
+  dots = [vec2(62, 85), vec2(82, 85), vec2(82, 81)]
+  for _ in 0..10 { tab.press("shift+right") }
+  let_pass(tab, 1m)
+  expect shows_dots(tab, dots) == [true, true, false]
+  expect shows_walker_within_a_pace(tab, vec2(65, 85))
+
+  tab.press("shift+up")
+  let_pass(tab, 200ms)
+  expect shows_dots(tab, dots) == [true, true, true]
 }
 
 test "a route outlasts the repeats of an arrow once Shift is up, and a fresh arrow ends it" {

@@ -1,7 +1,8 @@
 // The page in windows of other shapes.
 import shading { vec2 }
 import test_tabs { BrowserTab, css, wait }
-import ../app { open_marsh }
+import ../app { let_pass, open_marsh }
+import ../helpers { numbers_from }
 import ../picture/view { View }
 
 with test_tabs
@@ -27,6 +28,32 @@ fn expect_room_on_phones(tab: BrowserTab) {
     expect boxes.filter(box => box.y + box.height > head and box.y < feet) == []
     expect not tab.overflows_horizontally(css(".notes"))
   }
+}
+
+// How far the lighthouse is from the left of a window of 390 by 700, going by its red band.
+fn lighthouse_x(tab: BrowserTab) -> Int {
+  band = numbers_from(0, 389).filter(x => {
+    color = tab.color_at(css("#marsh"), F64(x), 171)
+    color.r > color.g + 45
+  })
+
+  band.sum() / band.size
+}
+
+test "a narrow window keeps still while a finger is down, and then follows the walker" {
+  set_time_limit(12m)
+  tab = open_marsh()
+  tab.resize(390, 700)
+  wait(4s)
+  tab.finger_down(css("#marsh"), 40, 560)
+  for time in [200ms, 4800ms, 5s] {
+    let_pass(tab, time)
+    expect (lighthouse_x(tab) - 162).abs() <= 2
+  }
+
+  tab.finger_up()
+  let_pass(tab, 5s)
+  expect (lighthouse_x(tab) - 215).abs() <= 3
 }
 
 test "on a phone, the cards fit the screen and keep clear of each other" {
