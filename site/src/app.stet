@@ -9,7 +9,7 @@ import ./notebook { Notebook }
 import ./play
 import ./portrait { percent_of_bar }
 import ./report
-import ./steering { Steering }
+import ./steering
 import ./vigilance { Head }
 import ./walker { Walker }
 import ./walks { Walks }
@@ -25,14 +25,15 @@ claim never uses Head.look_up except [World.step]
 claim never uses Sward.grow except [World.step, World.new]
 claim never uses Walks.count except [World.step]
 
-// Nor does anything replace a route or add to it behind the steering's back.
-claim never uses Walker.begin_route except [
-  Steering.press,
-  Steering.walk_by_key,
-  Steering.draw_by_key,
-]
+// Nor does anything replace a route, add to it or hand it over behind the steering's back.
+claim never uses Walker.go_to except [steering.press, steering.press_arrow]
+claim never uses Walker.add_to_route except [steering.move, steering.press_arrow]
 
-claim never uses Walker.add_to_route except [Steering.move, Steering.draw_by_key]
+claim never uses Walker.hand_route_to except [
+  steering.press,
+  steering.release,
+  steering.press_arrow,
+]
 
 view Page() {
   <main on.keydown={play.press_key(event)}>

@@ -63,9 +63,8 @@ pub fn goose_about_to_bite(at: Vec2) -> Goose {
 // ## The world
 
 pub fn lay_route(edit walker: Walker, places: [Vec2]) {
-  walker.begin_route(places[0])
-  for at in places[1..] { walker.extend_route(at) }
-  walker.end_route()
+  walker.go_to(places[0])
+  for at in places[1..] { walker.add_to_route(at) }
 }
 
 pub fn run_for(edit world: World, time: Duration) {

@@ -9,7 +9,7 @@ import ./picture/marks { Marks }
 import ./picture/scene
 import ./picture/view { View }
 import ./portrait { Portrait }
-import ./steering { Steering }
+import ./steering { Arrow }
 import ./telescope
 import ./vigilance { ticks_per_second }
 import ./world { World }
@@ -24,9 +24,8 @@ pub var notes = Notebook.of(@world)
 pub var is_hurrying = false
 pub var shows_unease = false
 
-// A narrow window follows the walker, except while a route is being drawn on it.
+// A narrow window follows the walker, except while a route is being dragged out on it.
 var focus_x: F32 = 50
-var steering = Steering.new()
 
 // The telescope is trained on the goose whose number is `watched`. There's no portrait of a goose
 // that's out of sight.
@@ -76,7 +75,7 @@ task animate {
       ticks_due -= 1
     }
 
-    if @steering.drawing is none {
+    if not @world.walker.is_route_being_dragged() {
       @focus_x = mix(@focus_x, wanted_focus_x(), F32(seconds * speed).clamp(0, 1))
     }
 
@@ -127,20 +126,20 @@ pub fn press(event: PointerEvent) {
   // Another button may open a menu, which would swallow its release. So may Ctrl, on a Mac.
   if event.button != 0 or event.ctrl { return }
   (view, place) = under(event)
-  @steering.press(edit @world.walker, event.id, view.ground_at(place))
+  steering.press(edit @world.walker, event.id, view.ground_at(place))
 }
 
 pub fn move(event: PointerEvent) {
   (view, place) = under(event)
-  @steering.move(edit @world.walker, event.id, view.ground_at(place))
-  if @steering.drawing is none and not event.touch {
+  steering.move(edit @world.walker, event.id, view.ground_at(place))
+  if not @world.walker.is_route_being_dragged() and not event.touch {
     @watched = telescope.pointed_at(place, @world.geese(), view) else @watched
   }
 }
 
 pub fn watch_another() { @watched = telescope.next_after(@watched, @world.geese()) }
 
-pub fn release(event: PointerEvent) { @steering.release(edit @world.walker, event.id) }
+pub fn release(event: PointerEvent) { steering.release(edit @world.walker, event.id) }
 
 table way_for(key: Str) -> Vec2? {
   "ArrowLeft"  => vec2(-1, 0)
@@ -154,9 +153,6 @@ pub fn press_key(event: KeyEvent) {
   // These are the browser's shortcuts.
   if event.alt or event.ctrl or event.meta { return }
   way = way_for(event.key) else return
-  if event.shift {
-    @steering.draw_by_key(edit @world.walker, way, event.repeat)
-  } else {
-    @steering.walk_by_key(edit @world.walker, way, event.repeat)
-  }
+  arrow = Arrow { way, has_shift: event.shift, is_repeat: event.repeat }
+  steering.press_arrow(edit @world.walker, arrow)
 }

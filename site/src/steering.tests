@@ -4,62 +4,83 @@ const up = vec2(0, -1)
 const left = vec2(-1, 0)
 
 test "keys draw a route from where the walker is, and a held key draws it slowly" {
-  var steering = Steering.new(), walker = Walker.new()
-  steering.draw_by_key(edit walker, up, false)
-  for _ in 0..6 { steering.draw_by_key(edit walker, left, true) }
+  var walker = Walker.new()
+  press_arrow(edit walker, Arrow { way: up, has_shift: true })
+  for _ in 0..6 {
+    press_arrow(edit walker, Arrow { way: left, has_shift: true, is_repeat: true })
+  }
+
   expect walker.route == [vec2(40, 85), vec2(40, 81), vec2(37, 81), vec2(34, 81)]
 }
 
 test "a route that's drawn into the edge of the marsh turns back from there" {
-  var steering = Steering.new(), walker = Walker.new()
-  for _ in 0..50 { steering.draw_by_key(edit walker, left, false) }
-  steering.draw_by_key(edit walker, -left, false)
+  var walker = Walker.new()
+  for _ in 0..50 {
+    press_arrow(edit walker, Arrow { way: left, has_shift: true })
+  }
+
+  press_arrow(edit walker, Arrow { way: -left, has_shift: true })
   expect walker.route.size == 12 and walker.route[10..] == [vec2(1, 85), vec2(5, 85)]
 }
 
 test "after a walk or a tap, the keys begin a new route" {
-  var steering = Steering.new(), walker = Walker.new()
-  steering.draw_by_key(edit walker, up, false)
+  var walker = Walker.new()
+  press_arrow(edit walker, Arrow { way: up, has_shift: true })
   if each(true, false) {
-    steering.walk_by_key(edit walker, left, false)
+    press_arrow(edit walker, Arrow { way: left })
   } else {
-    steering.press(edit walker, 1, vec2(36, 85))
-    steering.release(edit walker, 1)
+    press(edit walker, 1, vec2(36, 85))
+    release(edit walker, 1)
   }
 
   expect walker.route == [vec2(36, 85)]
-  steering.draw_by_key(edit walker, left, false)
+  press_arrow(edit walker, Arrow { way: left, has_shift: true })
   expect walker.route == [vec2(40, 85), vec2(36, 85)]
 }
 
+// The page hears the release of a press that it left to the browser.
+test "the keys go on with their route after a pointer that drew nothing is let go" {
+  var walker = Walker.new()
+  press_arrow(edit walker, Arrow { way: up, has_shift: true })
+  release(edit walker, 1)
+  press_arrow(edit walker, Arrow { way: left, has_shift: true })
+  expect walker.route == [vec2(40, 85), vec2(40, 81), vec2(36, 81)]
+}
+
 test "a held arrow keeps the walker walking, and draws from there once Shift is added" {
-  var steering = Steering.new(), walker = Walker.new()
+  var walker = Walker.new()
   for repeats in 0..4 * 30 {
-    steering.walk_by_key(edit walker, left, repeats > 0)
+    press_arrow(edit walker, Arrow { way: left, is_repeat: repeats > 0 })
     for _ in 0..2 { walker.step() }
   }
 
   expect (walker.at - vec2(20, 85)).length() < 0.01
-  for _ in 0..4 { steering.draw_by_key(edit walker, left, true) }
+  for _ in 0..4 {
+    press_arrow(edit walker, Arrow { way: left, has_shift: true, is_repeat: true })
+  }
+
   expect walker.route.size == 2 and walker.route[0] == walker.at
 }
 
 test "if Shift is let go and taken up again, a held arrow goes on with the same route" {
-  var steering = Steering.new(), walker = Walker.new()
-  steering.draw_by_key(edit walker, left, false)
-  steering.walk_by_key(edit walker, left, true)
-  for _ in 0..3 { steering.draw_by_key(edit walker, left, true) }
+  var walker = Walker.new()
+  press_arrow(edit walker, Arrow { way: left, has_shift: true })
+  press_arrow(edit walker, Arrow { way: left, is_repeat: true })
+  for _ in 0..3 {
+    press_arrow(edit walker, Arrow { way: left, has_shift: true, is_repeat: true })
+  }
+
   expect walker.route == [vec2(40, 85), vec2(36, 85), vec2(33, 85)]
 }
 
 test "a drag is drawn in full and then paced, though another finger comes and goes" {
-  var steering = Steering.new(), walker = Walker.new()
-  steering.press(edit walker, 1, vec2(40, 80))
-  steering.press(edit walker, 2, vec2(90, 20))
-  steering.move(edit walker, 2, vec2(90, 30))
-  steering.release(edit walker, 2)
-  steering.move(edit walker, 1, vec2(40, 75))
-  steering.release(edit walker, 1)
+  var walker = Walker.new()
+  press(edit walker, 1, vec2(40, 80))
+  press(edit walker, 2, vec2(90, 20))
+  move(edit walker, 2, vec2(90, 30))
+  release(edit walker, 2)
+  move(edit walker, 1, vec2(40, 75))
+  release(edit walker, 1)
   expect walker.route == [vec2(40, 80), vec2(40, 75)]
 
   for _ in 0..3 * 60 { walker.step() }
@@ -67,35 +88,29 @@ test "a drag is drawn in full and then paced, though another finger comes and go
 }
 
 type Way = up | down | left | right
-data Arrow { way: Way, has_shift: Bool, is_repeat: Bool }
+data Keystroke { way: Way, has_shift: Bool, is_repeat: Bool }
 
-fn strike(arrow: Arrow, edit steering: Steering, edit walker: Walker) {
-  way = [up, -up, left, -left][Int(arrow.way)]
-  if arrow.has_shift {
-    steering.draw_by_key(edit walker, way, arrow.is_repeat)
-  } else {
-    steering.walk_by_key(edit walker, way, arrow.is_repeat)
-  }
+fn strike(key: Keystroke, edit walker: Walker) {
+  way = [up, -up, left, -left][Int(key.way)]
+  press_arrow(edit walker, Arrow { way, has_shift: key.has_shift, is_repeat: key.is_repeat })
 }
 
 test "a drag's route is as it would be with no keys, whatever is pressed in it or repeats after" (
-  before: List<Arrow>,
-  during: [List<Arrow>; 3],
-  after: List<Arrow>,
+  before: List<Keystroke>,
+  during: [List<Keystroke>; 3],
+  after: List<Keystroke>,
 ) {
   places = [vec2(10, 75), vec2(20, 75), vec2(40, 75)]
-  var steering = Steering.new(), walker = Walker.new()
-  for arrow in before { strike(arrow, edit steering, edit walker) }
-  steering.press(edit walker, 1, places[0])
+  var walker = Walker.new()
+  for key in before { strike(key, edit walker) }
+  press(edit walker, 1, places[0])
   for k, at in places {
-    steering.move(edit walker, 1, at)
-    for arrow in during[k] { strike(arrow, edit steering, edit walker) }
+    move(edit walker, 1, at)
+    for key in during[k] { strike(key, edit walker) }
   }
 
-  steering.release(edit walker, 1)
-  for arrow in after {
-    strike(Arrow { ..arrow, is_repeat: true }, edit steering, edit walker)
-  }
+  release(edit walker, 1)
+  for key in after { strike(Keystroke { ..key, is_repeat: true }, edit walker) }
 
   expect walker.route == places
 }

@@ -1,3 +1,6 @@
+import ./helpers { lay_route }
+import ./steering
+
 fn walk_for(edit walker: Walker, seconds: Int) {
   for _ in 0..seconds * 60 { walker.step() }
 }
@@ -7,7 +10,7 @@ fn is_near(walker: Walker, x: F32, y: F32) -> Bool { (walker.at - vec2(x, y)).le
 test "the walker goes to a place, and stands there" {
   var walker = Walker.new()
   walker.go_to(vec2(40, 65))
-  walker.extend_route(vec2(90, 65))
+  steering.move(edit walker, 1, vec2(90, 65))  // That pointer isn't down.
   walk_for(edit walker, 2)
   expect is_near(walker, 40, 75) and walker.is_walking
 
@@ -17,12 +20,12 @@ test "the walker goes to a place, and stands there" {
 
 test "the walker waits at the end of a route until it's finished, and then paces it" {
   var walker = Walker.new()
-  walker.begin_route(vec2(40, 75))
-  walker.extend_route(vec2(60, 75))
+  lay_route(edit walker, [vec2(40, 75), vec2(60, 75)])
+  walker.hand_route_to(:pointer(1))
   walk_for(edit walker, 9)
   expect is_near(walker, 60, 75)
 
-  walker.end_route()
+  walker.hand_route_to(:nobody)
   walk_for(edit walker, 4)
   expect is_near(walker, 40, 75)
   walk_for(edit walker, 4)
