@@ -53,7 +53,7 @@ view Page() {
     }
     <Telescope/>
     <Tooltips popup_class="tip"/>
-    if play.portrait is none and not play.notes.month.has_geese {
+    if play.shows_report {
       <WinterReport notes={play.notes}/>
     }
     if play.has_gpu == false { <p class="card notice">"This page needs WebGPU."</p> }
@@ -111,7 +111,7 @@ view WinterReport(notes: Notebook) {
 }
 
 view Telescope() {
-  <aside class="telescope" aria-label="Telescope" hidden={play.portrait is none}>
+  <aside class="telescope" aria-label="Telescope" hidden={not play.shows_telescope}>
     if play.portrait is some(goose) {
       <div class="card portrait">
         <h2>"{goose.ring}, " <em>{goose.doing}</em></h2>
@@ -128,7 +128,7 @@ view Telescope() {
     <button
       aria-label="Watch another goose"
       data-tip="Click for another goose, or point at one on the marsh"
-      on.click={play.watch_another()}
+      on.click={play.follow_another()}
     >
       <canvas
         id="eyepiece"

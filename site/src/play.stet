@@ -4,6 +4,7 @@ import browser
 import gpu
 import graphics
 import shading { Vec2, mix, vec2 }
+import ./goose { Goose }
 import ./notebook { Notebook }
 import ./picture/marks { Marks }
 import ./picture/scene
@@ -27,11 +28,14 @@ pub var shows_unease = false
 // A narrow window follows the walker, except while a route is being dragged out on it.
 var focus_x: F32 = 50
 
-// The telescope is trained on the goose whose number is `watched`. There's no portrait of a goose
-// that's out of sight.
+// `followed` is the number of the telescope's goose. It has a portrait only while it's in sight.
 var eyepiece: HTMLCanvasElement? = none
-var watched = 1
+var followed = 1
 pub var portrait: Portrait? = none
+pub live shows_telescope = @portrait is not none
+
+// The report takes the telescope's place, so in April it waits for that goose to fly out of sight.
+pub live shows_report = not @notes.month.has_geese and not @shows_telescope
 
 pub fn show_on(canvas: HTMLCanvasElement) { @screen = canvas }
 pub fn show_telescope_on(canvas: HTMLCanvasElement) { @eyepiece = canvas }
@@ -79,7 +83,11 @@ task animate {
       @focus_x = mix(@focus_x, wanted_focus_x(), F32(seconds * speed).clamp(0, 1))
     }
 
-    draw(canvas)
+    // If the followed goose hasn't come back from the north, this is another.
+    geese = @world.geese()
+    goose = telescope.goose_for(@followed, geese)
+    follow(goose)
+    draw(canvas, goose)
   }
 }
 
@@ -88,23 +96,23 @@ fn wanted_focus_x() -> F32 {
   @world.larger_flock().destination().x.clamp(@world.walker.at.x - 18, @world.walker.at.x + 18)
 }
 
-fn draw(canvas: HTMLCanvasElement) {
-  graphics.resize_to_display(canvas)
-  view = View.of_marsh(vec2(F32(canvas.width), F32(canvas.height)), @focus_x)
-  geese = @world.geese()
-  goose = telescope.goose_for(@watched, geese)
-  @watched = goose.number
-  marks = Marks { watched: @watched, shows_unease: @shows_unease }
-  scene.draw(canvas, @world, view, marks)
-
-  (activity, month) = (@world.flock_of(@watched).activity, @world.date.month)
-  @portrait = if goose.at.x > -20 {
-    Portrait.of(goose, activity, @world.marsh, month)
+fn follow(goose: Goose) {
+  @followed = goose.number
+  @portrait = if telescope.is_in_sight(goose) {
+    Portrait.of(goose, @world.flock_of(goose.number).activity, @world.marsh, @world.date.month)
   } else {
     none
   }
+}
 
-  if @portrait is not none and @eyepiece is some(eyepiece) {
+// Draws the marsh, and the goose that's followed in the eyepiece.
+fn draw(canvas: HTMLCanvasElement, goose: Goose) {
+  graphics.resize_to_display(canvas)
+  view = View.of_marsh(vec2(F32(canvas.width), F32(canvas.height)), @focus_x)
+  marks = Marks { followed: goose.number, shows_unease: @shows_unease }
+  scene.draw(canvas, @world, view, marks)
+
+  if @shows_telescope and @eyepiece is some(eyepiece) {
     middle = view.project(goose.at, altitude: goose.altitude + 1)
     scene.draw(eyepiece, @world, view.close_up(middle, F32(eyepiece.width)), marks)
   }
@@ -133,11 +141,11 @@ pub fn move(event: PointerEvent) {
   (view, place) = under(event)
   steering.move(edit @world.walker, event.id, view.ground_at(place))
   if not @world.walker.is_route_being_dragged() and not event.touch {
-    @watched = telescope.pointed_at(place, @world.geese(), view) else @watched
+    @followed = telescope.pointed_at(place, @world.geese(), view) else @followed
   }
 }
 
-pub fn watch_another() { @watched = telescope.next_after(@watched, @world.geese()) }
+pub fn follow_another() { @followed = telescope.next_after(@followed, @world.geese()) }
 
 pub fn release(event: PointerEvent) { steering.release(edit @world.walker, event.id) }
 

@@ -1,4 +1,4 @@
-// Which goose the telescope is trained on.
+// Which goose the telescope follows, and whether it can be seen.
 import shading { Vec2, vec2 }
 import ./goose { Goose }
 import ./picture/goose_figure { far_to_near, in_front_at }
@@ -6,6 +6,11 @@ import ./picture/view { View }
 
 // A stride takes the telescope to another part of the marsh. It's a prime.
 const stride = 53
+
+// A goose that's this far beyond the marsh's left end, on its way to the north, is out of sight.
+const limit_of_sight_x = -20
+
+pub fn is_in_sight(goose: Goose) -> Bool { goose.at.x > limit_of_sight_x }
 
 // The goose that has this number. If that one is gone, it's the one with the lowest.
 pub fn goose_for(number: Int, geese: [Goose]) -> read Goose { geese[place_of(number, geese)] }

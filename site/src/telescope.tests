@@ -18,10 +18,10 @@ test "however many geese there are, clicking shows each of them before any comes
   for count in 60..=240 {
     numbers = List.filled_by(count, k => 3 * k + 2)
     geese = geese_numbered(numbers)
-    var watched = 5, shown = List<Int>()
+    var followed = 5, shown = List<Int>()
     for _ in 0..count {
-      watched = next_after(watched, geese)
-      shown.push(watched)
+      followed = next_after(followed, geese)
+      shown.push(followed)
     }
 
     expect shown.sorted() == numbers

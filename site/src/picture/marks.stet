@@ -15,8 +15,8 @@ const madder = rgb(0.4, 0.02, 0.07)
 // How far along a goose's back the pin may go. Any further forward, and it could hide the face.
 const pin_places: [F32; 5] = [0.5, 0.6, 0.7, 0.8, 0.9]
 
-// `watched` is the number of the goose that the telescope follows.
-pub data Marks { watched: Int, shows_unease: Bool }
+// `followed` is the number of the goose that the telescope follows.
+pub data Marks { followed: Int, shows_unease: Bool }
 
 pub fn draw_route(edit pass: RenderPass, route: [Vec2], view: View) {
   pass.draw_quads(

@@ -39,7 +39,7 @@ pub fn draw(canvas: HTMLCanvasElement, world: World, view: View, marked: Marks) 
     walker_figure.draw(edit pass, world.walker, view, light)
     draw_geese(edit pass, geese, view, light)
     snow.draw(edit pass, light)
-    marks.draw_pin(edit pass, marked.watched, geese, view)
+    marks.draw_pin(edit pass, marked.followed, geese, view)
   })
 }
 
