@@ -1,5 +1,6 @@
 // How a fright starts with the one goose that sees the walker, and runs through a flock as a wave.
-import ./vigilance { Fear, Fright, ticks_per_second, worst_fright }
+import ./calendar { ticks_per_second }
+import ./vigilance { Fear, Fright, worst_fright }
 
 // A goose that's watching sees twice as far as one with its head in the grass.
 const watching_range = 28

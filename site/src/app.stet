@@ -114,7 +114,7 @@ view Telescope() {
   <aside class="telescope" aria-label="Telescope" hidden={not play.shows_telescope}>
     if play.portrait is some(goose) {
       <div class="card portrait">
-        <h2>"{goose.ring}, " <em>{goose.doing}</em></h2>
+        <h2>"{goose.name}, " <em>{goose.doing}</em></h2>
         if not goose.is_flying {
           <p>{goose.neighbors}</p>
           <p>{goose.fright}</p>

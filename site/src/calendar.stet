@@ -1,5 +1,9 @@
-// The year. Each month passes as a single day, from one midnight to the next.
-import ./vigilance { tick_seconds, ticks_per_second }
+// How time passes, from a tick to a year. Each month passes as a single day, from one midnight to
+// the next.
+
+// A tick is one step of the world.
+pub const ticks_per_second = 60
+pub const tick_seconds: F32 = 1.0 / ticks_per_second
 
 pub table Month | title: Str | seconds: Size | has_geese: Bool {
   october       | "October"  | 120           | true

@@ -1,7 +1,7 @@
 // A running count of how geese spend their time at the edge of a flock, and in its middle. It only
 // observes them, and nothing that they do depends on it.
+import ./calendar { ticks_per_second }
 import ./flock { Flock }
-import ./vigilance { ticks_per_second }
 
 pub const ticks_per_count = 15
 

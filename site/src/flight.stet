@@ -1,7 +1,7 @@
 // A flock's way through the air. The birds keep station on an unseen leader, who wheels around
 // toward the goal.
 import shading { Vec2, mix, smoothstep, vec2 }
-import ./vigilance { tick_seconds }
+import ./calendar { tick_seconds }
 
 const cruising_speed = 17
 const birds_per_skein = 15

@@ -3,7 +3,7 @@
 import random { Rng }
 import shading { Vec2, smoothstep, sqrt, vec2 }
 import ./alarm
-import ./calendar { Month, Urge }
+import ./calendar { Month, Urge, ticks_per_second }
 import ./flight { Flight }
 import ./goose { Company, Goose }
 import ./grazing
@@ -12,7 +12,6 @@ import ./marsh { Marsh }
 import ./migration { Outlook }
 import ./neighbors { Sighting }
 import ./sites { Site, point_in_disc }
-import ./vigilance { ticks_per_second }
 import ./walker { Walker }
 
 part proofs/flock

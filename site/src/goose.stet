@@ -3,13 +3,13 @@ import math { tau }
 import random { Rng }
 import shading { Vec2, direction, sign, smoothstep }
 import ./alarm { ticks_per_look }
-import ./calendar { Month }
+import ./calendar { Month, tick_seconds, ticks_per_second }
 import ./flight { Station }
 import ./grazing { Grazer }
 import ./marsh { Marsh, patch_at }
 import ./neighbors { Neighbors, Sighting }
 import ./terrain
-import ./vigilance { Head, tick_seconds, ticks_per_second, worst_fright }
+import ./vigilance { Head, worst_fright }
 import ./walker { Walker }
 
 pub const ticks_per_bite = 13

@@ -12,7 +12,8 @@ pub const tallest_leaf = 1000
 const stubble_leaf = 160
 const tender_leaf = 450
 
-pub const best_bite = 32
+// An ordinary bite takes this much of tender grass, and this much of the tallest.
+pub const tender_bite = 32
 const toughest_bite = 20
 
 // A hungry goose takes this much more at each bite.
@@ -23,12 +24,12 @@ pub type Leaf = Int where 0 <= it <= tallest_leaf
 
 // Stubble is too short to fill the bill, and old stems are slow to tear.
 pub fn bite_size(leaf: Leaf) -> Size {
-  claim result <= leaf and result <= best_bite
+  claim result <= leaf and result <= tender_bite
   claim if leaf >= 5 { result > 0 }
 
-  if leaf < stubble_leaf { return leaf * best_bite / stubble_leaf }
-  if leaf <= tender_leaf { return best_bite }
-  best_bite - (leaf - tender_leaf) * (best_bite - toughest_bite) / (tallest_leaf - tender_leaf)
+  if leaf < stubble_leaf { return leaf * tender_bite / stubble_leaf }
+  if leaf <= tender_leaf { return tender_bite }
+  tender_bite - (leaf - tender_leaf) * (tender_bite - toughest_bite) / (tallest_leaf - tender_leaf)
 }
 
 // However hungry a goose is, it can't take more than there is above the roots.

@@ -1,9 +1,8 @@
 // What the walker's comings and goings leave behind: a trodden line, and the geese's mistrust.
 import shading { Vec2, smoothstep }
-import ./calendar { Month }
+import ./calendar { Month, ticks_per_second }
 import ./marsh { center_of, patch_at, patch_count }
 import ./terrain
-import ./vigilance { ticks_per_second }
 import ./walker { Walker }
 
 const unease_range = 17

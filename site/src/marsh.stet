@@ -1,13 +1,13 @@
 // Lays the sward's patches out over the ground, one to each square pace, and makes them grow.
 import shading { Vec2, noise, smoothstep, vec2 }
+import ./calendar { ticks_per_second }
 import ./grazing { Leaf, Sward }
 import ./terrain { depth, width }
-import ./vigilance { ticks_per_second }
 
 pub const patch_count = width * depth
 
 // Grass that's no taller than this counts as lawn.
-pub const lawn_leaf = 550
+const lawn_leaf = 550
 
 pub type Patch = Int where 0 <= it < patch_count
 
@@ -44,7 +44,7 @@ pub fn Marsh.leaf_at(self, at: Vec2) -> Leaf { @sward.leaf(patch_at(at)) }
 // give one full bite, but it isn't worth walking to.
 pub fn Marsh.food_at(self, at: Vec2) -> F32 {
   leaf = @leaf_at(at)
-  F32(grazing.bite_size(leaf)) / grazing.best_bite * smoothstep(100, 340, F32(leaf))
+  F32(grazing.bite_size(leaf)) / grazing.tender_bite * smoothstep(100, 340, F32(leaf))
 }
 
 pub fn Marsh.is_lawn(self, patch: Patch) -> Bool { @sward.leaf(patch) <= lawn_leaf }

@@ -7,7 +7,7 @@ import ./vigilance { Cover, Fear, side_count }
 const cover_range = 6.2
 
 const calling_range = 4.6
-pub const elbow_room = 3.1
+const elbow_room = 3.1
 
 // All that one goose can tell about another.
 pub data Sighting { at: Vec2, call: Fear = 0 }

@@ -1,8 +1,8 @@
 import shading { Vec2, vec2 }
+import ./calendar { ticks_per_second }
 import ./flock { Flock }
 import ./helpers { lay_route, roaming_places }
 import ./report
-import ./vigilance { ticks_per_second }
 
 // What the viewer does, and how many of the marsh's seconds after the page opened.
 type Move = tap(second: Int, at: Vec2) | back_to_wall(second: Int)

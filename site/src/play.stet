@@ -4,6 +4,7 @@ import browser
 import gpu
 import graphics
 import shading { Vec2, mix, vec2 }
+import ./calendar { ticks_per_second }
 import ./goose { Goose }
 import ./notebook { Notebook }
 import ./picture/marks { Marks }
@@ -12,7 +13,6 @@ import ./picture/view { View }
 import ./portrait { Portrait }
 import ./steering { Arrow }
 import ./telescope
-import ./vigilance { ticks_per_second }
 import ./world { World }
 
 const hurried_speed = 5

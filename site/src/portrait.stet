@@ -1,15 +1,15 @@
 // What the viewer can tell about one goose through the telescope.
-import ./calendar { Month }
+import ./calendar { Month, ticks_per_second }
 import ./flock { Activity }
 import ./goose { Goose }
 import ./marsh { Marsh, patch_at }
-import ./vigilance { Watch, ticks_per_second, watch_ticks }
+import ./vigilance { Watch, watch_ticks }
 
 // The bar for a goose's reserves ends here, though the reserves may go on.
 const full_bar = 32_000
 
 pub data Portrait {
-  ring: Text,
+  name: Text,
   doing: Text,
   is_flying: Bool,
   neighbors: Text,
@@ -26,7 +26,7 @@ pub fn Portrait.of(goose: Goose, activity: Activity, marsh: Marsh, month: Month)
   watch_seconds = F64(watch.ticks) / ticks_per_second
   opening = if watch.cover == goose.neighbors.cover { "Neighbors" } else { "Had neighbors" }
   Portrait {
-    ring: if goose.is_young { "Young goose {goose.number}" } else { "Goose {goose.number}" },
+    name: if goose.is_young { "Young goose {goose.number}" } else { "Goose {goose.number}" },
     doing: doing(goose, activity, marsh, month),
     is_flying: goose.footing == :airborne,
     neighbors: "{opening} on {watch.cover} of {vigilance.side_count} sides",

@@ -12,7 +12,7 @@ test "a portrait gives a goose's reasons for the length of its watch" {
   var goose = Goose.new(7, vec2(60, 40), edit rng)
   goose.neighbors.cover = 5
   expect Portrait.of(goose, :grazing, Marsh.new(), :october) == Portrait {
-    ring: "Goose 7",
+    name: "Goose 7",
     doing: "tugging at tall grass",
     is_flying: false,
     neighbors: "Neighbors on 5 of 8 sides",
@@ -33,7 +33,7 @@ test "a portrait gives a goose's reasons for the length of its watch" {
 test "a portrait gives this winter's reserves and a lifetime's meals, and says who's young" {
   var goose = Goose { ..goose_with(141, 9400), is_young: true }
   seen = Portrait.of(goose, :grazing, Marsh.new(), :october)
-  expect [seen.ring, seen.reserves] == ["Young goose 141", "Reserves: 9,400 blades"]
+  expect [seen.name, seen.reserves] == ["Young goose 141", "Reserves: 9,400 blades"]
   expect seen.percent_full == 29.375
 
   goose.grazer.begin_winter()
@@ -92,7 +92,7 @@ test "a thin young goose feeds hungrily in March, until it looks up" {
   var goose = Goose { ..goose_with(141, 9000), is_young: true, at: each(lawn, tall_grass) }
   marsh = marsh_with_a_lawn()
   seen = Portrait.of(goose, :grazing, marsh, :march)
-  expect [seen.ring, seen.doing] == ["Young goose 141", "feeding hungrily"]
+  expect [seen.name, seen.doing] == ["Young goose 141", "feeding hungrily"]
 
   goose.grazer.look_up(8)
   expect Portrait.of(goose, :grazing, marsh, :march).doing == "keeping watch"

@@ -1,8 +1,6 @@
 // When a goose raises its head, and for how long. Time is counted in ticks, so that the rules are
 // about whole numbers and can be proved.
-
-pub const ticks_per_second = 60
-pub const tick_seconds: F32 = 1.0 / ticks_per_second
+import ./calendar { ticks_per_second }
 
 // The ground around a goose is divided into this many sides, like the slices of a pie.
 pub const side_count = 8

@@ -1,7 +1,7 @@
 // The viewer, who strolls to and fro along a route. A route of one place is somewhere to stand.
 import shading { Vec2, clamp, sign, vec2 }
+import ./calendar { tick_seconds }
 import ./terrain { footpath_y }
-import ./vigilance { tick_seconds }
 
 const strolling_speed = 5
 const wading_speed = 2.5

@@ -1,10 +1,9 @@
 // Where the viewer has spent the winter, for the report in April. It only observes the walker. What
 // the geese remember is in habits.stet.
 import shading { Vec2 }
-import ./calendar { Date }
+import ./calendar { Date, ticks_per_second }
 import ./marsh { Patch, center_of, patch_count }
 import ./terrain { depth, width }
-import ./vigilance { ticks_per_second }
 
 part proofs/walks
 

@@ -1,7 +1,7 @@
 // Everything that lives and changes. It knows nothing of the page or the GPU.
 import random { Rng }
 import shading { vec2 }
-import ./calendar { Date }
+import ./calendar { Date, tick_seconds, ticks_per_second }
 import ./census { Census }
 import ./flock { Flock, Surroundings }
 import ./goose { Goose }
@@ -11,7 +11,6 @@ import ./lawns { Lawns }
 import ./marsh { Marsh }
 import ./migration { Outlook }
 import ./neighbors { Sighting }
-import ./vigilance { tick_seconds, ticks_per_second }
 import ./walker { Walker }
 import ./walks { Walks }
 

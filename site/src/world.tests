@@ -1,9 +1,9 @@
 import shading { Vec2 }
-import ./calendar { Month }
+import ./calendar { Month, ticks_per_second }
 import ./grazing { Grass }
 import ./helpers { lay_route, numbers_from, percent_lawn, run_for }
 import ./telescope
-import ./vigilance { ticks_per_second }
+import ./vigilance
 
 // The walker goes off to stand in a corner.
 fn quiet_world(seed: Int) -> World {

@@ -1,7 +1,8 @@
 // How a goose holds itself. In a pose, x runs toward the bill and y up from the feet.
 import shading { Vec2, mix, sin, smoothstep, vec2 }
+import ../calendar { tick_seconds }
 import ../goose { Goose, ticks_per_bite }
-import ../vigilance { full_lift, tick_seconds }
+import ../vigilance { full_lift }
 
 // The neck bends at `nape`, the bill points at `bill_angle`, and `pitch` raises the breast.
 pub data Pose { nape: Vec2, head: Vec2, bill_angle: F32, pitch: F32 }

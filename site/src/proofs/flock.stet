@@ -1,6 +1,8 @@
 // What each stage of a flock's step does to one goose. The step's own claims follow from these.
 part of flock
 
+import ../vigilance
+
 spec fn is_each(after: [Goose], before: [Goose], stage: fn(Goose, Goose) -> Bool) -> Bool {
   after.size == before.size and every number, goose in after { stage(goose, before[number]) }
 }
