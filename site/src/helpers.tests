@@ -87,7 +87,8 @@ pub const views: List<View> = [
 // A point of a figure is measured forward and up from the feet, as if the goose were full-grown.
 // This gives the ground that the point is over, and its altitude.
 pub fn locate(goose: GooseFigure, point: Vec2) -> (Vec2, F32) {
-  (goose.at + vec2(point.x * goose.facing * goose.size, 0), goose.altitude + point.y * goose.size)
+  scaled = point * goose.size()
+  (goose.at + vec2(scaled.x * goose.facing, 0), goose.altitude + scaled.y)
 }
 
 // Where a view shows that point.

@@ -27,7 +27,7 @@ pub fn next_after(number: Int, geese: [Goose]) -> Int {
 pub fn pointed_at(place: Vec2, geese: [Goose], view: View) -> Int? {
   figures = far_to_near(geese)
   seen = in_front_at(place, figures, view) else return nearest_to(view.ground_at(place), geese)
-  if seen.altitude > 0 { none } else { seen.number }
+  if seen.is_in_the_air() { none } else { seen.number }
 }
 
 // A near miss counts. A goose's body is drawn over the ground a little way behind its feet.

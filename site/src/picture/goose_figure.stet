@@ -37,8 +37,9 @@ const wingbeat_ticks = 22
 // A swimming goose sits this deep in the water.
 const draft = 0.5
 
-// `ripple` runs from 0.0 to 1.0 just after a fright, and `wingbeat` is an angle. `belly` runs
-// from 0.0 to 1.0 as the reserves grow, and `size` is 1.0 for a grown goose.
+// `altitude` is the height of the feet, so it's negative for a goose that's afloat. `ripple` runs
+// from 0.0 to 1.0 just after a fright, `wingbeat` is an angle, and `belly` runs from 0.0 to 1.0 as
+// the reserves grow.
 pub data GooseFigure {
   number: Int,
   at: Vec2,
@@ -49,11 +50,10 @@ pub data GooseFigure {
   altitude: F32,
   wingbeat: F32,
   belly: F32,
-  size: F32,
+  is_young: Bool,
 }
 
 pub fn GooseFigure.of(goose: Goose) -> GooseFigure {
-  size: F32 = if goose.is_young { young_size } else { 1 }
   GooseFigure {
     number: goose.number,
     at: goose.at,
@@ -61,12 +61,21 @@ pub fn GooseFigure.of(goose: Goose) -> GooseFigure {
     pose: Pose.of(goose),
     step: if goose.footing == :airborne { 0 } else { sin(goose.stride * 7) },
     ripple: min(F32(goose.grazer.head.last_fright.age) / ripple_ticks, 1),
-    altitude: if goose.is_afloat() { -draft * size } else { goose.altitude },
+    altitude: if goose.is_afloat() { -draft * size_for(goose.is_young) } else { goose.altitude },
     wingbeat: F32(goose.clock % wingbeat_ticks) / wingbeat_ticks * tau,
     belly: belly_for(goose.grazer.reserves),
-    size,
+    is_young: goose.is_young,
   }
 }
+
+fn size_for(is_young: Bool) -> F32 {
+  if is_young { young_size } else { 1 }
+}
+
+pub fn GooseFigure.size(self) -> F32 { size_for(@is_young) }
+
+pub fn GooseFigure.is_in_the_air(self) -> Bool { @altitude > 0 }
+fn GooseFigure.is_afloat(self) -> Bool { @altitude < 0 }
 
 // The order in which geese are drawn, so each covers those before it.
 pub fn far_to_near(geese: [Goose]) -> List<GooseFigure> {
@@ -95,19 +104,19 @@ fn GooseFigure.covers(self, place: Vec2, view: View) -> Bool {
 }
 
 fn GooseFigure.unlit_at(self, place: Vec2, view: View) -> Rgba {
-  at = (place - view.project(@at, altitude: @altitude)) * vec2(@facing, -1) / @size
-  var paint = Paint { size: view.pixel / @size }
-  if @altitude > 0 { @paint_open_wing(edit paint, at - vec2(0.25, 0.1), 0.5) }
+  at = (place - view.project(@at, altitude: @altitude)) * vec2(@facing, -1) / @size()
+  var paint = Paint { size: view.pixel / @size() }
+  if @is_in_the_air() { @paint_open_wing(edit paint, at - vec2(0.25, 0.1), 0.5) }
   if @altitude < 2 { @paint_legs(edit paint, at) }
   @paint_body(edit paint, at)
   @paint_neck_and_head(edit paint, at)
-  if @altitude > 0 { @paint_open_wing(edit paint, at, 1.3) }
-  above_water = if @altitude < 0 { coverage(draft - at.y, paint.size) } else { 1 }
+  if @is_in_the_air() { @paint_open_wing(edit paint, at, 1.3) }
+  above_water = if @is_afloat() { coverage(draft - at.y, paint.size) } else { 1 }
   paint.color * above_water
 }
 
 fn GooseFigure.feathers(self) -> Feathers {
-  if @size < 1 { young_feathers } else { grown_feathers }
+  if @is_young { young_feathers } else { grown_feathers }
 }
 
 fn GooseFigure.paint_legs(self, edit paint: Paint, at: Vec2) {
@@ -134,7 +143,7 @@ pub fn GooseFigure.back_at(self, along: F32, view: View) -> Vec2 {
   radius = mix(wing_root_radius, wing_tip_radius, along)
   on_wing = @wing_root().mix(wing_tip, along) + vec2(0, radius - 0.02)
   at = body_middle + on_wing.rotate(direction(@lean()))
-  view.project(@at, altitude: @altitude) + at * vec2(@facing, -1) * @size
+  view.project(@at, altitude: @altitude) + at * vec2(@facing, -1) * @size()
 }
 
 fn GooseFigure.paint_body(self, edit paint: Paint, place: Vec2) {

@@ -8,7 +8,7 @@ test "a figure has its goose's place, facing and altitude, and a young one is 0.
   goose = Goose { ..goose_with(1, 0), is_young, facing: each(-1, 1), altitude: each(0, 5) }
   figure = GooseFigure.of(goose)
   expect (figure.at, figure.facing, figure.altitude) == (goose.at, goose.facing, goose.altitude)
-  expect figure.size == size
+  expect figure.size() == size
   expect GooseFigure.of(Goose { ..goose, at: pool, altitude: 0 }).altitude == -size / 2
 }
 

@@ -17,7 +17,7 @@ fn height_of_back(goose: GooseFigure, forward: F32, view: View) -> F32 {
 }
 
 fn expect_tip_on_back(tip: Vec2, goose: GooseFigure, view: View) {
-  from_feet = (tip - place_on(goose, Vec2.zero(), view)) * vec2(goose.facing, -1) / goose.size
+  from_feet = (tip - place_on(goose, Vec2.zero(), view)) * vec2(goose.facing, -1) / goose.size()
   expect -1 < from_feet.x < 0.2
   expect -0.12 < from_feet.y - height_of_back(goose, from_feet.x, view) < 0.02
 }
