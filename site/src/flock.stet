@@ -1,7 +1,7 @@
 // A flock, which grazes its way across the marsh, and flies when it's frightened or can do better.
 // It spends each night on the estuary, and the summer out of sight in the north.
 import random { Rng }
-import shading { Vec2, smoothstep, sqrt, vec2 }
+import shading { Vec2, smoothstep, vec2 }
 import ./alarm
 import ./calendar { Month, Urge, ticks_per_second }
 import ./flight { Flight }
@@ -11,7 +11,7 @@ import ./habits { Habits }
 import ./marsh { Marsh }
 import ./migration { Outlook }
 import ./neighbors { Sighting }
-import ./sites { Site, point_in_disc }
+import ./sites { Site, place_in_flock, radius_of }
 import ./walker { Walker }
 
 part proofs/flock
@@ -67,12 +67,6 @@ pub fn Flock.new(first_number: Int, count: Size, center: Vec2, edit rng: Rng) ->
       k => Goose.new(first_number + k, center + place_in_flock(k, count), edit rng),
     ),
   }
-}
-
-fn radius_of(count: Size) -> F32 { sqrt(F32(count)) * 1.5 }
-
-fn place_in_flock(index: Size, count: Size) -> Vec2 {
-  point_in_disc(index, count) * radius_of(count)
 }
 
 pub fn Flock.site(self) -> Site {
@@ -254,64 +248,13 @@ fn Flock.pay_for_flying(edit self) {
 
 // ## From one winter to the next
 
-// Whether the flock is those that were settled on from the flock `before`, a year older and with no
-// reserves, followed by just the young that were promised, who are numbered from `first_young`.
-pub spec fn Flock.has_come_back(self, before: Flock, first_young: Int) -> Bool {
-  (back, outlook) = (migration.settle(before.geese).0, Outlook.of(before.geese))
-  @geese.size == outlook.returning
-    and back.size == outlook.returning - outlook.young
-    and every place, goose in @geese {
-      if place < back.size {
-        goose.is_back_as(back[place])
-      } else {
-        goose.is_newly_hatched(first_young + place - back.size)
-      }
-    }
-}
-
-// The young take their numbers from `next_number`, and set out from the middle of the flock.
+// Takes in the geese that migration.stet brings back, and keeps count of what the others had eaten.
 pub fn Flock.come_back(edit self, edit next_number: Int, edit rng: Rng) {
   proved require 30 <= @geese.size <= 120
-  claim @has_come_back(old self, old next_number)
+  claim migration.has_come_back(@geese, old @geese, old next_number)
   claim @eaten() == old @eaten()
-  claim @young() == Outlook.of(old @geese).young
-  claim every number: Int {
-    @bearers(number)
-      <= old @bearers(number) + if old next_number <= number < next_number { 1 } else { 0 }
-  }
 
-  claim next_number == old next_number + Outlook.of(old @geese).young
-
-  (young, center) = (Outlook.of(@geese).young, @site().center)
-  (back, gone) = migration.settle(@geese)
+  (geese, gone) = migration.come_back(@geese, @site().center, edit next_number, edit rng)
   @eaten_by_the_gone += gone.sum(goose => goose.grazer.eaten)
-  grown = back.map(goose => goose.for_next_winter())
-  brood = hatch(young, next_number, center, edit rng)
-  prove every goose in back { @activity is :flying(_) or goose.footing == :standing }
-  proof totals_carry_over(@geese, back, gone, grown)
-  @geese = grown + brood
-  next_number += young
-}
-
-fn hatch(count: Size, first_number: Int, center: Vec2, edit rng: Rng) -> List<Goose> {
-  claim result.size == count and result.count(goose => goose.is_young) == count
-  claim result.sum(goose => goose.grazer.eaten) == 0
-  claim every place, goose in result { goose.is_newly_hatched(first_number + place) }
-  claim every number: Int {
-    result.count(goose => goose.number == number)
-      == if 0 <= number - first_number < count { 1 } else { 0 }
-  }
-
-  var brood = List<Goose>()
-  for k in 0..count {
-    invariant every number: Int {
-      brood.count(goose => goose.number == number)
-        == if 0 <= number - first_number < k { 1 } else { 0 }
-    }
-
-    goose = Goose.new(first_number + k, center + place_in_flock(k, count), edit rng)
-    brood.push(Goose { ..goose, is_young: true })
-  }
-
-  brood
+  @geese = geese
 }

@@ -1,9 +1,10 @@
 import ./goose { Footing, ticks_per_bite }
 import ./helpers {
-  goose_about_to_bite, goose_with, grazer_with, lawn, marsh_with_a_lawn, numbers_from, pool,
-  tall_grass,
+  goose_about_to_bite, goose_with, grazer_with, lawn, marsh_with_a_lawn, pool, tall_grass,
 }
 import ./portrait { Portrait }
+
+pub fn flock_of(geese: [Goose]) -> Flock { Flock { geese, roost_x: 40 } }
 
 fn step_near(
   walker: Walker,
@@ -170,70 +171,6 @@ test "watching, walking, floating and waiting to rise cost nothing" {
   expect flock.geese[0].grazer.reserves == 5000
 }
 
-// The numbers of the grown geese and of the young that a flock comes back with. It left with these
-// reserves, and was numbered from `first`.
-fn numbers_back(first: Int, reserves: [Int]) -> (List<Int>, List<Int>) {
-  var rng = random.new(1), next_number = 141
-  geese = List.filled_by(reserves.size, k => goose_with(first + k, reserves[k]))
-  var flock = Flock { geese, roost_x: 0 }
-  flock.come_back(edit next_number, edit rng)
-  (grown, young) =
-    (flock.geese.filter(goose => not goose.is_young), flock.geese.filter(goose => goose.is_young))
-
-  outlook = Outlook.of(geese)
-  expect (outlook.returning, outlook.young) == (flock.geese.size, young.size)
-  (grown.map(goose => goose.number), young.map(goose => goose.number))
-}
-
-test "a goose is fat from 20,000 and thin under 12,000, and five fat ones bring two young" {
-  reserves = List.filled(5, 20_000) + [19_999, 12_000, 11_999] + List.filled(42, 15_000)
-  expect Outlook.of(reserves.map(blades => goose_with(1, blades)))
-    == Outlook { geese: 50, fat: 5, thin: 1, returning: 51, young: 2 }
-  expect numbers_back(91, reserves) == (numbers_from(91, 97) + numbers_from(99, 140), [141, 142])
-}
-
-test "the best of the thin make up 30, the lower number first, and the young come on top" {
-  reserves = List.filled(21, 21_000) + List.filled(68, 500) + [11_000]
-  expect numbers_back(1, reserves) == (numbers_from(1, 29) + [90], numbers_from(141, 150))
-}
-
-test "the young only fill a flock to 120, and may take the places of the thin" {
-  expect numbers_back(1, List.filled(120, 20_000)) == (numbers_from(1, 120), [])
-  expect numbers_back(1, List.filled(117, 20_000) + [0, 0])
-    == (numbers_from(1, 117), [141, 142, 143])
-}
-
-// The model picks the thin geese one at a time, and adds the young one at a time.
-fn numbers_back_by_hand(reserves: [Int]) -> (List<Int>, List<Int>) {
-  numbers = numbers_from(1, reserves.size)
-  var grown = numbers.filter(number => reserves[number - 1] >= 12_000), young = List<Int>()
-  while grown.size < 30 {
-    var best = 0
-    for number in numbers {
-      if grown.has(number) { continue }
-      if best == 0 or reserves[number - 1] > reserves[best - 1] { best = number }
-    }
-
-    grown.push(best)
-  }
-
-  var fat = reserves.count(blades => blades >= 20_000)
-  while fat >= 2 and grown.size + young.size < 120 {
-    young.push(141 + young.size)
-    fat -= 2
-  }
-
-  (grown.sorted(), young)
-}
-
-test "whatever a flock left with, it comes back as the model says" (seed: u16) {
-  var rng = random.new(seed)
-  amounts = [0, 500, 11_998, 11_999, 12_000, 19_999, 20_000, 31_000]
-  choices = List.filled_by(1 + rng.below(5), _ => amounts[rng.below(8)])
-  reserves = List.filled_by(30 + rng.below(91), _ => choices[rng.below(choices.size)])
-  expect numbers_back(1, reserves) == numbers_back_by_hand(reserves)
-}
-
 test "whatever the size of a flock, a goose doesn't land in the same place twice running" {
   var rng = random.new(1), marsh = Marsh.new()
   var flock = Flock.new(1, each(30, 31, 62, 90, 120), lawn, edit rng), places = List<Vec2>()
@@ -274,8 +211,8 @@ test "in October, neither its reserves nor its youth change anything that a goos
 // left it. The walker follows them about, and in the end they fly to the roost.
 test "in March, a hungry goose does just what a fat one does, but for the size of its bites" {
   var walker = Walker.new(), marsh = Marsh.new(), rng = random.new(1)
-  var hungry = Flock { geese: [goose_with(1, 0)], roost_x: 40 }
-  var fat = Flock { geese: [goose_with(1, 20_000)], roost_x: 40 }
+  var hungry = flock_of([goose_with(1, 0)])
+  var fat = flock_of([goose_with(1, 20_000)])
   var bites = 0, was_frightened = false
   for tick in 0..60 * ticks_per_second {
     if tick >= 25 * ticks_per_second { walker.go_to(hungry.site().center) }

@@ -13,8 +13,15 @@ const site_spacing = 4
 const golden_angle = 2.39996
 
 // One of `count` points that fill a disc whose radius is 1.0.
-pub fn point_in_disc(index: Size, count: Size) -> Vec2 {
+fn point_in_disc(index: Size, count: Size) -> Vec2 {
   direction(F32(index) * golden_angle) * sqrt((F32(index) + 0.5) / F32(count))
+}
+
+// How far a flock of `count` geese spreads, and where one of them stands from its middle.
+pub fn radius_of(count: Size) -> F32 { sqrt(F32(count)) * 1.5 }
+
+pub fn place_in_flock(index: Size, count: Size) -> Vec2 {
+  point_in_disc(index, count) * radius_of(count)
 }
 
 // Good grass draws the geese, and the memory of the walker puts them off.

@@ -151,8 +151,8 @@ pub fn World.step(edit self) {
 fn bring_back(edit flocks: [Flock; 2], edit next_number: Int, edit rng: Rng) {
   proved require every flock in flocks { 30 <= flock.geese.size <= 120 }
   spec young = (Outlook.of(old flocks[0].geese).young, Outlook.of(old flocks[1].geese).young)
-  claim flocks[0].has_come_back(old flocks[0], old next_number)
-  claim flocks[1].has_come_back(old flocks[1], old next_number + young.0)
+  claim migration.has_come_back(flocks[0].geese, old flocks[0].geese, old next_number)
+  claim migration.has_come_back(flocks[1].geese, old flocks[1].geese, old next_number + young.0)
   claim next_number == old next_number + young.0 + young.1
   claim eaten_by(flocks) == eaten_by(old flocks)
 

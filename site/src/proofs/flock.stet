@@ -79,20 +79,3 @@ pub proof fn same_geese_count_the_same(flock: Flock, before: Flock) {
     migration.same_reserves_same_outlook(flock.geese, before.geese)
   }
 }
-
-// The geese that left were divided into `back` and `gone`, and the first of those are now `grown`.
-proof fn totals_carry_over(left: [Goose], back: [Goose], gone: [Goose], grown: [Goose]) {
-  require is_permutation(back + gone, left)
-  require grown.size == back.size, every place, goose in grown { goose.is_back_as(back[place]) }
-  claim grown.sum(goose => goose.grazer.eaten) + gone.sum(goose => goose.grazer.eaten)
-    == left.sum(goose => goose.grazer.eaten)
-  claim grown.count(goose => goose.is_young) == 0
-  claim every number: Int {
-    grown.count(goose => goose.number == number) <= left.count(goose => goose.number == number)
-  }
-
-  prove grown.sum(goose => goose.grazer.eaten) == back.sum(goose => goose.grazer.eaten)
-  prove every number: Int {
-    grown.count(goose => goose.number == number) == back.count(goose => goose.number == number)
-  }
-}
