@@ -1,11 +1,10 @@
 // A flock, which grazes its way across the marsh, and flies when it's frightened or can do better.
 // It spends each night on the estuary, and the summer out of sight in the north.
 import random { Rng }
-import shading { Vec2, smoothstep, vec2 }
-import ./alarm
-import ./calendar { Month, Urge, ticks_per_second }
+import shading { Vec2, vec2 }
+import ./calendar { Month, Urge }
 import ./flight { Flight }
-import ./goose { Company, Goose }
+import ./goose { Goose }
 import ./grazing
 import ./habits { Habits }
 import ./marsh { Marsh }
@@ -14,15 +13,7 @@ import ./neighbors { Sighting }
 import ./sites { Site, place_in_flock, radius_of }
 import ./walker { Walker }
 
-part proofs/flock
-
-// A flock stays this long before it thinks of moving, and then only for a site that's this much
-// better.
-const shortest_stay = 28 * ticks_per_second
-const worth_a_flight = 0.2
-
-const roost_y = -8
-const the_north = vec2(-100, -12)
+part flock/on_the_ground, flock/in_the_air, proofs/flock
 
 pub type Activity = grazing | flying(Flight) | resting
 
@@ -145,108 +136,6 @@ fn Flock.begin(edit self, activity: Activity) {
 
   (@activity, @ticks) = (activity, 0)
 }
-
-// ## On the ground
-
-fn Flock.graze(edit self, edit marsh: Marsh, habits: Habits, month: Month, edit rng: Rng) {
-  claim is_each(@geese, old @geese, (goose, before) => has_grazed(goose, before, month))
-  claim marsh.sward.has_lost(@eaten() - old @eaten(), old marsh.sward)
-
-  if @ticks % ticks_per_second == 1 { @steer(marsh, habits) }
-  site = @site()
-  company = Company { center: site.center, radius: site.radius, drift: @heading * @pace }
-  for edit goose in @geese { goose.graze(edit marsh, company, month, edit rng) }
-}
-
-// A flock lingers in long grass, and hurries on from grass that it has cropped.
-fn Flock.steer(edit self, marsh: Marsh, habits: Habits) {
-  leaf_underfoot = F32(@geese.sum(goose => marsh.leaf_at(goose.at))) / F32(@geese.size)
-  @heading = (@heading + @site().toward_better(marsh, habits) * 4).normalize_or_zero()
-  @pace = 0.2 + smoothstep(560, 260, leaf_underfoot) * 1.7
-}
-
-fn Flock.think_of_leaving(edit self, marsh: Marsh, around: Surroundings) {
-  claim is_each(@geese, old @geese, may_have_been_flushed)
-
-  is_flushed = @geese.count(goose => goose.distance_to(around.walker) < alarm.flight_distance) >= 3
-  is_restless = @ticks >= shortest_stay and @ticks % (2 * ticks_per_second) == 0
-  if not (is_flushed or is_restless) { return }
-
-  here = @site()
-  there =
-    sites.best(here.radius, [around.walker.at, around.rival, here.center], marsh, around.habits)
-  if is_flushed {
-    @flushes += 1
-    for edit goose in @geese { goose.take_fright() }
-    prove is_each(@geese, old @geese, has_taken_fright)
-    @take_off(around.walker.at, here.center - around.walker.at, there.center)
-  } else if there.appeal(marsh, around.habits)
-      > here.appeal(marsh, around.habits) + worth_a_flight {
-    @take_off(there.center, there.center - here.center, there.center)
-  }
-}
-
-// ## In the air
-
-fn Flock.follow_urge(edit self, marsh: Marsh, around: Surroundings) {
-  here = @site()
-  goal = match around.urge {
-    :feed => sites.best(here.radius, [around.walker.at, around.rival], marsh, around.habits).center
-    :roost => vec2(@roost_x, roost_y)
-    :migrate => the_north
-  }
-
-  if @urge == :migrate { @flushes = 0 }
-  @take_off(goal, goal - here.center, goal)
-  @urge = around.urge
-}
-
-// The birds peel off one after another, beginning with those that are nearest to `first`.
-fn Flock.take_off(edit self, first: Vec2, heading: Vec2, goal: Vec2) {
-  claim @activity is :flying(_) and is_each(@geese, old @geese, has_taken_off)
-
-  site = @site()
-  @flights += 1
-  @begin(:flying(Flight.new(site.center, heading, goal)))
-
-  nearest = (first - site.center).length() - site.radius
-  for edit goose in @geese {
-    goose.footing = :leaving((((goose.at - first).length() - nearest) * 1.6).to_int_clamped(0, 50))
-  }
-}
-
-fn Flock.fly(edit self, take flight: Flight) {
-  claim is_each(@geese, old @geese, may_have_flown)
-
-  flight.step()
-  count = @geese.size
-
-  // On the water, a flock settles in a long, thin raft.
-  shape = if @urge == :feed { vec2(1, 1) } else { vec2(1.7, 0.36) }
-
-  // The places change hands on each flight, so the same birds don't always land at the edge. That
-  // takes a stride that has no factor in common with their number.
-  stride = if count % 31 == 0 { 37 } else { 31 }
-  for index, edit goose in @geese {
-    place = (index + @flights * stride) % count
-    goose.fly_to(flight.station(place, place_in_flock(place, count) * shape))
-  }
-
-  @activity = :flying(flight)
-  if @geese.all(goose => goose.footing == :standing) {
-    @begin(if @urge == :feed { :grazing } else { :resting })
-  }
-}
-
-fn Flock.pay_for_flying(edit self) {
-  claim is_each(@geese, old @geese, has_paid_for_flying) and @eaten() == old @eaten()
-
-  for edit goose in @geese {
-    if goose.footing == :airborne { goose.grazer.burn_a_blade() }
-  }
-}
-
-// ## From one winter to the next
 
 // Takes in the geese that migration.stet brings back, and keeps count of what the others had eaten.
 pub fn Flock.come_back(edit self, edit next_number: Int, edit rng: Rng) {
