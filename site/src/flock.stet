@@ -8,7 +8,7 @@ import ./goose { Goose }
 import ./grazing
 import ./habits { Habits }
 import ./marsh { Marsh }
-import ./migration { Outlook }
+import ./migration
 import ./neighbors { Sighting }
 import ./sites { Site, place_in_flock, radius_of }
 import ./walker { Walker }
@@ -81,30 +81,30 @@ pub spec fn Flock.bearers(self, number: Int) -> Int {
   @geese.count(goose => goose.number == number)
 }
 
+// Whether each goose keeps a rule, beside the one that had its place in the list `before`.
+spec fn is_each(after: [Goose], before: [Goose], rule: fn(Goose, Goose) -> Bool) -> Bool {
+  after.size == before.size and every place, goose in after { rule(goose, before[place]) }
+}
+
 pub spec fn Flock.only_ate_heads_down(self, before: Flock, month: Month) -> Bool {
-  @geese.size == before.geese.size
-    and every number, goose in @geese { goose.only_ate_head_down(before.geese[number], month) }
+  is_each(@geese, before.geese, (goose, was) => goose.only_ate_head_down(was, month))
 }
 
 pub spec fn Flock.has_kept_own_watches(self, before: Flock, sightings: [Sighting]) -> Bool {
-  @geese.size == before.geese.size
-    and every number, goose in @geese { goose.has_kept_own_watch(before.geese[number], sightings) }
+  is_each(@geese, before.geese, (goose, was) => goose.has_kept_own_watch(was, sightings))
 }
 
 pub spec fn Flock.has_cut_no_watch_short(self, before: Flock) -> Bool {
-  @geese.size == before.geese.size
-    and every number, goose in @geese { goose.has_cut_no_watch_short(before.geese[number]) }
+  is_each(@geese, before.geese, (goose, was) => goose.has_cut_no_watch_short(was))
 }
 
 pub spec fn Flock.has_same_geese(self, before: Flock) -> Bool {
   @eaten_by_the_gone == before.eaten_by_the_gone
-    and @geese.size == before.geese.size
-    and every place, goose in @geese { goose.is_same_bird(before.geese[place]) }
+    and is_each(@geese, before.geese, (goose, was) => goose.is_same_bird(was))
 }
 
 pub spec fn Flock.has_reckoned_reserves(self, before: Flock, is_winter: Bool) -> Bool {
-  @geese.size == before.geese.size
-    and every place, goose in @geese { goose.has_reckoned_reserves(before.geese[place], is_winter) }
+  is_each(@geese, before.geese, (goose, was) => goose.has_reckoned_reserves(was, is_winter))
 }
 
 pub fn Flock.step(edit self, edit marsh: Marsh, around: Surroundings, edit rng: Rng) {

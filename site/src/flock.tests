@@ -25,7 +25,7 @@ fn flock_after_meeting(close: Int, paces: F32, is_walking: Bool) -> Flock {
   var walker = Walker.new(), marsh = Marsh.new(), rng = random.new(1)
   if is_walking { walker.step() }
   var flock = Flock.new(1, 10, vec2(52, 30), edit rng)
-  for number in 0..close { flock.geese[number].at = walker.at - vec2(0, paces) }
+  for index in 0..close { flock.geese[index].at = walker.at - vec2(0, paces) }
   step_near(walker, :feed, edit flock, edit marsh, edit rng)
   flock
 }

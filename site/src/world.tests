@@ -250,11 +250,11 @@ test "in a quiet winter or a harried one, no goose that stays on the ground has 
     }
 
     world.step()
-    for number, goose in world.geese() {
+    for index, goose in world.geese() {
       ends_at = tick + goose.grazer.head.watch_left
       is_standing = goose.footing == :standing
-      if is_standing { expect ends_at >= watches_until[number] }
-      watches_until[number] = if is_standing { ends_at } else { 0 }
+      if is_standing { expect ends_at >= watches_until[index] }
+      watches_until[index] = if is_standing { ends_at } else { 0 }
     }
   }
 }
@@ -266,8 +266,8 @@ test "flying sets a watch afresh at every tick, and on the ground only a fright 
   for _ in 0..30 * ticks_per_second {
     were = world.geese()
     world.step()
-    for number, goose in world.geese() {
-      (head, was) = (goose.grazer.head, were[number])
+    for index, goose in world.geese() {
+      (head, was) = (goose.grazer.head, were[index])
       if was.footing != :standing {
         expect head.watch_left == vigilance.watch_ticks(goose.neighbors.cover, head.last_fright)
         if goose.footing == :standing { landings += 1 }
@@ -354,9 +354,9 @@ test "when two flocks mingle and fly off, each goose counts the grounded geese o
   for _ in 0..12 * ticks_per_second {
     before = world.geese()
     world.step()
-    for number, goose in world.geese() {
+    for index, goose in world.geese() {
       if goose.clock % 6 != 0 { continue }
-      expect goose.neighbors.cover == cover_by_hand(before[number].at, before)
+      expect goose.neighbors.cover == cover_by_hand(before[index].at, before)
     }
 
     if 0 < before.count(goose => goose.footing == :airborne) < 50 { were_some_up = true }

@@ -1,15 +1,28 @@
 // What each stage of a flock's step does to one goose. The step's own claims follow from these.
 part of flock
 
+import ../migration { Outlook }
 import ../vigilance
 
-spec fn is_each(after: [Goose], before: [Goose], stage: fn(Goose, Goose) -> Bool) -> Bool {
-  after.size == before.size and every number, goose in after { stage(goose, before[number]) }
+// What's true of a goose whether it has grazed, taken fright or flown.
+spec fn keeps_common_rules(goose: Goose, before: Goose) -> Bool {
+  goose.is_same_bird(before)
+    and has_reserves_in_step(goose, before)
+    and has_not_looked(goose, before)
+}
+
+spec fn has_reserves_in_step(goose: Goose, before: Goose) -> Bool {
+  goose.grazer.reserves - before.grazer.reserves == goose.grazer.eaten - before.grazer.eaten
+}
+
+// A goose looks around as its clock moves on, and counts its neighbors then.
+spec fn has_not_looked(goose: Goose, before: Goose) -> Bool {
+  goose.clock == before.clock and goose.neighbors.cover == before.neighbors.cover
 }
 
 spec fn has_grazed(goose: Goose, before: Goose, month: Month) -> Bool {
   identical(goose.grazer.head, before.grazer.head)
-    and has_not_looked(goose, before)
+    and keeps_common_rules(goose, before)
     and 0 <= goose.grazer.eaten - before.grazer.eaten <= before.grazer.largest_bite(month)
     and if goose.is_watching() { goose.grazer.eaten == before.grazer.eaten }
 }
@@ -20,14 +33,14 @@ spec fn has_taken_off(goose: Goose, before: Goose) -> Bool {
 
 spec fn has_taken_fright(goose: Goose, before: Goose) -> Bool {
   fright = goose.grazer.head.last_fright
-  has_not_looked(goose, before)
+  keeps_common_rules(goose, before)
     and has_set_watch(goose, before, max(full_watch(goose), before.grazer.head.watch_left))
     and fright.strength == vigilance.worst_fright
     and fright.age == 0
 }
 
 spec fn may_have_been_flushed(goose: Goose, before: Goose) -> Bool {
-  is_unmoved = has_not_looked(goose, before) and identical(goose.grazer, before.grazer)
+  is_unmoved = keeps_common_rules(goose, before) and identical(goose.grazer, before.grazer)
   is_unmoved or (goose.footing is :leaving(_) and has_taken_fright(goose, before))
 }
 
@@ -35,7 +48,7 @@ spec fn may_have_flown(goose: Goose, before: Goose) -> Bool {
   has_flown = before.footing != :standing
     and has_set_watch(goose, before, full_watch(goose))
     and goose.grazer.head.last_fright == before.grazer.head.last_fright
-  has_not_looked(goose, before)
+  keeps_common_rules(goose, before)
     and (identical(goose.grazer, before.grazer) or has_flown)
     and if before.footing is :leaving(_) { goose.footing != :standing }
 }
@@ -58,13 +71,6 @@ spec fn has_set_watch(goose: Goose, before: Goose, ticks: Int) -> Bool {
     and head.lift == before.grazer.head.lift
     and head.graze_left == before.grazer.head.graze_left
     and head.watch_left == ticks
-}
-
-spec fn has_not_looked(goose: Goose, before: Goose) -> Bool {
-  goose.is_same_bird(before)
-    and goose.grazer.reserves - before.grazer.reserves == goose.grazer.eaten - before.grazer.eaten
-    and goose.clock == before.clock
-    and goose.neighbors.cover == before.neighbors.cover
 }
 
 pub proof fn same_geese_count_the_same(flock: Flock, before: Flock) {
