@@ -30,7 +30,7 @@ Open the page, press **Hurry the winter**, and touch nothing else. The notes at 
 >
 > 165 will be back in October, 25 of them young.
 
-In a hurry the report shows for under 14 seconds, so press the button again to read it at leisure. Then it's October, and the geese come back with their young.
+In a hurry the report shows for only about 14 seconds, so press the button again to read it at leisure. Then it's October, and the geese come back with their young.
 
 In the next winter, try taking part.
 
@@ -103,7 +103,7 @@ Tests check the rules in this section on examples, and no proof covers them.
 - A new goose's first watch comes soon, and only a fright or a flight begins one early. A goose's watch is set afresh from when its flock takes off until it lands.
 - Reserves begin at nothing, and what a goose ate before the page opened counts toward the first winter.
 - Neither reserves nor youth change anything that a goose does, but for the size of a hungry bite. A hungry goose bites no more often than another. Grass that's under 14 high hasn't the whole 12 extra blades to give it.
-- The proofs about eating don't say that the geese eat at all, how often or where they bite, how large an ordinary bite is, or how fast grass grows.
+- The proofs about eating don't say that the geese eat at all, how often or where they bite, just how large an ordinary bite is, or how fast grass grows.
 - The proofs about watching don't say how near is nearby, which side a neighbor is on, how frightening the walker is, or how an alarm passes on in a wave. None says how a flock flies.
 
 ### Walking
