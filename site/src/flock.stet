@@ -8,7 +8,7 @@ import ./goose { Goose }
 import ./grazing
 import ./habits { Habits }
 import ./marsh { Marsh }
-import ./migration
+import ./migration { Outlook }
 import ./neighbors { Sighting }
 import ./sites { Site, place_in_flock, radius_of }
 import ./walker { Walker }
@@ -142,6 +142,13 @@ pub fn Flock.come_back(edit self, edit next_number: Int, edit rng: Rng) {
   proved require 30 <= @geese.size <= 120
   claim migration.has_come_back(@geese, old @geese, old next_number)
   claim @eaten() == old @eaten()
+  claim @young() == Outlook.of(old @geese).young
+  claim every number: Int {
+    @bearers(number)
+      <= old @bearers(number) + if old next_number <= number < next_number { 1 } else { 0 }
+  }
+
+  claim next_number == old next_number + Outlook.of(old @geese).young
 
   (geese, gone) = migration.come_back(@geese, @site().center, edit next_number, edit rng)
   @eaten_by_the_gone += gone.sum(goose => goose.grazer.eaten)

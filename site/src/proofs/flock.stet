@@ -1,7 +1,6 @@
 // What each stage of a flock's step does to one goose. The step's own claims follow from these.
 part of flock
 
-import ../migration { Outlook }
 import ../vigilance
 
 // What's true of a goose whether it has grazed, taken fright or flown.
